@@ -1,0 +1,60 @@
+// Decides, from the two inspections alone, whether the tenant is liable for a finding.
+import ./records { Finding, MoveOutCondition, Observation, Work }
+
+// Why the tenant isn't charged.
+pub type Excuse = no_damage | ordinary_wear | old_damage | old_damage_worse | replaces_old_damage
+
+// Why the inspections don't settle the matter.
+pub type Doubt = not_inspected_at_move_in | no_old_damage
+
+pub type Liability = liable | excused(Excuse) | unclear(Doubt)
+
+// What the move-in inspection says of an item.
+type History = unlisted | undamaged | damaged
+
+pub spec fn was_inspected(move_in: [Observation], finding: Finding) -> Bool {
+  move_in.any(seen => seen.item.key == finding.item.key)
+}
+
+pub spec fn was_damaged(move_in: [Observation], finding: Finding) -> Bool {
+  move_in.any(seen => seen.item.key == finding.item.key and seen.condition is :damage)
+}
+
+// Whether this work mends new damage and nothing else.
+pub spec fn mends_new_damage(move_in: [Observation], finding: Finding, work: Work?) -> Bool {
+  if was_damaged(move_in, finding) {
+    finding.condition is :separate and work != Work.replacement
+  } else {
+    was_inspected(move_in, finding) and finding.condition is :damage | :separate
+  }
+}
+
+// `work` is none if nothing has been billed for the finding.
+pub fn judge(move_in: [Observation], finding: Finding, work: Work?) -> Liability {
+  claim (result is :liable) == mends_new_damage(move_in, finding, work)
+  claim if finding.condition is :wear { result is :excused(:ordinary_wear) }
+
+  liability(finding.condition, history(move_in, finding), work == Work.replacement)
+}
+
+table liability(now: MoveOutCondition, before: History, is_replaced: Bool) -> Liability {
+  :good                | _          | _     => :excused(:no_damage)
+  :wear                | _          | _     => :excused(:ordinary_wear)
+  _                    | :unlisted  | _     => :unclear(:not_inspected_at_move_in)
+  :damage or :separate | :undamaged | _     => :liable
+  :worse               | :undamaged | _     => :unclear(:no_old_damage)
+  :damage              | :damaged   | _     => :excused(:old_damage)
+  :worse               | :damaged   | _     => :excused(:old_damage_worse)
+  :separate            | :damaged   | true  => :excused(:replaces_old_damage)
+  :separate            | :damaged   | false => :liable
+}
+
+fn history(move_in: [Observation], finding: Finding) -> History {
+  if move_in.any(seen => seen.item.key == finding.item.key and seen.condition is :damage) {
+    :damaged
+  } else if move_in.any(seen => seen.item.key == finding.item.key) {
+    :undamaged
+  } else {
+    :unlisted
+  }
+}

@@ -1,0 +1,68 @@
+// What the property manager knows about one tenancy.
+import time { Date }
+import unicode
+import ./life { Months }
+import ./money { Amount }
+
+// A name that's typed in more than one place. Compare names by their keys, and show their text.
+pub type Name { pub readonly text: Text, pub readonly key: Text }
+
+pub fn Name.new(text: Str) -> Name {
+  Name { text, key: unicode.name_key(unicode.words(text).join(" ")) }
+}
+
+pub data Tenancy { tenant: Text, address: Text, moved_in: Date, moved_out: Date, deposit: Amount }
+
+pub table MoveInCondition | label: Str {
+  good                    | "good"
+  wear                    | "ordinary wear"
+  damage                  | "damage"
+}
+
+// `worse` and `separate` compare the finding with damage that the item had at move-in.
+pub table MoveOutCondition | label: Str {
+  good                     | "good"
+  wear                     | "ordinary wear"
+  damage                   | "damage"
+  worse                    | "old damage, now worse"
+  separate                 | "new, separate damage"
+}
+
+// A line of the move-in inspection. An item may have several.
+pub data Observation { item: Name, condition: MoveInCondition, notes: Text }
+
+// A line of the move-out inspection. An item may have several, each with its own id.
+pub data Finding { id: Name, item: Name, condition: MoveOutCondition, notes: Text }
+
+pub type Work = repair | replacement
+
+// One line of an invoice, as the manager entered it, so some of its evidence may be missing.
+pub data Bill {
+  row: Int,  // This is its line in the manager's file, and `line` is its line on the invoice.
+  invoice: Name?,
+  line: Int,
+  vendor: Name?,
+  date: Date?,
+  finding: Name?,
+  work: Work,
+  amount: Amount?,
+  description: Text,
+}
+
+pub data Installation { item: Name, kind: Name?, date: Date? }
+pub data Lifespan { kind: Name, months: Months }
+
+pub data Records {
+  tenancy: Tenancy,
+  move_in: List<Observation>,
+  move_out: List<Finding>,
+  bills: List<Bill>,
+  installations: List<Installation>,
+  lifespans: List<Lifespan>,
+}
+
+test "names match whatever their case and spacing" {
+  expect Name(each("Hall Carpet", " hall  carpet ", "HALL\u{a0}CARPET")).key == "hall carpet"
+  expect Name("Cafe\u{301} door").key == Name("CAF\u{c9} DOOR").key
+  expect Name("Bedroom 1").key != Name("Bedroom 2").key
+}
