@@ -1,4 +1,4 @@
-fn date(text: Str) -> Date { Date.read(text) else panic("a test's date is valid") }
+import ./samples { date }
 
 fn share(cost: Amount, installed: Str, months: Months, moved_out: Str) -> Amount? {
   (try measure(date(installed), months, date(moved_out))).share_of(cost)

@@ -1,0 +1,115 @@
+// Finds the evidence that a deduction needs, or fails with the gap in it.
+import time { Date }
+import ./liability { Doubt }
+import ./life { Life }
+import ./money { Amount }
+import ./records { Bill, Finding, Installation, Lifespan, Name, Records }
+
+pub type Gap =
+  | no_finding
+  | inspections(Doubt)
+  | no_invoice
+  | no_vendor
+  | no_invoice_date
+  | no_amount
+  | invoiced_before_move_in
+  | line_repeated
+  | no_installation_date
+  | installed_after_move_out
+  | no_lifespan(kind: Name?)
+  | life_past_calendar
+
+// An invoice line with nothing missing.
+pub data Invoice { number: Name, line: Int, vendor: Name, date: Date, amount: Amount }
+
+pub fn finding_for(case: Records, bill: Bill) -> Finding? {
+  claim (result is none) == not case.move_out.any(finding => cites(bill, finding))
+  claim if result is some(finding) { case.move_out.has(finding) and cites(bill, finding) }
+
+  case.move_out.first_where(finding => cites(bill, finding))
+}
+
+pub fn cites(bill: Bill, finding: Finding) -> Bool {
+  bill.finding is some(id) and id.key == finding.id.key
+}
+
+pub fn invoice_for(case: Records, bill: Bill) -> Invoice {
+  claim succeeds == is_invoiced(case, bill)
+  claim if succeeds { is_invoice_of(result, bill) }
+
+  number = bill.invoice else fail Gap.no_invoice
+  vendor = bill.vendor else fail Gap.no_vendor
+  date = bill.date else fail Gap.no_invoice_date
+  amount = bill.amount else fail Gap.no_amount
+  if date < case.tenancy.moved_in { fail Gap.invoiced_before_move_in }
+
+  // Every copy is held back, since there's no telling which of them is right.
+  if case.bills.count(other => is_same_line(bill, other)) > 1 { fail Gap.line_repeated }
+
+  Invoice { number, line: bill.line, vendor, date, amount }
+}
+
+pub fn is_same_line(a: Bill, b: Bill) -> Bool {
+  a.line == b.line and is_same_name(a.invoice, b.invoice) and is_same_name(a.vendor, b.vendor)
+}
+
+fn is_same_name(a: Name?, b: Name?) -> Bool {
+  a is some(first) and b is some(second) and first.key == second.key
+}
+
+// The life of the item that was replaced.
+pub fn life_for(case: Records, item: Name) -> Life {
+  claim succeeds == has_known_life(case, item)
+  claim if succeeds { is_recorded_life(case, item, result) }
+
+  installation = case.installations.first_where(each => each.item.key == item.key)
+    else fail Gap.no_installation_date
+  installed = installation.date else fail Gap.no_installation_date
+
+  // Such a date is probably the new item's, and would charge the tenant for the whole of it.
+  if installed >= case.tenancy.moved_out { fail Gap.installed_after_move_out }
+
+  lifespan = case.lifespans.first_where(each => is_same_name(installation.kind, each.kind))
+    else fail Gap.no_lifespan(installation.kind)
+  life.measure(installed, lifespan.months, case.tenancy.moved_out) else fail Gap.life_past_calendar
+}
+
+pub spec fn is_invoiced(case: Records, bill: Bill) -> Bool {
+  bill.invoice is not none
+    and bill.vendor is not none
+    and bill.amount is not none
+    and bill.date is some(date)
+    and date >= case.tenancy.moved_in
+    and case.bills.count(other => is_same_line(bill, other)) <= 1
+}
+
+pub spec fn is_invoice_of(invoice: Invoice, bill: Bill) -> Bool {
+  bill.invoice == invoice.number
+    and bill.line == invoice.line
+    and bill.vendor == invoice.vendor
+    and bill.date == invoice.date
+    and bill.amount == invoice.amount
+}
+
+spec fn installation_of(case: Records, item: Name) -> Installation? {
+  case.installations.first_where(each => each.item.key == item.key)
+}
+
+spec fn lifespan_of(case: Records, installation: Installation) -> Lifespan? {
+  case.lifespans.first_where(each => installation.kind is some(kind) and kind.key == each.kind.key)
+}
+
+pub spec fn has_known_life(case: Records, item: Name) -> Bool {
+  installation_of(case, item) is some(installation)
+    and installation.date is some(installed)
+    and installed < case.tenancy.moved_out
+    and lifespan_of(case, installation) is some(lifespan)
+    and installed.plus_months(lifespan.months) is not none
+}
+
+pub spec fn is_recorded_life(case: Records, item: Name, found: Life) -> Bool {
+  installation_of(case, item) is some(installation)
+    and installation.date is some(installed)
+    and lifespan_of(case, installation) is some(lifespan)
+    and life.is_life_of(found, installed, lifespan.months, case.tenancy.moved_out)
+}

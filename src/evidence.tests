@@ -1,0 +1,50 @@
+import ./samples { burned_carpet, date }
+
+test "a bill's finding is the one that it cites" {
+  case = burned_carpet()
+  expect finding_for(case, case.bills[0]) == case.move_out[0]
+  expect finding_for(case, Bill { ..case.bills[0], finding: Name("F2") }) is none
+  expect finding_for(case, Bill { ..case.bills[0], finding: none }) is none
+}
+
+test "an invoice needs a number, a vendor, an amount and a date no earlier than move-in" {
+  case = burned_carpet()
+  bill = case.bills[0]
+  expect invoice_for(case, Bill { ..bill, date: date("2024-01-01") }).amount == 1200
+  expect invoice_for(case, Bill { ..bill, date: date("2023-12-31") }) fails :invoiced_before_move_in
+  expect invoice_for(case, Bill { ..bill, invoice: none }) fails :no_invoice
+  expect invoice_for(case, Bill { ..bill, vendor: none }) fails :no_vendor
+  expect invoice_for(case, Bill { ..bill, date: none }) fails :no_invoice_date
+  expect invoice_for(case, Bill { ..bill, amount: none }) fails :no_amount
+}
+
+test "an invoice line counts only if it's entered once" {
+  var case = burned_carpet()
+  bill = case.bills[0]
+  case.bills.push(Bill { ..bill, line: 2 })
+  case.bills.push(Bill { ..bill, vendor: Name("Best Floors") })
+  case.bills.push(Bill { ..bill, invoice: Name("A-8") })
+  expect invoice_for(case, bill) succeeds
+
+  case.bills.push(Bill { ..bill, vendor: Name("ACE floors"), finding: Name("F2"), amount: 5 })
+  expect invoice_for(case, bill) fails :line_repeated
+}
+
+fn days_left(kind: Name?, installed: Date?, months: life.Months = 96) -> Int {
+  var case = burned_carpet()
+  case.installations = [Installation { item: Name("Hall carpet"), kind, date: installed }]
+  case.lifespans[1].months = months
+  life_for(case, Name("HALL CARPET")).days_left
+}
+
+test "a life needs an installation date before move-out, and a lifespan" {
+  carpet = Name("carpet")
+  expect days_left(carpet, date("2021-03-01")) == 791
+  expect days_left(carpet, date("2026-12-30")) == 2921
+  expect days_left(carpet, date("2026-12-31")) fails :installed_after_move_out
+  expect days_left(carpet, none) fails :no_installation_date
+  expect days_left(none, date("2021-03-01")) fails :no_lifespan(none)
+  expect days_left(Name("rug"), date("2021-03-01")) fails :no_lifespan(some(_))
+  expect days_left(carpet, date("2021-03-01"), Int.max_value()) fails :life_past_calendar
+  expect life_for(burned_carpet(), Name("Oven")) fails :no_installation_date
+}
