@@ -1,0 +1,43 @@
+import ./records { Name }
+import ./samples { burned_carpet, date }
+
+fn first_outcome(case: Records) -> Outcome { for_bill(case, case.bills[0]) }
+
+test "a replacement is prorated, and a repair is charged in full with no need of an age" {
+  var case = burned_carpet()
+  expect first_outcome(case) is :charged(charge) and charge.amount == 324.84
+
+  case.installations = []
+  expect first_outcome(case) is :flagged(Flag { gap: :no_installation_date, .. })
+
+  case.bills[0].work = :repair
+  expect first_outcome(case) is :charged(charge) and charge.amount == 1200
+}
+
+test "a carpet that's past its expected life costs nothing" {
+  var case = burned_carpet()
+  case.installations[0].date = date("2018-12-31")
+  expect first_outcome(case) is :charged(charge) and charge.amount == 0
+}
+
+test "ordinary wear needs no evidence, since nothing is deducted" {
+  var case = burned_carpet()
+  case.move_out[0].condition = :wear
+  case.bills[0].invoice = none
+  expect first_outcome(case) is :waived(Waiver { excuse: :ordinary_wear, .. })
+  expect for_unbilled(case, case.move_out[0]) is :waived(Waiver { excuse: :ordinary_wear, .. })
+}
+
+test "a bill with no finding is flagged, and so is new damage with no bill" {
+  var case = burned_carpet()
+  case.bills[0].finding = Name("F9")
+  expect first_outcome(case) is :flagged(Flag { gap: :no_finding, .. })
+  expect for_unbilled(case, case.move_out[0]) is :flagged(Flag { gap: :no_invoice, .. })
+}
+
+test "a misspelled item doesn't turn old damage into new" {
+  var case = burned_carpet()
+  case.move_in[0].condition = :damage
+  case.move_out[0].item = Name("Hall carpt")
+  expect first_outcome(case) is :flagged(Flag { gap: :inspections(:not_inspected_at_move_in), .. })
+}
