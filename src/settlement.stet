@@ -1,0 +1,119 @@
+// Settles a whole tenancy: every outcome, the total, and who owes whom.
+import ./deductions { Charge, Flag, Outcome, Waiver }
+import ./evidence
+import ./liability
+import ./money { Amount }
+import ./records { Finding, Records }
+
+pub type Balance = refund(Amount) | owed(Amount)
+
+pub data Settlement {
+  charges: List<Charge>,
+  waivers: List<Waiver>,
+  flags: List<Flag>,
+  total: Amount,
+  balance: Balance,
+}
+
+pub data TotalTooLarge {}
+
+pub fn settle(case: Records) -> Settlement {
+  // The total is the deductions and nothing else, and the deposit is accounted for to the cent.
+  claim if succeeds {
+    result.total.units == result.charges.sum(charge => charge.amount.units)
+  }
+
+  claim if succeeds {
+    match result.balance {
+      :refund(refund) => refund + result.total == case.tenancy.deposit
+      :owed(owed) => owed > 0 and case.tenancy.deposit + owed == result.total
+    }
+  }
+
+  // Each bill gives at most one deduction, and none is left out.
+  claim if succeeds {
+    result.charges == case.bills.filter_map(bill => charge_in(deductions.for_bill(case, bill)))
+  }
+
+  // Nothing that lacks evidence goes unmentioned.
+  claim if succeeds {
+    every bill in case.bills {
+      if deductions.for_bill(case, bill) is :flagged(flag) { result.flags.has(flag) }
+    }
+  }
+
+  claim if succeeds {
+    every finding in case.move_out {
+      if liability.mends_new_damage(case.move_in, finding, none) and not is_billed(case, finding) {
+        result.flags.any(flag => flag.finding == finding)
+      }
+    }
+  }
+
+  claim if succeeds {
+    every charge in result.charges { is_harmless(case, charge) }
+  }
+
+  billed = case.bills.map(bill => deductions.for_bill(case, bill))
+  unbilled = case.move_out
+    .filter(finding => not is_billed(case, finding))
+    .map(finding => deductions.for_unbilled(case, finding))
+  outcomes = billed + unbilled
+
+  charges = billed.filter_map(outcome => charge_in(outcome))
+  total = total_of(charges)
+  deposit = case.tenancy.deposit
+  Settlement {
+    charges,
+    waivers: outcomes.filter_map(outcome => if outcome is :waived(waiver) { waiver } else { none }),
+    flags: outcomes.filter_map(outcome => if outcome is :flagged(flag) { flag } else { none }),
+    total,
+    balance: if total <= deposit { :refund(deposit - total) } else { :owed(total - deposit) },
+  }
+}
+
+fn is_billed(case: Records, finding: Finding) -> Bool {
+  case.bills.any(bill => evidence.cites(bill, finding))
+}
+
+fn charge_in(outcome: Outcome) -> Charge? {
+  if outcome is :charged(charge) { charge } else { none }
+}
+
+fn total_of(charges: [Charge]) -> Amount {
+  claim if succeeds { result.units == charges.sum(charge => charge.amount.units) }
+
+  var total: Amount = 0
+  for charge in charges {
+    total = total.checked_add(charge.amount) else fail TotalTooLarge {}
+  }
+
+  total
+}
+
+// What a tenant would check of a deduction. It's worded apart from the rules that decide one.
+spec fn is_harmless(case: Records, charge: Charge) -> Bool {
+  finding = charge.finding
+  case.move_out.has(finding)
+    and finding.condition is not :good | :wear | :worse
+    and charge.amount <= charge.invoice.amount
+    and (if charge.life is some(life) and life.ends <= case.tenancy.moved_out {
+      charge.amount == 0
+    })
+    and every seen in case.move_in {
+      if seen.item.key == finding.item.key and seen.condition is :damage {
+        finding.condition is :separate and charge.life is none
+      }
+    }
+}
+
+// No invoice line is charged twice, however the bills are entered.
+pub proof fn no_line_is_charged_twice(case: Records, i: Size, j: Size) {
+  require i < j < case.bills.size
+  claim if deductions.for_bill(case, case.bills[i]) is :charged(a)
+      and deductions.for_bill(case, case.bills[j]) is :charged(b) {
+    a.invoice.vendor.key != b.invoice.vendor.key
+      or a.invoice.number.key != b.invoice.number.key
+      or a.invoice.line != b.invoice.line
+  }
+}
