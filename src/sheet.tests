@@ -1,0 +1,40 @@
+test "a spreadsheet's export is read as it comes" {
+  found = rows("\u{feff}Photo, NOTES ,Item\r\n1.jpg, Big  stain ,Rug\r\n,,\r\n\r\n,,Door\r\n", [
+    "item", "notes",
+  ])
+  expect found.map(row => "{row.line}|{row.text("item")}|{row.text("notes")}").join(" ")
+    == "2|Rug|Big stain 5|Door|"
+}
+
+test "a cell can't add a line or a terminal escape" {
+  found = rows("notes\n\"a\nREFUND DUE\t\u{1b}[2J\"\n", ["notes"])
+  expect found[0].text("notes") == "a REFUND DUE \u{fffd}[2J"
+}
+
+fn mistake_in(text: Str) -> Text {
+  {
+    for row in rows(text, ["item", "date", "amount"]) {
+      _ = (row.name("item"), row.date("date"), row.optional_amount("amount"))
+    }
+
+    "none"
+  } catch e {
+    "{e.line}: {e.message}"
+  }
+}
+
+test "a mistake says where it is" {
+  header = "item,date,amount\n"
+  expect mistake_in(header + "Rug,2026-01-31,\n") == "none"
+  expect mistake_in(each("", "date,amount\n")) == `1: the header has no column named "item"`
+  expect mistake_in(header + " ,2026-01-31,5\n") == "2: item can't be blank"
+  expect mistake_in(header + "Rug,2026-02-30,5\n")
+    == `2: date must be a date such as 2026-12-31, but is "2026-02-30"`
+  expect mistake_in(header + "Rug,2026-01-31,-5\n")
+    == `2: amount must be an amount such as 1200.50, and not negative, but is "-5"`
+  expect mistake_in(header + "\n\"Rug,2026-01-31,5\n") == "3: a quote isn't closed"
+}
+
+test "an unquoted comma in an amount isn't read as a smaller amount" {
+  expect rows("item,amount\nRug,1,200.00\n", ["amount"]) fails Mistake { line: 2, .. }
+}
