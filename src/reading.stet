@@ -1,0 +1,116 @@
+// The formats of the six input files.
+import ./life { Months }
+import ./records {
+  Bill, Finding, Installation, Lifespan, MoveInCondition, MoveOutCondition, Observation, Tenancy,
+  Work,
+}
+import ./sheet { Mistake, Row }
+
+pub fn tenancy(text: Str) -> Tenancy {
+  rows = sheet.rows(text, ["tenant", "address", "moved_in", "moved_out", "deposit"])
+  row = rows.first() else fail Mistake { line: 1, message: "a row has to follow the header" }
+  if rows.get(1) is some(extra) { fail extra.mistake("a statement is for just one tenancy") }
+
+  moved_in = row.date("moved_in")
+  moved_out = row.date("moved_out")
+  if moved_out < moved_in { fail row.mistake("moved_out is before moved_in") }
+
+  Tenancy {
+    tenant: row.name("tenant").text,
+    address: row.name("address").text,
+    moved_in,
+    moved_out,
+    deposit: row.amount("deposit"),
+  }
+}
+
+pub fn move_in(text: Str) -> List<Observation> {
+  sheet.rows(text, ["item", "condition", "notes"]).map(row => Observation {
+    item: row.name("item"),
+    condition: row.required(
+      "condition",
+      "good, wear or damage",
+      cell => MoveInCondition.from_name(cell.lower_ascii()),
+    ),
+    notes: row.text("notes"),
+  })
+}
+
+pub fn move_out(text: Str) -> List<Finding> {
+  conditions = "good, wear, damage, worse or separate"
+  rows = sheet.rows(text, ["finding", "item", "condition", "notes"])
+  check_unique(rows, "finding")
+  rows.map(row => Finding {
+    id: row.name("finding"),
+    item: row.name("item"),
+    condition: row.required(
+      "condition",
+      conditions,
+      cell => MoveOutCondition.from_name(cell.lower_ascii()),
+    ),
+    notes: row.text("notes"),
+  })
+}
+
+// A blank cell here is missing evidence, which is flagged later, and not a mistake in the file.
+pub fn bills(text: Str) -> List<Bill> {
+  columns = ["invoice", "line", "vendor", "date", "finding", "work", "amount", "description"]
+  sheet.rows(text, columns).map(row => Bill {
+    row: row.line,
+    invoice: row.optional_name("invoice"),
+    line: row.optional("line", "a whole number from 1", cell => parse_count(cell)) else 1,
+    vendor: row.optional_name("vendor"),
+    date: row.optional_date("date"),
+    finding: row.optional_name("finding"),
+    work: row.required("work", "repair or replacement", cell => Work.from_name(cell.lower_ascii())),
+    amount: row.optional_amount("amount"),
+    description: row.text("description"),
+  })
+}
+
+pub fn installations(text: Str) -> List<Installation> {
+  rows = sheet.rows(text, ["item", "kind", "installed"])
+  check_unique(rows, "item")
+  rows.map(row => Installation {
+    item: row.name("item"),
+    kind: row.optional_name("kind"),
+    date: row.optional_date("installed"),
+  })
+}
+
+pub fn lifespans(text: Str) -> List<Lifespan> {
+  rows = sheet.rows(text, ["kind", "life"])
+  check_unique(rows, "kind")
+  rows.map(row => Lifespan {
+    kind: row.name("kind"),
+    months: row.required("life", "a span such as 8 years or 30 months", cell => parse_span(cell)),
+  })
+}
+
+// The rules look these rows up by name, so a second row of the same name would be ignored.
+fn check_unique(rows: [Row], column: Str) {
+  var first_lines = Map<Text, Int>()
+  for row in rows {
+    name = row.name(column)
+    if first_lines.get(name.key) is some(line) {
+      fail row.mistake("{column} \"{name.text}\" is already on line {line}")
+    }
+
+    first_lines[name.key] = row.line
+  }
+}
+
+fn parse_count(text: Str) -> Int? {
+  count = try text.to_int()
+  if count >= 1 { count } else { none }
+}
+
+fn parse_span(text: Str) -> Months? {
+  (number, unit) = text.cut(' ')
+  count = try parse_count(number)
+  match (try unit).lower_ascii() {
+    "month" | "months" => Months.of(count)
+    "year" | "years" => Months.of(try count.checked_mul(12))
+    else => none
+  }
+}

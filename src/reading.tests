@@ -1,0 +1,62 @@
+import ./records { Name, Records }
+import ./samples { burned_carpet }
+
+const tenancy_header = "tenant,address,moved_in,moved_out,deposit\n"
+const bills_header = "invoice,line,vendor,date,finding,work,amount,description\n"
+
+test "the six files make up a tenancy's records" {
+  expect burned_carpet() == Records {
+    tenancy: tenancy(tenancy_header + "Ann Lee,1 Elm St,2024-01-01,2026-12-31,\"$1,000\"\n"),
+    move_in: move_in("item,condition,notes\nHall carpet,Good,\n"),
+    move_out: move_out("finding,item,condition,notes\nF1,Hall carpet,DAMAGE,Burned\n"),
+    bills: bills(bills_header + "A-7,,Ace Floors,2027-01-04,f1,Replacement,1200,New carpet\n"),
+    installations: installations("item,kind,installed\nHall carpet,Carpet,2021-03-01\n"),
+    lifespans: lifespans("kind,life\npaint,36 months\ncarpet,8 Years\n"),
+  }
+}
+
+test "there is one tenancy, and it ends no earlier than it starts" {
+  row = "Ann,1 Elm St,2024-01-01,2024-01-01,0\n"
+  expect tenancy(tenancy_header + row) succeeds
+  expect tenancy(tenancy_header) fails Mistake { line: 1, .. }
+  expect tenancy(tenancy_header + row + row) fails Mistake { line: 3, .. }
+  expect tenancy(tenancy_header + "Ann,1 Elm St,2024-01-02,2024-01-01,0\n") fails Mistake {
+    line: 2,
+    message: "moved_out is before moved_in",
+  }
+}
+
+test "a condition or a kind of work is never guessed" {
+  word = each("", "ok", "damaged")
+  expect move_in("item,condition,notes\nRug,{word},\n") fails Mistake { line: 2, .. }
+  expect move_out("finding,item,condition,notes\n1,Rug,{word},\n") fails Mistake { line: 2, .. }
+  expect bills(bills_header + "1,1,Ace,2027-01-04,F1,{word},5,\n") fails Mistake { line: 2, .. }
+}
+
+test "missing evidence isn't a mistake in the file" {
+  expect bills(bills_header + ",,,,,repair,,\n")[0]
+    is Bill { invoice: none, line: 1, vendor: none, date: none, finding: none, amount: none, .. }
+  expect installations("item,kind,installed\nRug,,\n")
+    == [Installation { item: Name("Rug"), kind: none, date: none }]
+}
+
+test "a name that's looked up can't be on two rows" {
+  expect move_out("finding,item,condition,notes\nF1,Rug,wear,\nf1,Rug,damage,\n") fails Mistake {
+    line: 3,
+    message: `finding "f1" is already on line 2`,
+  }
+
+  expect installations("item,kind,installed\nRug,,\nRUG,,\n") fails Mistake { line: 3, .. }
+  expect lifespans("kind,life\nrug,1 year\nRug,2 years\n") fails Mistake { line: 3, .. }
+}
+
+test parse_span {
+  "1 year"                    => 12
+  "30 Months"                 => 30
+  "8"                         => none
+  "0 years"                   => none
+  "-1 years"                  => none
+  "2.5 years"                 => none
+  "1 year 6 months"           => none
+  "9223372036854775807 years" => none
+}
