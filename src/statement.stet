@@ -1,0 +1,132 @@
+// Writes the tenant's statement. It leaves out what's flagged, which is for the manager.
+import ./deductions { Charge, Waiver }
+import ./layout { field, with_figure }
+import ./liability { Excuse }
+import ./life { Life, Months }
+import ./money { dollars }
+import ./records { Finding, Records, Tenancy }
+import ./settlement { Settlement }
+
+pub fn text(case: Records, settled: Settlement) -> Text {
+  var blocks: List<Text> = ["SECURITY DEPOSIT STATEMENT\n", heading(case.tenancy), "DEDUCTIONS\n"]
+  if settled.charges.is_empty() { blocks.push("None.\n") }
+  for index, charge in settled.charges { blocks.push(deduction(case, index + 1, charge)) }
+
+  waivers = settled.waivers.filter(waiver => is_worth_listing(waiver))
+  if not waivers.is_empty() { blocks.push("NOT CHARGED\n") }
+  for waiver in waivers { blocks.push(not_charged(case, waiver)) }
+
+  blocks.push("SUMMARY\n")
+  blocks.push(summary(case.tenancy, settled))
+  blocks.join("\n")
+}
+
+fn heading(tenancy: Tenancy) -> Text {
+  field(0, "Tenant", tenancy.tenant)
+    + field(0, "Address", tenancy.address)
+    + field(0, "Tenancy", "{tenancy.moved_in} to {tenancy.moved_out}")
+}
+
+fn deduction(case: Records, number: Int, charge: Charge) -> Text {
+  invoice = charge.invoice
+  source = "{invoice.vendor.text} invoice {invoice.number.text}, line {invoice.line}"
+  cost = dollars(invoice.amount)
+  var block = deduction_title(number, charge)
+    + inspections(case, charge.finding)
+    + field(
+      3,
+      "Invoice",
+      with_notes("{source}, dated {invoice.date}, for {cost}", charge.description),
+    )
+
+  if charge.life is some(life) {
+    share = "{life.days_left.with_commas()} / {life.days.with_commas()}"
+    block += field(3, "Life", life_story(life))
+    block += field(3, "Charge", "{cost} x {share} days = {dollars(charge.amount)}")
+  } else {
+    block += field(3, "Charge", "The cost of the repair = {dollars(charge.amount)}")
+  }
+
+  block
+}
+
+fn deduction_title(number: Int, charge: Charge) -> Text {
+  work = if charge.life is none { "repair" } else { "replacement" }
+  with_figure("{number}. ", "{charge.finding.item.text}, {work}", dollars(charge.amount))
+}
+
+// Quotes both inspections, so that the tenant can see what's new.
+fn inspections(case: Records, finding: Finding) -> Text {
+  var lines = ""
+  for seen in case.move_in {
+    if seen.item.key != finding.item.key { continue }
+    lines += field(3, "Move-in", with_notes(seen.condition.label, seen.notes))
+  }
+
+  found = "{finding.condition.label} (finding {finding.id.text})"
+  lines + field(3, "Move-out", with_notes(found, finding.notes))
+}
+
+fn with_notes(fact: Str, notes: Str) -> Text {
+  if notes.is_empty() { fact } else { "{fact}: {notes}" }
+}
+
+fn life_story(life: Life) -> Text {
+  expected = "The old one was installed on {life.installed} and expected to last "
+    + "{span(life.months)}, until {life.ends}."
+  if life.days_left == 0 {
+    return "{expected} It had no life left at move-out, so you pay nothing."
+  }
+
+  "{expected} At move-out it had {life.days_left.with_commas()} of its {life.days.with_commas()} "
+    + "days left. You pay that share, rounded down to the cent."
+}
+
+fn span(months: Months) -> Text {
+  if months % 12 == 0 {
+    (months / 12).with_noun("year", "years")
+  } else {
+    months.with_noun("month", "months")
+  }
+}
+
+// An item that's in good order is only of interest if work was done on it.
+fn is_worth_listing(waiver: Waiver) -> Bool {
+  waiver.excuse is not :no_damage or waiver.bill is not none
+}
+
+fn not_charged(case: Records, waiver: Waiver) -> Text {
+  var block = layout.paragraph("-  ", waiver.finding.item.text) + inspections(case, waiver.finding)
+  if waiver.bill is some(bill) and bill.amount is some(amount) {
+    block += field(
+      3,
+      "Work",
+      with_notes("{bill.work.name} for {dollars(amount)}", bill.description),
+    )
+  }
+
+  block + field(3, "Reason", reason(waiver.excuse))
+}
+
+table reason(excuse: Excuse) -> Str {
+  :no_damage           => "The move-out inspection found no damage."
+  :ordinary_wear       => "Ordinary wear is never charged."
+  :old_damage          => "Damage that was recorded at move-in is never charged."
+  :old_damage_worse    => "Damage that was recorded at move-in isn't charged, even if it got worse."
+  :replaces_old_damage => "The replacement also mends damage that was recorded at move-in."
+}
+
+fn summary(tenancy: Tenancy, settled: Settlement) -> Text {
+  var block = ""
+  for index, charge in settled.charges { block += deduction_title(index + 1, charge) }
+  if not settled.charges.is_empty() { block += layout.rule() }
+
+  block
+    + with_figure("", "Total deductions", dollars(settled.total))
+    + with_figure("", "Deposit held", dollars(tenancy.deposit))
+    + layout.rule()
+    + match settled.balance {
+      :refund(refund) => with_figure("", "REFUND DUE TO TENANT", dollars(refund))
+      :owed(owed) => with_figure("", "BALANCE OWED BY TENANT", dollars(owed))
+    }
+}

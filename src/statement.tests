@@ -1,0 +1,56 @@
+import unicode
+import ./samples { burned_carpet }
+
+// The statement's words, with its layout taken out.
+fn words(case: Records) -> Text {
+  unicode.words(text(case, settlement.settle(case)))
+    .filter(word => not word.starts_with("---"))
+    .join(" ")
+}
+
+test "a deduction cites its finding and invoice, and shows its arithmetic" {
+  expect words(burned_carpet())
+    == "SECURITY DEPOSIT STATEMENT "
+      + "Tenant: Ann Lee Address: 1 Elm St Tenancy: 2024-01-01 to 2026-12-31 "
+      + "DEDUCTIONS 1. Hall carpet, replacement $324.84 "
+      + "Move-in: good Move-out: damage (finding F1): Burned "
+      + "Invoice: Ace Floors invoice A-7, line 1, dated 2027-01-04, for $1,200.00: New carpet "
+      + "Life: The old one was installed on 2021-03-01 and expected to last 8 years, until "
+      + "2029-03-01. At move-out it had 791 of its 2,922 days left. You pay that share, rounded "
+      + "down to the cent. Charge: $1,200.00 x 791 / 2,922 days = $324.84 "
+      + "SUMMARY 1. Hall carpet, replacement $324.84 Total deductions $324.84 "
+      + "Deposit held $1,000.00 REFUND DUE TO TENANT $675.16"
+}
+
+test "it ends with the balance owed if the deposit falls short" {
+  var case = burned_carpet()
+  case.bills[0].work = :repair
+  expect words(case).ends_with("$1,200.00 Deposit held $1,000.00 BALANCE OWED BY TENANT $200.00")
+}
+
+test "an item with no life left is shown at no cost" {
+  var case = burned_carpet()
+  case.lifespans[1].months = 30
+  expect words(case).contains("30 months, until 2023-09-01. It had no life left at move-out")
+  expect words(case).contains("$1,200.00 x 0 / 914 days = $0.00")
+}
+
+test "what isn't charged is listed with its reason" {
+  var case = burned_carpet()
+  case.move_in[0].condition = :damage
+  expect words(case).contains(
+    "DEDUCTIONS None. NOT CHARGED - Hall carpet Move-in: damage "
+      + "Move-out: damage (finding F1): Burned Work: replacement for $1,200.00: New carpet "
+      + "Reason: Damage that was recorded at move-in is never charged. SUMMARY"
+  )
+}
+
+test "what's flagged, or in good order with no work done, isn't mentioned" {
+  var case = burned_carpet()
+  case.bills = []
+  case.move_out[0].condition = each(:damage, :good)
+  expect words(case).ends_with(
+    "2026-12-31 DEDUCTIONS None. SUMMARY Total deductions $0.00 Deposit held $1,000.00 "
+      + "REFUND DUE TO TENANT $1,000.00"
+  )
+}
