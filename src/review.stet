@@ -1,0 +1,55 @@
+// Tells the manager what was kept out of the total, and how to supply what's missing.
+import ./deductions { Flag }
+import ./evidence { Gap }
+import ./layout
+import ./money { dollars }
+import ./records { Bill }
+
+pub fn text(flags: [Flag]) -> Text {
+  count = flags.size.with_noun("item is", "items are")
+  var report = "FOR THE MANAGER: {count} left out of the statement and its total.\n"
+  for flag in flags {
+    report += "\n"
+      + layout.paragraph("!  ", subject(flag))
+      + layout.paragraph("   ", advice(flag.gap))
+  }
+
+  report
+}
+
+fn subject(flag: Flag) -> Text {
+  var parts = List<Text>()
+  if flag.finding is some(finding) { parts.push("{finding.item.text}, finding {finding.id.text}") }
+  if flag.bill is some(bill) { parts.push(bill_summary(bill)) }
+  parts.join("; ")
+}
+
+fn bill_summary(bill: Bill) -> Text {
+  cost = if bill.amount is some(amount) { " for {dollars(amount)}" } else { "" }
+  "{bill.work.name}{cost} (invoices.csv:{bill.row})"
+}
+
+fn advice(gap: Gap) -> Text {
+  match gap {
+    :no_finding => "It doesn't cite any finding that's in move-out.csv."
+    :inspections(:not_inspected_at_move_in) => "The item isn't in move-in.csv, "
+      + "so nothing shows that the damage is new. Check how its name is spelled there."
+    :inspections(:no_old_damage) => "It's marked as worse, "
+      + "but move-in.csv has no damage for the item. Check both inspections."
+    :no_invoice =>
+      "There's no invoice for it. " + "It needs a row in invoices.csv with an invoice number."
+    :no_vendor => "The invoice has no vendor."
+    :no_invoice_date => "The invoice has no date."
+    :no_amount => "The invoice has no amount."
+    :invoiced_before_move_in => "The invoice is dated before the tenant moved in."
+    :line_repeated => "This invoice line is entered more than once. "
+      + "Remove the copies, or if they're different lines, give each its own line number."
+    :no_installation_date => "The replaced item's age is unknown. Give its date in installed.csv."
+    :installed_after_move_out => "The date in installed.csv isn't before move-out. "
+      + "It has to be the old item's date, and not the new one's."
+    :no_lifespan(none) => "The item has no kind in installed.csv, so its expected life is unknown."
+    :no_lifespan(some(kind)) => "The table of lifespans has no row for \"{kind.text}\"."
+    :life_past_calendar => "The item's expected life would end after the year 9999. "
+      + "Check its date and its lifespan."
+  }
+}
