@@ -1,0 +1,27 @@
+#!/bin/sh
+# Settles a tenancy with ITEMS replaced items, which is far more than any real one has.
+set -eu
+
+items=${ITEMS:-2000}
+
+# Writes a file that has a header and then a row for each item, with its number in place of #.
+sheet() {
+  echo "$2" > "unit/$1"
+  seq "$items" | awk -v row="$3" '{ line = row; gsub("#", $1, line); print line }' >> "unit/$1"
+}
+
+mkdir unit
+printf 'tenant,address,moved_in,moved_out,deposit\nAnn,Elm St,2024-01-01,2026-12-31,0\n' \
+  > unit/tenancy.csv
+sheet move-in.csv item,condition,notes 'Carpet #,good,Clean'
+sheet move-out.csv finding,item,condition,notes 'F#,Carpet #,damage,Burned'
+sheet invoices.csv invoice,line,vendor,date,finding,work,amount,description \
+  'N#,1,Ace,2027-01-04,F#,replacement,1200,New carpet'
+sheet installed.csv item,kind,installed 'Carpet #,Kind #,2021-03-01'
+sheet lifespans.csv kind,life 'Kind #,8 years'
+
+"$PROGRAM" unit > out
+
+# Each carpet costs $324.84.
+owed=$(tail -n 1 out | sed -n 's/^BALANCE OWED BY TENANT *\$//p' | tr -d ',.')
+[ "$owed" = "$((items * 32484))" ] || { echo "wrong balance: $(tail -n 1 out)"; exit 1; }
