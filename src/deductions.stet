@@ -21,6 +21,9 @@ pub type Outcome = charged(Charge) | waived(Waiver) | flagged(Flag)
 
 pub fn for_bill(case: Records, bill: Bill) -> Outcome {
   claim is_right_for_bill(case, bill, result)
+  claim if result is :charged(charge) {
+    bill.finding is some(id) and id.key == charge.finding.id.key
+  }
 
   finding = evidence.finding_for(case, bill)
     else return :flagged(Flag { finding: none, bill, gap: :no_finding })
@@ -56,7 +59,7 @@ fn price(case: Records, finding: Finding, bill: Bill) -> Charge {
 
 pub fn for_unbilled(case: Records, finding: Finding) -> Outcome {
   claim result is not :charged(_)
-  claim if liability.mends_new_damage(case.move_in, finding, none) {
+  claim if liability.may_be_new_damage(case.move_in, finding, none) {
     result is :flagged(flag) and flag.finding == finding
   }
 
@@ -67,15 +70,16 @@ pub fn for_unbilled(case: Records, finding: Finding) -> Outcome {
   }
 }
 
-// A bill is charged exactly when it mends new damage and has its evidence. A bill that's for new
-// damage, or for no finding at all, is never dropped without a flag.
+// A bill is charged exactly when it mends new damage and has its evidence. A bill that may be
+// for new damage, or is for no finding at all, is never dropped without a flag.
 pub spec fn is_right_for_bill(case: Records, bill: Bill, outcome: Outcome) -> Bool {
   finding = case.move_out.first_where(each => evidence.cites(bill, each))
     else return outcome is :flagged(flag) and flag.bill == bill
 
-  if not liability.mends_new_damage(case.move_in, finding, bill.work) {
-    outcome is not :charged(_)
-  } else if has_evidence(case, finding, bill) {
+  if not liability.may_be_new_damage(case.move_in, finding, bill.work) {
+    outcome is :waived(_)
+  } else if liability.mends_new_damage(case.move_in, finding, bill.work)
+      and has_evidence(case, finding, bill) {
     outcome is :charged(charge)
       and charge.finding == finding
       and is_priced_right(case, bill, charge)

@@ -29,9 +29,16 @@ pub spec fn mends_new_damage(move_in: [Observation], finding: Finding, work: Wor
   }
 }
 
+// The same, or the inspections leave it open.
+pub spec fn may_be_new_damage(move_in: [Observation], finding: Finding, work: Work?) -> Bool {
+  mends_new_damage(move_in, finding, work)
+    or (not was_damaged(move_in, finding) and finding.condition is not :good | :wear)
+}
+
 // `work` is none if nothing has been billed for the finding.
 pub fn judge(move_in: [Observation], finding: Finding, work: Work?) -> Liability {
   claim (result is :liable) == mends_new_damage(move_in, finding, work)
+  claim (result is not :excused(_)) == may_be_new_damage(move_in, finding, work)
   claim if finding.condition is :wear { result is :excused(:ordinary_wear) }
 
   liability(finding.condition, history(move_in, finding), work == Work.replacement)

@@ -18,6 +18,10 @@ pub data Settlement {
 pub data TotalTooLarge {}
 
 pub fn settle(case: Records) -> Settlement {
+  // Only a total that doesn't fit is refused.
+  claim fails == (charges_for(case).sum(charge => charge.amount.units) > Int.max_value())
+  claim if succeeds { result.charges == charges_for(case) }
+
   // The total is the deductions and nothing else, and the deposit is accounted for to the cent.
   claim if succeeds {
     result.total.units == result.charges.sum(charge => charge.amount.units)
@@ -30,11 +34,6 @@ pub fn settle(case: Records) -> Settlement {
     }
   }
 
-  // Each bill gives at most one deduction, and none is left out.
-  claim if succeeds {
-    result.charges == case.bills.filter_map(bill => charge_in(deductions.for_bill(case, bill)))
-  }
-
   // Nothing that lacks evidence goes unmentioned.
   claim if succeeds {
     every bill in case.bills {
@@ -44,14 +43,10 @@ pub fn settle(case: Records) -> Settlement {
 
   claim if succeeds {
     every finding in case.move_out {
-      if liability.mends_new_damage(case.move_in, finding, none) and not is_billed(case, finding) {
+      if liability.may_be_new_damage(case.move_in, finding, none) and not is_billed(case, finding) {
         result.flags.any(flag => flag.finding == finding)
       }
     }
-  }
-
-  claim if succeeds {
-    every charge in result.charges { is_harmless(case, charge) }
   }
 
   billed = case.bills.map(bill => deductions.for_bill(case, bill))
@@ -61,6 +56,7 @@ pub fn settle(case: Records) -> Settlement {
   outcomes = billed + unbilled
 
   charges = billed.filter_map(outcome => charge_in(outcome))
+  prove charges == charges_for(case)
   total = total_of(charges)
   deposit = case.tenancy.deposit
   Settlement {
@@ -72,6 +68,13 @@ pub fn settle(case: Records) -> Settlement {
   }
 }
 
+// Each bill gives at most one deduction, and none is left out.
+spec fn charges_for(case: Records) -> [Charge] {
+  claim every charge in result { is_harmless(case, charge) }
+
+  case.bills.filter_map(bill => charge_in(deductions.for_bill(case, bill)))
+}
+
 fn is_billed(case: Records, finding: Finding) -> Bool {
   case.bills.any(bill => evidence.cites(bill, finding))
 }
@@ -81,6 +84,7 @@ fn charge_in(outcome: Outcome) -> Charge? {
 }
 
 fn total_of(charges: [Charge]) -> Amount {
+  claim fails == (charges.sum(charge => charge.amount.units) > Int.max_value())
   claim if succeeds { result.units == charges.sum(charge => charge.amount.units) }
 
   var total: Amount = 0
