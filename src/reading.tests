@@ -26,6 +26,18 @@ test "there is one tenancy, and it ends no earlier than it starts" {
   }
 }
 
+test "a tenancy needs its dates and its deposit" {
+  expect tenancy(tenancy_header + "Ann,1 Elm St,2024-01-01,,0\n") fails Mistake {
+    line: 2,
+    message: "moved_out can't be blank",
+  }
+
+  expect tenancy(tenancy_header + "Ann,1 Elm St,2024-01-01,2026-12-31,\n") fails Mistake {
+    line: 2,
+    message: "deposit can't be blank",
+  }
+}
+
 test "a condition or a kind of work is never guessed" {
   word = each("", "ok", "damaged")
   expect move_in("item,condition,notes\nRug,{word},\n") fails Mistake { line: 2, .. }

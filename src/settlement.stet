@@ -22,6 +22,11 @@ pub fn settle(case: Records) -> Settlement {
   claim fails == (charges_for(case).sum(charge => charge.amount.units) > Int.max_value())
   claim if succeeds { result.charges == charges_for(case) }
 
+  // No deduction is for wear, old damage or a worn-out item, or is above its invoice.
+  claim if succeeds {
+    every charge in result.charges { is_harmless(case, charge) }
+  }
+
   // The total is the deductions and nothing else, and the deposit is accounted for to the cent.
   claim if succeeds {
     result.total.units == result.charges.sum(charge => charge.amount.units)
