@@ -16,3 +16,19 @@
 5. I never pay more than an invoice line says, or pay for it twice.
 6. New damage that has all its evidence is charged, so the owner isn't left with the bill.
 7. My refund or balance is the deposit less the deductions that I'm shown, to the cent.
+
+## Other rules
+- Wear at move-in isn't damage, so new damage to an item that was worn then is charged.
+- An item counts as damaged at move-in if any of its rows says so.
+- A finding may have several invoice lines, such as parts and labor. Each is its own deduction.
+- Every copy of a repeated invoice line is kept out of the total, and not just the later ones.
+- A flag names only the first thing that's missing. What wouldn't be charged anyway isn't flagged.
+- The tenant's statement doesn't mention flagged items, or items in good order with no work done.
+- A replaced item with no life left is listed as a deduction of $0.00, with its arithmetic.
+- A life ends on the same day of the month as it began, or on the last day of a shorter month. One
+  that would end after the year 9999 is flagged.
+- All six files have to be there, though any but tenancy.csv may have just its header. Columns may
+  come in any order, and extra columns and empty rows are ignored.
+- A repeated finding id, installed item or lifespan kind is a mistake in the input. So is a negative
+  amount, so enter an invoice line net of any credit.
+- Amounts are in dollars. No interest is added to the deposit, and there's no place for unpaid rent.
