@@ -58,10 +58,7 @@ fn price(case: Records, finding: Finding, bill: Bill) -> Charge {
 }
 
 pub fn for_unbilled(case: Records, finding: Finding) -> Outcome {
-  claim result is not :charged(_)
-  claim if liability.may_be_new_damage(case.move_in, finding, none) {
-    result is :flagged(flag) and flag.finding == finding
-  }
+  claim is_right_for_unbilled(case, finding, result)
 
   match liability.judge(case.move_in, finding, none) {
     :excused(excuse) => :waived(Waiver { finding, bill: none, excuse })
@@ -77,7 +74,10 @@ pub spec fn is_right_for_bill(case: Records, bill: Bill, outcome: Outcome) -> Bo
     else return outcome is :flagged(flag) and flag.bill == bill
 
   if not liability.may_be_new_damage(case.move_in, finding, bill.work) {
-    outcome is :waived(_)
+    outcome is :waived(waiver)
+      and waiver.finding == finding
+      and waiver.bill == bill
+      and liability.is_true_excuse(case.move_in, finding, bill.work, waiver.excuse)
   } else if liability.mends_new_damage(case.move_in, finding, bill.work)
       and has_evidence(case, finding, bill) {
     outcome is :charged(charge)
@@ -85,6 +85,18 @@ pub spec fn is_right_for_bill(case: Records, bill: Bill, outcome: Outcome) -> Bo
       and is_priced_right(case, bill, charge)
   } else {
     outcome is :flagged(flag) and flag.bill == bill
+  }
+}
+
+// A finding with no bill is never charged. It's flagged exactly when it may be new damage.
+pub spec fn is_right_for_unbilled(case: Records, finding: Finding, outcome: Outcome) -> Bool {
+  if liability.may_be_new_damage(case.move_in, finding, none) {
+    outcome is :flagged(flag) and flag.finding == finding
+  } else {
+    outcome is :waived(waiver)
+      and waiver.finding == finding
+      and waiver.bill is none
+      and liability.is_true_excuse(case.move_in, finding, none, waiver.excuse)
   }
 }
 

@@ -35,11 +35,29 @@ pub spec fn may_be_new_damage(move_in: [Observation], finding: Finding, work: Wo
     or (not was_damaged(move_in, finding) and finding.condition is not :good | :wear)
 }
 
+// Whether the inspections bear out this reason for not charging. At most one reason fits.
+pub spec fn is_true_excuse(
+  move_in: [Observation],
+  finding: Finding,
+  work: Work?,
+  excuse: Excuse,
+) -> Bool {
+  match excuse {
+    :no_damage => finding.condition is :good
+    :ordinary_wear => finding.condition is :wear
+    :old_damage => was_damaged(move_in, finding) and finding.condition is :damage
+    :old_damage_worse => was_damaged(move_in, finding) and finding.condition is :worse
+    :replaces_old_damage =>
+      was_damaged(move_in, finding) and finding.condition is :separate and work == Work.replacement
+  }
+}
+
 // `work` is none if nothing has been billed for the finding.
 pub fn judge(move_in: [Observation], finding: Finding, work: Work?) -> Liability {
   claim (result is :liable) == mends_new_damage(move_in, finding, work)
   claim (result is not :excused(_)) == may_be_new_damage(move_in, finding, work)
   claim if finding.condition is :wear { result is :excused(:ordinary_wear) }
+  claim if result is :excused(excuse) { is_true_excuse(move_in, finding, work, excuse) }
 
   liability(finding.condition, history(move_in, finding), work == Work.replacement)
 }

@@ -1,4 +1,5 @@
 import unicode
+import ./records { MoveInCondition, MoveOutCondition }
 import ./samples { burned_carpet }
 
 // The statement's words, with its layout taken out.
@@ -43,6 +44,24 @@ test "what isn't charged is listed with its reason" {
       + "Move-out: damage (finding F1): Burned Work: replacement for $1,200.00: New carpet "
       + "Reason: Damage that was recorded at move-in is never charged. SUMMARY"
   )
+}
+
+fn printed_reason(before: MoveInCondition, now: MoveOutCondition) -> Text {
+  var case = burned_carpet()
+  case.move_in[0].condition = before
+  case.move_out[0].condition = now
+  statement = words(case)
+  (_, some(rest)) = statement.cut_text(" Reason: ") else panic("the replacement is waived")
+  rest.cut_text(" SUMMARY ").0
+}
+
+test printed_reason {
+  :good, :good       => "The move-out inspection found no damage."
+  :good, :wear       => "Ordinary wear is never charged."
+  :damage, :wear     => "Ordinary wear is never charged."
+  :damage, :damage   => "Damage that was recorded at move-in is never charged."
+  :damage, :worse    => "Damage that was recorded at move-in isn't charged, even if it got worse."
+  :damage, :separate => "The replacement also mends damage that was recorded at move-in."
 }
 
 test "what's flagged, or in good order with no work done, isn't mentioned" {
