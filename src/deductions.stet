@@ -84,7 +84,7 @@ pub spec fn is_right_for_bill(case: Records, bill: Bill, outcome: Outcome) -> Bo
       and charge.finding == finding
       and is_priced_right(case, bill, charge)
   } else {
-    outcome is :flagged(flag) and flag.bill == bill
+    outcome is :flagged(flag) and flag.bill == bill and flag.finding == finding
   }
 }
 

@@ -22,6 +22,22 @@ pub fn settle(case: Records) -> Settlement {
   claim fails == (charges_for(case).sum(charge => charge.amount.units) > Int.max_value())
   claim if succeeds { result.charges == charges_for(case) }
 
+  // The waivers and flags are those of each bill and each finding with no bill, once and in order.
+  claim if succeeds {
+    result.waivers
+      == outcomes_for(case).filter_map(each => if each is :waived(waiver) { waiver } else { none })
+  }
+
+  claim if succeeds {
+    result.flags
+      == outcomes_for(case).filter_map(each => if each is :flagged(flag) { flag } else { none })
+  }
+
+  // Nothing drops out of sight: every finding is in a deduction, a waiver or a flag.
+  claim if succeeds {
+    every finding in case.move_out { is_accounted_for(finding, result) }
+  }
+
   // No deduction is for wear, old damage or a worn-out item, or is above its invoice.
   claim if succeeds {
     every charge in result.charges { is_harmless(case, charge) }
@@ -59,6 +75,7 @@ pub fn settle(case: Records) -> Settlement {
     .filter(finding => not is_billed(case, finding))
     .map(finding => deductions.for_unbilled(case, finding))
   outcomes = billed + unbilled
+  prove outcomes == outcomes_for(case)
 
   charges = billed.filter_map(outcome => charge_in(outcome))
   prove charges == charges_for(case)
@@ -78,6 +95,19 @@ spec fn charges_for(case: Records) -> [Charge] {
   claim every charge in result { is_harmless(case, charge) }
 
   case.bills.filter_map(bill => charge_in(deductions.for_bill(case, bill)))
+}
+
+spec fn outcomes_for(case: Records) -> [Outcome] {
+  case.bills.map(bill => deductions.for_bill(case, bill))
+    + case.move_out
+      .filter(finding => not is_billed(case, finding))
+      .map(finding => deductions.for_unbilled(case, finding))
+}
+
+spec fn is_accounted_for(finding: Finding, settled: Settlement) -> Bool {
+  settled.charges.any(charge => charge.finding.id.key == finding.id.key)
+    or settled.waivers.any(waiver => waiver.finding.id.key == finding.id.key)
+    or settled.flags.any(flag => flag.finding is some(flagged) and flagged.id.key == finding.id.key)
 }
 
 fn is_billed(case: Records, finding: Finding) -> Bool {

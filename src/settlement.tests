@@ -30,6 +30,20 @@ test "what's flagged or waived stays out of the total" {
   expect settled.flags.map(flag => flag.finding?.id.text else "none").join(" ") == "F1 F2"
 }
 
+test "wear and old damage are waived even if nothing was billed for them" {
+  var case = burned_carpet()
+  case.bills = []
+  case.move_in[0].condition = :damage
+  case.move_out.push(Finding { ..case.move_out[0], id: Name("F2"), condition: :wear })
+
+  settled = settle(case)
+  expect settled.waivers == [
+    Waiver { finding: case.move_out[0], bill: none, excuse: :old_damage },
+    Waiver { finding: case.move_out[1], bill: none, excuse: :ordinary_wear },
+  ]
+  expect settled.flags.is_empty()
+}
+
 test "a tenancy with no findings gets its whole deposit back" {
   case = Records { ..burned_carpet(), move_in: [], move_out: [], bills: [] }
   expect settle(case).balance == :refund(1000)
