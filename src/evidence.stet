@@ -30,6 +30,8 @@ pub fn finding_for(case: Records, bill: Bill) -> Finding? {
 }
 
 pub fn cites(bill: Bill, finding: Finding) -> Bool {
+  claim result == (bill.finding?.key == finding.id.key)
+
   bill.finding is some(id) and id.key == finding.id.key
 }
 
@@ -50,6 +52,14 @@ pub fn invoice_for(case: Records, bill: Bill) -> Invoice {
 }
 
 pub fn is_same_line(a: Bill, b: Bill) -> Bool {
+  // Two vendors may use the same number, and lines with no vendor or number aren't copies.
+  claim result
+    == (a.vendor is not none
+      and a.invoice is not none
+      and a.vendor?.key == b.vendor?.key
+      and a.invoice?.key == b.invoice?.key
+      and a.line == b.line)
+
   a.line == b.line and is_same_name(a.invoice, b.invoice) and is_same_name(a.vendor, b.vendor)
 }
 

@@ -111,10 +111,15 @@ spec fn is_accounted_for(finding: Finding, settled: Settlement) -> Bool {
 }
 
 fn is_billed(case: Records, finding: Finding) -> Bool {
+  claim result == any bill in case.bills { bill.finding?.key == finding.id.key }
+
   case.bills.any(bill => evidence.cites(bill, finding))
 }
 
 fn charge_in(outcome: Outcome) -> Charge? {
+  claim (result is none) == (outcome is :waived(_) | :flagged(_))
+  claim if result is some(charge) { outcome == :charged(charge) }
+
   if outcome is :charged(charge) { charge } else { none }
 }
 
