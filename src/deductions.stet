@@ -71,7 +71,8 @@ pub fn for_unbilled(case: Records, finding: Finding) -> Outcome {
 // for new damage, or is for no finding at all, is never dropped without a flag.
 pub spec fn is_right_for_bill(case: Records, bill: Bill, outcome: Outcome) -> Bool {
   finding = case.move_out.first_where(each => evidence.cites(bill, each))
-    else return outcome is :flagged(flag) and flag.bill == bill
+    else return outcome is :flagged(Flag { finding: none, bill: some(flagged), gap: :no_finding })
+      and flagged == bill
 
   if not liability.may_be_new_damage(case.move_in, finding, bill.work) {
     outcome is :waived(waiver)
@@ -82,16 +83,24 @@ pub spec fn is_right_for_bill(case: Records, bill: Bill, outcome: Outcome) -> Bo
       and has_evidence(case, finding, bill) {
     outcome is :charged(charge)
       and charge.finding == finding
+      and charge.description == bill.description
       and is_priced_right(case, bill, charge)
   } else {
-    outcome is :flagged(flag) and flag.bill == bill and flag.finding == finding
+    outcome is :flagged(flag)
+      and flag.bill == bill
+      and flag.finding == finding
+      and evidence.is_true_gap(case, finding, bill, flag.gap)
   }
 }
 
 // A finding with no bill is never charged. It's flagged exactly when it may be new damage.
 pub spec fn is_right_for_unbilled(case: Records, finding: Finding, outcome: Outcome) -> Bool {
   if liability.may_be_new_damage(case.move_in, finding, none) {
-    outcome is :flagged(flag) and flag.finding == finding
+    outcome is :flagged(flag) and flag.finding == finding and flag.bill is none and match flag.gap {
+      :inspections(doubt) => liability.is_true_doubt(case.move_in, finding, doubt)
+      :no_invoice => liability.mends_new_damage(case.move_in, finding, none)
+      else => false
+    }
   } else {
     outcome is :waived(waiver)
       and waiver.finding == finding

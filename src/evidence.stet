@@ -38,6 +38,7 @@ pub fn cites(bill: Bill, finding: Finding) -> Bool {
 pub fn invoice_for(case: Records, bill: Bill) -> Invoice {
   claim succeeds == is_invoiced(case, bill)
   claim if succeeds { is_invoice_of(result, bill) }
+  claim if fails Gap(gap) { is_invoice_gap(case, bill, gap) }
 
   number = bill.invoice else fail Gap.no_invoice
   vendor = bill.vendor else fail Gap.no_vendor
@@ -71,6 +72,7 @@ fn is_same_name(a: Name?, b: Name?) -> Bool {
 pub fn life_for(case: Records, item: Name) -> Life {
   claim succeeds == has_known_life(case, item)
   claim if succeeds { is_recorded_life(case, item, result) }
+  claim if fails Gap(gap) { is_life_gap(case, item, gap) }
 
   installation = case.installations.first_where(each => each.item.key == item.key)
     else fail Gap.no_installation_date
@@ -122,4 +124,37 @@ pub spec fn is_recorded_life(case: Records, item: Name, found: Life) -> Bool {
     and installation.date is some(installed)
     and lifespan_of(case, installation) is some(lifespan)
     and life.is_life_of(found, installed, lifespan.months, case.tenancy.moved_out)
+}
+
+// Whether a bill that cites this finding really has the gap, so that the manager isn't sent to mend
+// something that's already there.
+pub spec fn is_true_gap(case: Records, finding: Finding, bill: Bill, gap: Gap) -> Bool {
+  if gap is :inspections(doubt) { return liability.is_true_doubt(case.move_in, finding, doubt) }
+
+  is_invoice_gap(case, bill, gap)
+    or (bill.work is :replacement and is_life_gap(case, finding.item, gap))
+}
+
+spec fn is_invoice_gap(case: Records, bill: Bill, gap: Gap) -> Bool {
+  match gap {
+    :no_invoice => bill.invoice is none
+    :no_vendor => bill.vendor is none
+    :no_invoice_date => bill.date is none
+    :no_amount => bill.amount is none
+    :invoiced_before_move_in => bill.date is some(date) and date < case.tenancy.moved_in
+    :line_repeated => case.bills.count(other => is_same_line(bill, other)) > 1
+    else => false
+  }
+}
+
+spec fn is_life_gap(case: Records, item: Name, gap: Gap) -> Bool {
+  installation = installation_of(case, item) else return gap is :no_installation_date
+  installed = installation.date else return gap is :no_installation_date
+  match gap {
+    :installed_after_move_out => installed >= case.tenancy.moved_out
+    :no_lifespan(kind) => kind == installation.kind and lifespan_of(case, installation) is none
+    :life_past_calendar => lifespan_of(case, installation) is some(lifespan)
+      and installed.plus_months(lifespan.months) is none
+    else => false
+  }
 }

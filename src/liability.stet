@@ -52,12 +52,23 @@ pub spec fn is_true_excuse(
   }
 }
 
+// Whether the inspections really leave this doubt.
+pub spec fn is_true_doubt(move_in: [Observation], finding: Finding, doubt: Doubt) -> Bool {
+  match doubt {
+    :not_inspected_at_move_in => not was_inspected(move_in, finding)
+    :no_old_damage => was_inspected(move_in, finding)
+      and not was_damaged(move_in, finding)
+      and finding.condition is :worse
+  }
+}
+
 // `work` is none if nothing has been billed for the finding.
 pub fn judge(move_in: [Observation], finding: Finding, work: Work?) -> Liability {
   claim (result is :liable) == mends_new_damage(move_in, finding, work)
   claim (result is not :excused(_)) == may_be_new_damage(move_in, finding, work)
   claim if finding.condition is :wear { result is :excused(:ordinary_wear) }
   claim if result is :excused(excuse) { is_true_excuse(move_in, finding, work, excuse) }
+  claim if result is :unclear(doubt) { is_true_doubt(move_in, finding, doubt) }
 
   liability(finding.condition, history(move_in, finding), work == Work.replacement)
 }
