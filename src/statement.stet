@@ -4,20 +4,48 @@ import ./layout { field, with_figure }
 import ./liability { Excuse }
 import ./life { Life, Months }
 import ./money { dollars }
-import ./records { Finding, Records, Tenancy }
+import ./records { Finding, Observation, Records, Tenancy }
 import ./settlement { Settlement }
 
 pub fn text(case: Records, settled: Settlement) -> Text {
+  // The tenant is shown every deduction, and every waiver but that of a good item with no work
+  // done.
+  claim every index, charge in settled.charges {
+    result.contains(deduction(case, index + 1, charge))
+  }
+
+  claim every waiver in settled.waivers {
+    if waiver.excuse is not :no_damage or waiver.bill is not none {
+      result.contains(not_charged(case, waiver))
+    }
+  }
+
+  claim result.ends_with(summary(case.tenancy, settled))
+
   var blocks: List<Text> = ["SECURITY DEPOSIT STATEMENT\n", heading(case.tenancy), "DEDUCTIONS\n"]
   if settled.charges.is_empty() { blocks.push("None.\n") }
-  for index, charge in settled.charges { blocks.push(deduction(case, index + 1, charge)) }
+  for index, charge in settled.charges {
+    invariant every at, earlier in settled.charges[..index] {
+      blocks.has(deduction(case, at + 1, earlier))
+    }
+
+    blocks.push(deduction(case, index + 1, charge))
+  }
 
   waivers = settled.waivers.filter(waiver => is_worth_listing(waiver))
   if not waivers.is_empty() { blocks.push("NOT CHARGED\n") }
-  for waiver in waivers { blocks.push(not_charged(case, waiver)) }
+  for index, waiver in waivers {
+    invariant every at, charge in settled.charges { blocks.has(deduction(case, at + 1, charge)) }
+    invariant every earlier in waivers[..index] { blocks.has(not_charged(case, earlier)) }
+
+    blocks.push(not_charged(case, waiver))
+  }
 
   blocks.push("SUMMARY\n")
   blocks.push(summary(case.tenancy, settled))
+  prove every at, charge in settled.charges { blocks.has(deduction(case, at + 1, charge)) }
+  prove every waiver in waivers { blocks.has(not_charged(case, waiver)) }
+  prove every block in blocks { blocks.join("\n").contains(block) }
   blocks.join("\n")
 }
 
@@ -28,6 +56,8 @@ fn heading(tenancy: Tenancy) -> Text {
 }
 
 fn deduction(case: Records, number: Int, charge: Charge) -> Text {
+  claim result.contains(inspections(case, charge.finding))
+
   invoice = charge.invoice
   source = "{invoice.vendor.text} invoice {invoice.number.text}, line {invoice.line}"
   cost = dollars(invoice.amount)
@@ -57,14 +87,27 @@ fn deduction_title(number: Int, charge: Charge) -> Text {
 
 // Quotes both inspections, so that the tenant can see what's new.
 fn inspections(case: Records, finding: Finding) -> Text {
+  // No move-in row of the item is hidden from the tenant.
+  claim every seen in case.move_in {
+    if seen.item.key == finding.item.key { result.contains(move_in_row(seen)) }
+  }
+
   var lines = ""
-  for seen in case.move_in {
+  for at, seen in case.move_in {
+    invariant every earlier in case.move_in[..at] {
+      if earlier.item.key == finding.item.key { lines.contains(move_in_row(earlier)) }
+    }
+
     if seen.item.key != finding.item.key { continue }
-    lines += field(3, "Move-in", with_notes(seen.condition.label, seen.notes))
+    lines += move_in_row(seen)
   }
 
   found = "{finding.condition.label} (finding {finding.id.text})"
   lines + field(3, "Move-out", with_notes(found, finding.notes))
+}
+
+fn move_in_row(seen: Observation) -> Text {
+  field(3, "Move-in", with_notes(seen.condition.label, seen.notes))
 }
 
 fn with_notes(fact: Str, notes: Str) -> Text {
@@ -96,6 +139,8 @@ fn is_worth_listing(waiver: Waiver) -> Bool {
 }
 
 fn not_charged(case: Records, waiver: Waiver) -> Text {
+  claim result.contains(inspections(case, waiver.finding))
+
   var block = layout.paragraph("-  ", waiver.finding.item.text) + inspections(case, waiver.finding)
   if waiver.bill is some(bill) and bill.amount is some(amount) {
     block += field(
@@ -117,6 +162,12 @@ table reason(excuse: Excuse) -> Str {
 }
 
 fn summary(tenancy: Tenancy, settled: Settlement) -> Text {
+  claim result.contains(with_figure("", "Total deductions", dollars(settled.total)))
+  claim result.ends_with(match settled.balance {
+    :refund(refund) => with_figure("", "REFUND DUE TO TENANT", dollars(refund))
+    :owed(owed) => with_figure("", "BALANCE OWED BY TENANT", dollars(owed))
+  })
+
   var block = ""
   for index, charge in settled.charges { block += deduction_title(index + 1, charge) }
   if not settled.charges.is_empty() { block += layout.rule() }

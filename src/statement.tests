@@ -1,5 +1,5 @@
 import unicode
-import ./records { MoveInCondition, MoveOutCondition }
+import ./records { MoveInCondition, MoveOutCondition, Name, Observation }
 import ./samples { burned_carpet }
 
 // The statement's words, with its layout taken out.
@@ -43,6 +43,31 @@ test "what isn't charged is listed with its reason" {
     "DEDUCTIONS None. NOT CHARGED - Hall carpet Move-in: damage "
       + "Move-out: damage (finding F1): Burned Work: replacement for $1,200.00: New carpet "
       + "Reason: Damage that was recorded at move-in is never charged. SUMMARY"
+  )
+}
+
+test "all of an item's move-in rows are quoted, in order, and no other item's" {
+  var case = burned_carpet()
+  case.move_in.push(Observation { item: Name("Oven"), condition: :damage, notes: "Dent" })
+  case.move_in.push(Observation { item: Name("HALL CARPET"), condition: :damage, notes: "Stain" })
+  case.move_in.push(Observation { item: Name("Hall carpet"), condition: :wear, notes: "" })
+  case.move_out[0].condition = :separate
+
+  // The repair is a deduction, and the replacement is waived.
+  case.bills[0].work = each(:repair, :replacement)
+  expect words(case).contains(
+    " Move-in: good Move-in: damage: Stain Move-in: ordinary wear "
+      + "Move-out: new, separate damage (finding F1): Burned "
+  )
+}
+
+test "wear with no invoice is listed as not charged" {
+  var case = burned_carpet()
+  case.bills = []
+  case.move_out[0].condition = :wear
+  expect words(case).contains(
+    "NOT CHARGED - Hall carpet Move-in: good Move-out: ordinary wear (finding F1): Burned "
+      + "Reason: Ordinary wear is never charged. SUMMARY"
   )
 }
 
