@@ -60,6 +60,30 @@ fn load_records(options: Options) -> Records {
 }
 
 fn run(options: Options) -> Exit {
+  // The tenant gets the statement for the records that were read, and nothing else.
+  claim if succeeds {
+    any load_records(_) returned case {
+      any settlement.settle(settled_case) returned settled {
+        settled_case == case and io.printed() == statement.text(case, settled).bytes
+      }
+    }
+  }
+
+  // The run counts as complete only if nothing is flagged. Otherwise the manager gets the flags.
+  claim if succeeds {
+    last settlement.settle(_) returned settled
+      and result == if settled.flags.is_empty() { Exit.complete } else { Exit.flagged }
+  }
+
+  claim if succeeds and result is :flagged {
+    last settlement.settle(_) returned settled
+      and last io.print_error(message) returned _
+      and message.contains(review.text(settled.flags).trim_end())
+  }
+
+  // A mistake in the input prints no statement.
+  claim if fails Failure { exit: :bad_input, .. } { io.write_stdout never called }
+
   case = load_records(options)
   settled = settlement.settle(case) catch settlement.TotalTooLarge(_) {
     fail Failure { exit: :bad_input, message: "the deductions are too large to add up" }

@@ -6,15 +6,22 @@ import ./money { dollars }
 import ./records { Bill }
 
 pub fn text(flags: [Flag]) -> Text {
+  // Every flag is listed, with its own advice beneath it.
+  claim every flag in flags { result.contains(entry(flag)) }
+
   count = flags.size.with_noun("item is", "items are")
   var report = "FOR THE MANAGER: {count} left out of the statement and its total.\n"
-  for flag in flags {
-    report += "\n"
-      + layout.paragraph("!  ", subject(flag))
-      + layout.paragraph("   ", advice(flag.gap))
+  for at, flag in flags {
+    invariant every earlier in flags[..at] { report.contains(entry(earlier)) }
+
+    report += entry(flag)
   }
 
   report
+}
+
+fn entry(flag: Flag) -> Text {
+  "\n" + layout.paragraph("!  ", subject(flag)) + layout.paragraph("   ", advice(flag.gap))
 }
 
 fn subject(flag: Flag) -> Text {
