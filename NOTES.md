@@ -31,4 +31,5 @@
   come in any order, and extra columns and empty rows are ignored.
 - A repeated finding id, installed item or lifespan kind is a mistake in the input. So is a negative
   amount, so enter an invoice line net of any credit.
+- A name that has only invisible characters is blank.
 - Amounts are in dollars. No interest is added to the deposit, and there's no place for unpaid rent.

@@ -45,6 +45,29 @@ test "once the evidence is supplied, the deductions count and nothing is flagged
   })
 }
 
+// These are a zero-width space, a soft hyphen, a direction mark and a control character.
+fn invisible_character() -> Text { each("\u{200b}", "\u{ad}", "\u{200e}", "\u{7f}") }
+
+test "an invisible character doesn't hide damage that was recorded at move-in" with scenarios {
+  row = "Bedroom door{invisible_character()},damage,Hole\n"
+  with_example(() => {
+    write_file("unit/move-in.csv", example_text("move-in.csv") + row)
+    expect run_command("unit").stdout.ends_with(" $1,175.16\n")  // The door's $145 isn't charged.
+  })
+}
+
+test "an invisible character doesn't make a second invoice line, or a vendor" with scenarios {
+  mark = invisible_character()
+  with_example(() => {
+    repeated = "88{mark},1,Ortiz Repairs,2027-01-05,F3,repair,145.00,\n"
+    no_vendor = "G-1,1,{mark},2027-01-05,F6,repair,60.00,\n"
+    write_file("unit/invoices.csv", example_text("invoices.csv") + repeated + no_vendor)
+    ran = run_command("unit")
+    expect ran.stdout.ends_with(" $1,175.16\n")
+    expect ran.stderr.count("entered more than once") == 2 and ran.stderr.contains("has no vendor")
+  })
+}
+
 test "--lifespans replaces the folder's table" with scenarios {
   with_example(() => {
     write_file("unit/lifespans.csv", "unreadable")

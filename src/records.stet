@@ -8,7 +8,19 @@ import ./money { Amount }
 pub type Name { pub readonly text: Text, pub readonly key: Text }
 
 pub fn Name.new(text: Str) -> Name {
-  Name { text, key: unicode.name_key(unicode.words(text).join(" ")) }
+  Name { text, key: unicode.name_key(unicode.words(as_seen(text)).join(" ")) }
+}
+
+// Takes out the differences that a person can't see in a spreadsheet, which come from pasting and
+// from autocorrect. U+FFFD is what the reader puts in place of a control character.
+fn as_seen(text: Str) -> Text {
+  var seen = ""
+  for char in text.chars {
+    if unicode.is_default_ignorable(char) or char == '\u{fffd}' { continue }
+    seen.push_char(if char is '\u{2018}' | '\u{2019}' { '\'' } else { char })
+  }
+
+  seen
 }
 
 pub data Tenancy { tenant: Text, address: Text, moved_in: Date, moved_out: Date, deposit: Amount }
@@ -65,4 +77,9 @@ test "names match whatever their case and spacing" {
   expect Name(each("Hall Carpet", " hall  carpet ", "HALL\u{a0}CARPET")).key == "hall carpet"
   expect Name("Cafe\u{301} door").key == Name("CAF\u{c9} DOOR").key
   expect Name("Bedroom 1").key != Name("Bedroom 2").key
+}
+
+test "names match whatever their apostrophes and invisible characters" {
+  typed = each("Kid\u{2019}s door", "Kid\u{2018}s door", "\u{feff}Kid's \u{200b} do\u{ad}or")
+  expect Name(typed).key == "kid's door" and Name(typed).text == typed
 }

@@ -65,8 +65,8 @@ pub fn Row.required<T: Owned>(self, column: Str, expected: Str, parse: fn(Str) -
 pub fn Row.blank(self, column: Str) -> Mistake { @mistake("{column} can't be blank") }
 
 pub fn Row.optional_name(self, column: Str) -> Name? {
-  cell = @text(column)
-  if cell.is_empty() { none } else { Name(cell) }
+  name = Name(@text(column))
+  if name.key.is_empty() { none } else { name }
 }
 
 pub fn Row.name(self, column: Str) -> Name { @optional_name(column) else fail @blank(column) }
