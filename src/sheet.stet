@@ -19,26 +19,43 @@ pub fn rows(text: Str, columns: [Str]) -> List<Row> {
 }
 
 fn read_rows(text: Str, columns: [Str]) -> List<Row> {
-  var reader = csv.named_reader(text, ',')
-  reader.rename_columns(name => tidy(name).lower_ascii())
-  for column in columns {
-    if not reader.names.any(name => name == column) {
-      fail Mistake { line: 1, message: "the header has no column named \"{column}\"" }
-    }
-  }
+  var reader = csv.reader(text, ',')
+  header = (next_cells(edit reader) else []).map(name => name.lower_ascii())
+  positions = columns.map(column => position_of(column, header, reader.line))
 
   var found = List<Row>()
-  while reader.next() {
-    if reader.row.all(cell => tidy(cell).is_empty()) { continue }
-    var cells = Map<Text, Text>()
-    for column in columns {
-      cells[column] = tidy(reader.get(column) else panic("the header has every column"))
+  while next_cells(edit reader) is some(row) {
+    // An unquoted comma would move every later cell, and cut an amount short.
+    if row.size != header.size {
+      message = "a row has a different number of cells than the header"
+      fail Mistake { line: reader.line, message }
     }
 
+    var cells = Map<Text, Text>()
+    for index, column in columns { cells[column] = row[positions[index]] }
     found.push(Row { line: reader.line, cells })
   }
 
   found
+}
+
+// Returns the next row that has anything in it.
+fn next_cells(edit reader: csv.Reader) -> List<Text>? {
+  while reader.next() {
+    cells = reader.row.map(cell => tidy(cell))
+    if cells.any(cell => not cell.is_empty()) { return cells }
+  }
+
+  none
+}
+
+fn position_of(column: Str, header: [Text], line: Int) -> Size {
+  if header.count(name => name == column) > 1 {
+    fail Mistake { line, message: "the header has two columns named \"{column}\"" }
+  }
+
+  header.find_where(name => name == column)
+    else fail Mistake { line, message: "the header has no column named \"{column}\"" }
 }
 
 // Puts a cell on one line, so that it can't pass for a line of the statement or steer a terminal.

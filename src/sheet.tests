@@ -6,6 +6,32 @@ test "a spreadsheet's export is read as it comes" {
     == "2|Rug|Big stain 5|Door|"
 }
 
+fn items(text: Str) -> Text {
+  rows(text, ["item"]).map(row => "{row.line}|{row.text("item")}").join(" ")
+}
+
+test "extra columns are ignored even if they share a name, but one that's read can't" {
+  expect items(each("Photo,item,Photo\na,Rug,b\n", " ,item, \na,Rug,b\n")) == "2|Rug"
+  expect items("item,Item\nRug,Door\n") fails Mistake { line: 1, .. }
+}
+
+test "an empty row is ignored whatever its length, even above the header" {
+  empty = each("", " ", ",", ",,,,")
+  expect items("{empty}\nitem,notes\n{empty}\nRug,\n{empty}\n") == "4|Rug"
+  expect items("{empty}\nnotes\n") fails Mistake { line: 2, .. }
+}
+
+test "any other row has a cell for each column" {
+  expect items("item,notes\n{each("Rug", "Rug,a,", "Rug,a,b")}\n") fails Mistake {
+    line: 2,
+    message: "a row has a different number of cells than the header",
+  }
+}
+
+test "a row's line counts the line breaks in earlier cells" {
+  expect items("item,notes\nRug,\"a\nb\"\nDoor,\n") == "2|Rug 4|Door"
+}
+
 test "a cell can't add a line or a terminal escape" {
   found = rows("notes\n\"a\nREFUND DUE\t\u{1b}[2J\"\n", ["notes"])
   expect found[0].text("notes") == "a REFUND DUE \u{fffd}[2J"
