@@ -1,159 +1,116 @@
 // Compares the whole command with a plain model that's written from README.md. The model calls none
-// of the program's code: it writes the six files, and reads the figures that are printed.
-import random
-import server/scenarios { run_command, write_file }
+// of the program's code, or its calendar: it reads what's printed for the files of a made-up world.
+import server/scenarios { run_command }
 import ./main
+import ./worlds { Found, Line, World, plain, some_worlds, write_world }
 
-// There are few of each, so that rows often refer to the same thing.
-const items: List<Text> = ["Rug", "Wall", "Door"]
-const move_in_words: List<Text> = ["good", "good", "wear", "damage"]
-
-const move_out_words: List<Text> = [
-  "good", "wear", "damage", "damage", "damage", "worse", "separate",
-]
-
-// Each is worked out by hand, for a life of two years and a move-out on 2026-12-31.
-data Age { installed: Text, days_left: Int?, days: Int = 730 }
-
-const ages: List<Age> = [
-  Age { installed: "2024-01-01", days_left: 0, days: 731 },
-  Age { installed: "2024-12-31", days_left: 0 },
-  Age { installed: "2025-01-01", days_left: 1 },
-  Age { installed: "2026-07-01", days_left: 548, days: 731 },
-  Age { installed: "2026-12-30", days_left: 730, days: 731 },
-  Age { installed: "2027-01-04", days_left: none },
-  Age { installed: "", days_left: none },
-]
-
-data Seen { item: Text, condition: Text }
-data Line { invoice: Text, finding: Int, is_replacement: Bool, cents: Int }
-
-data World {
-  deposit: Int,
-  move_in: List<Seen>,
-  move_out: List<Seen>,  // A finding's id is its position.
-  lines: List<Line>,
-  ages: Map<Text, Age>,
+fn month_length(year: Int, month: Int) -> Int {
+  is_leap = year % 4 == 0 and (year % 100 != 0 or year % 400 == 0)
+  [31, if is_leap { 29 } else { 28 }, 31, 30, 31, 30, 31, 31, 30, 31, 30, 31][month - 1]
 }
 
-fn pick<T: Copy + Owned>(edit rng: random.Rng, choices: [T]) -> T {
-  choices[rng.below(choices.size)]
+fn date_parts(date: Str) -> (Int, Int, Int) {
+  parts = date.split('-').map(part => part.to_int() else panic("a world's dates are valid"))
+  (parts[0], parts[1], parts[2])
 }
 
-fn some_world(edit rng: random.Rng) -> World {
-  var world = World {
-    deposit: rng.below(60_000),
-    move_in: [],
-    move_out: [],
-    lines: [],
-    ages: Map(),
-  }
-
-  for _ in 0..rng.below(7) {
-    world.move_in.push(Seen {
-      item: pick(edit rng, items),
-      condition: pick(edit rng, move_in_words),
-    })
-  }
-
-  for _ in 0..rng.below(6) {
-    world.move_out.push(Seen {
-      item: pick(edit rng, items),
-      condition: pick(edit rng, move_out_words),
-    })
-  }
-
-  for _ in 0..rng.below(8) {
-    world.lines.push(Line {
-      invoice: if rng.below(8) == 0 { "" } else { "N{rng.below(20)}" },
-      finding: rng.below(world.move_out.size + 1),
-      is_replacement: rng.below(2) == 0,
-      cents: rng.below(150_000),
-    })
-  }
-
-  for item in items { world.ages[item] = pick(edit rng, ages) }
-  world
+fn day_number(date: Str) -> Int {
+  (year, month, day) = date_parts(date)
+  var days = day
+  for earlier in 2000..year { days += 337 + month_length(earlier, 2) }
+  for earlier in 1..month { days += month_length(year, earlier) }
+  days
 }
 
-fn plain(cents: Int) -> Text { "{cents / 100}.{(cents % 100).zero_pad(2)}" }
+data Age { installed: Text, months: Int, ends: Text, days: Int, days_left: Int }
 
-fn write_sheet(name: Str, header: Str, rows: [Text]) {
-  write_file("unit/{name}", header + "\n" + rows.join("\n"))
+fn age_at(moved_out: Str, installed: Str, months: Int) -> Age? {
+  (year, month, day) = date_parts(installed)
+  end_year = year + (month - 1 + months) / 12
+  end_month = (month - 1 + months) % 12 + 1
+  if end_year > 9999 { return none }
+
+  end_day = min(day, month_length(end_year, end_month))
+  ends = "{end_year}-{end_month.zero_pad(2)}-{end_day.zero_pad(2)}"
+  days = day_number(ends) - day_number(installed)
+  Age { installed, months, ends, days, days_left: max(day_number(ends) - day_number(moved_out), 0) }
 }
 
-fn write_world(world: World) {
-  write_sheet("tenancy.csv", "tenant,address,moved_in,moved_out,deposit", [
-    "Ann,Elm St,2024-01-01,2026-12-31,{plain(world.deposit)}",
-  ])
-  write_sheet(
-    "move-in.csv",
-    "item,condition,notes",
-    world.move_in.map(seen => "{seen.item.upper_ascii()},{seen.condition},"),
-  )
-  write_sheet(
-    "move-out.csv",
-    "finding,item,condition,notes",
-    List.filled_by(
-      world.move_out.size,
-      id => "F{id},{world.move_out[id].item},{world.move_out[id].condition},",
-    ),
-  )
-  write_sheet(
-    "invoices.csv",
-    "invoice,line,vendor,date,finding,work,amount,description",
-    world.lines.map(line => {
-      work = if line.is_replacement { "replacement" } else { "repair" }
-      "{line.invoice},1,Ace,2027-01-04,F{line.finding},{work},{plain(line.cents)},"
-    }),
-  )
-  write_sheet(
-    "installed.csv",
-    "item,kind,installed",
-    world.ages.map((item, age) => "{item},any,{age.installed}"),
-  )
-  write_sheet("lifespans.csv", "kind,life", ["any,2 years"])
+fn two_year_life(installed: Str) -> (Int, Int)? {
+  age_at("2026-12-31", installed, 24).map(age => (age.days_left, age.days))
 }
 
-type Verdict = pay(Int) | free | flag
+// Each is worked out by hand, to check the model's own calendar.
+test two_year_life {
+  "2024-01-01" => (0, 731)
+  "2024-12-31" => (0, 730)
+  "2025-01-01" => (1, 730)
+  "2026-07-01" => (548, 731)
+  "2026-12-30" => (730, 731)
+}
 
-fn verdict(world: World, found: Seen, billed: Line?) -> Verdict {
-  if found.condition == "good" or found.condition == "wear" { return :free }
+type Verdict = pay(cents: Int, age: Age?) | free | flag
 
-  before = world.move_in.filter(seen => seen.item == found.item)
+fn is_same(a: Str, b: Str) -> Bool { a.lower_ascii() == b.lower_ascii() }
+
+fn verdict(world: World, found: Found, billed: Line?) -> Verdict {
+  if found.condition == "good" { return :free }
+  if found.condition == "wear" { return :free }
+
+  before = world.move_in.filter(seen => is_same(seen.item, found.item))
   if before.is_empty() { return :flag }
   if before.any(seen => seen.condition == "damage") {
-    if found.condition != "separate" or billed?.is_replacement == true { return :free }
+    if found.condition == "damage" { return :free }
+    if found.condition == "worse" { return :free }
+    if billed is some(line) and line.work == "replacement" { return :free }
   } else if found.condition == "worse" {
     return :flag
   }
 
   line = billed else return :flag
-  if line.invoice == "" or world.lines.count(other => other.invoice == line.invoice) > 1 {
-    return :flag
-  }
+  if line.invoice == "" { return :flag }
+  if line.vendor == "" { return :flag }
+  if line.date == "" { return :flag }
+  cents = line.cents else return :flag
+  if line.date < world.moved_in { return :flag }
 
-  if not line.is_replacement { return :pay(line.cents) }
+  copies = world.lines.count(
+    other => is_same(other.vendor, line.vendor)
+      and is_same(other.invoice, line.invoice)
+      and (other.number else 1) == (line.number else 1)
+  )
+  if copies > 1 { return :flag }
 
-  age = world.ages.get(found.item) else panic("every item has an age")
-  days_left = age.days_left else return :flag
-  :pay(line.cents * days_left / age.days)
+  if line.work == "repair" { :pay(cents, none) } else { prorated(world, found.item, cents) }
 }
 
-fn verdicts(world: World) -> List<Verdict> {
-  var all = List<Verdict>()
+fn prorated(world: World, item: Str, cents: Int) -> Verdict {
+  installed = world.installed.first_where(each => is_same(each.item, item) and each.date != "")
+    else return :flag
+  if installed.date >= world.moved_out { return :flag }
+  if installed.kind == "" { return :flag }
+
+  span = world.spans.first_where(each => is_same(each.kind, installed.kind)) else return :flag
+  age = age_at(world.moved_out, installed.date, span.months) else return :flag
+  :pay(cents * age.days_left / age.days, age)
+}
+
+data Ruling { found: Found?, line: Line?, verdict: Verdict }
+
+// There's one for each invoice line, and then one for each finding that no line cites.
+fn rulings(world: World) -> List<Ruling> {
+  var all = List<Ruling>()
   for line in world.lines {
-    all.push(
-      if world.move_out.get(line.finding) is some(found) {
-        verdict(world, found, line)
-      } else {
-        :flag
-      }
-    )
+    if world.move_out.first_where(each => is_same(each.id, line.finding)) is some(found) {
+      all.push(Ruling { found, line, verdict: verdict(world, found, line) })
+    } else {
+      all.push(Ruling { found: none, line, verdict: :flag })
+    }
   }
 
-  for id, found in world.move_out {
-    if not world.lines.any(line => line.finding == id) { all.push(verdict(world, found, none)) }
+  for found in world.move_out {
+    if world.lines.any(line => is_same(line.finding, found.id)) { continue }
+    all.push(Ruling { found, line: none, verdict: verdict(world, found, none) })
   }
 
   all
@@ -165,9 +122,9 @@ fn figures(text: Str) -> List<Text> {
 }
 
 fn check(world: World) {
-  expected = verdicts(world)
-  payments = expected.filter_map(each => if each is :pay(cents) { cents } else { none })
-  flags = expected.count(each => each is :flag)
+  expected = rulings(world)
+  payments = expected.filter_map(each => if each.verdict is :pay(cents, _) { cents } else { none })
+  flags = expected.count(each => each.verdict is :flag)
   total = payments.sum()
 
   write_world(world)
@@ -184,9 +141,7 @@ fn check(world: World) {
 }
 
 test "the printed figures and flags agree with a plain model" (seed: Int) with scenarios {
-  var rng = random.new(seed)
-  worlds = List.filled_by(5, _ => some_world(edit rng))
   scenarios.run(main.main, autostart: false, () => {
-    for world in worlds { check(world) }
+    for world in some_worlds(seed, 5) { check(world) }
   })
 }

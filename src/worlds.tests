@@ -1,0 +1,179 @@
+// Makes up tenancies for the model, and writes their six files. It calls none of the program's
+// code.
+import random
+import server/scenarios { write_file }
+
+// A cell that's blank in the files is "" or none here.
+pub data Seen { item: Text, condition: Text, notes: Text }
+pub data Found { id: Text, item: Text, condition: Text, notes: Text }
+pub data Installed { item: Text, kind: Text, date: Text }
+pub data Span { kind: Text, text: Text, months: Int }
+
+pub data Line {
+  row: Int,
+  invoice: Text,
+  number: Int?,
+  vendor: Text,
+  date: Text,
+  finding: Text,
+  work: Text,
+  cents: Int?,
+  description: Text,
+}
+
+pub data World {
+  moved_in: Text,
+  moved_out: Text,
+  deposit: Int,
+  move_in: List<Seen>,
+  move_out: List<Found>,
+  lines: List<Line>,
+  installed: List<Installed>,
+  spans: List<Span>,
+}
+
+// There are few of each, so that rows often refer to the same thing.
+const items: List<Text> = ["Rug", "Wall", "Back door"]
+const kinds: List<Text> = ["Floor", "Paint", "Wood"]
+const vendors: List<Text> = ["Ace", "Bolt, Inc."]
+const move_in_words: List<Text> = ["good", "good", "wear", "damage"]
+
+const move_out_words: List<Text> = [
+  "good", "wear", "damage", "damage", "damage", "worse", "separate", "separate",
+]
+
+// These fall on and beside the tenancy's dates, or begin lives that end there or in a short month.
+const move_in_dates: List<Text> = ["2024-01-01", "2024-01-02"]
+const move_out_dates: List<Text> = ["2026-12-31", "2026-12-31", "2026-02-27"]
+
+const invoice_dates: List<Text> = [
+  "2024-01-01", "2024-01-02", "2026-12-31", "2027-01-04", "2027-01-05", "2031-06-30",
+]
+
+const installation_dates: List<Text> = [
+  "2024-01-01", "2024-02-29", "2024-08-31", "2024-12-31", "2025-01-01", "2026-02-27", "2026-07-01",
+  "2026-12-30", "2026-12-31", "2027-01-04",
+]
+
+const lifespans: List<(Text, Int)> = [
+  ("1 month", 1),
+  ("18 months", 18),
+  ("12 months", 12),
+  ("2 years", 24),
+  ("2 years", 24),
+  ("8 years", 96),
+  ("100 years", 1200),
+  ("8000 years", 96_000),
+]
+
+type Dice { rng: random.Rng }
+
+fn Dice.below(edit self, count: Int) -> Int { @rng.below(count) }
+fn Dice.pick<T: Copy + Owned>(edit self, choices: [T]) -> T { choices[@below(choices.size)] }
+fn Dice.is_missing(edit self) -> Bool { @below(12) == 0 }
+
+fn Dice.or_blank(edit self, cell: Str) -> Text {
+  if @is_missing() { "" } else { cell }
+}
+
+fn Dice.respell(edit self, name: Str) -> Text {
+  @pick(["{name}", name.lower_ascii(), name.upper_ascii()])
+}
+
+fn Dice.name(edit self, names: [Text]) -> Text { @respell(@pick(names)) }
+
+// Each row has notes of its own, so that it shows which row is quoted.
+fn Dice.notes(edit self, notes: Str) -> Text {
+  if @below(3) == 0 { "" } else { notes }
+}
+
+fn Dice.line(edit self, row: Int, findings: Int) -> Line {
+  finding = if findings == 0 or @is_missing() { findings } else { @below(findings) }
+  cents = @pick([0, 1, @below(1000), @below(150_000), @below(150_000), @below(1_000_000_000)])
+  Line {
+    row,
+    invoice: @or_blank(@respell("N{@below(4)}")),
+    number: @pick<Int?>([none, 1, 2, 3]),
+    vendor: @or_blank(@name(vendors)),
+    date: @or_blank(@pick(invoice_dates)),
+    finding: @or_blank(@respell("F{finding}")),
+    work: if @below(3) == 0 { "repair" } else { "replacement" },
+    cents: if @is_missing() { none } else { cents },
+    description: @notes("Job {row}"),
+  }
+}
+
+pub fn some_worlds(seed: Int, count: Size) -> List<World> {
+  var dice = Dice { rng: random.new(seed) }
+  List.filled_by(count, _ => dice.world())
+}
+
+fn Dice.world(edit self) -> World {
+  findings = @below(6)
+  World {
+    moved_in: @pick(move_in_dates),
+    moved_out: @pick(move_out_dates),
+    deposit: @pick([0, @below(60_000), @below(300_000)]),
+    move_in: List.filled_by(@below(9), at => Seen {
+      item: @name(items),
+      condition: @pick(move_in_words),
+      notes: @notes("Seen {at}"),
+    }),
+    move_out: List.filled_by(findings, at => Found {
+      id: "F{at}",
+      item: @name(items),
+      condition: @pick(move_out_words),
+      notes: @notes("Found {at}"),
+    }),
+    lines: List.filled_by(@below(9), at => @line(at + 2, findings)),
+    installed: items.filter(_ => not @is_missing()).map(item => Installed {
+      item: @respell(item),
+      kind: @or_blank(@name(kinds)),
+      date: @or_blank(@pick(installation_dates)),
+    }),
+    spans: kinds.filter(_ => not @is_missing()).map(kind => {
+      (text, months) = @pick(lifespans)
+      Span { kind: @respell(kind), text, months }
+    }),
+  }
+}
+
+pub fn plain(cents: Int) -> Text { "{cents / 100}.{(cents % 100).zero_pad(2)}" }
+
+fn write_sheet(name: Str, header: Str, rows: [Text]) {
+  write_file("unit/{name}", header + "\n" + rows.join("\n"))
+}
+
+fn invoice_row(line: Line) -> Text {
+  number = line.number.map(number => "{number}") else ""
+  amount = line.cents.map(cents => plain(cents)) else ""
+  "{line.invoice},{number},\"{line.vendor}\",{line.date},{line.finding},{line.work},{amount},"
+    + line.description
+}
+
+pub fn write_world(world: World) {
+  write_sheet("tenancy.csv", "tenant,address,moved_in,moved_out,deposit", [
+    "Ann,Elm St,{world.moved_in},{world.moved_out},{plain(world.deposit)}",
+  ])
+  write_sheet(
+    "move-in.csv",
+    "item,condition,notes",
+    world.move_in.map(seen => "{seen.item},{seen.condition},{seen.notes}"),
+  )
+  write_sheet(
+    "move-out.csv",
+    "finding,item,condition,notes",
+    world.move_out.map(found => "{found.id},{found.item},{found.condition},{found.notes}"),
+  )
+  write_sheet(
+    "invoices.csv",
+    "invoice,line,vendor,date,finding,work,amount,description",
+    world.lines.map(line => invoice_row(line)),
+  )
+  write_sheet(
+    "installed.csv",
+    "item,kind,installed",
+    world.installed.map(each => "{each.item},{each.kind},{each.date}"),
+  )
+  write_sheet("lifespans.csv", "kind,life", world.spans.map(span => "{span.kind},{span.text}"))
+}
