@@ -49,49 +49,88 @@ test two_year_life {
   "2026-12-30" => (730, 731)
 }
 
-type Verdict = pay(cents: Int, age: Age?) | free | flag
+// A waiver and a flag hold the words that explain them.
+type Verdict = pay(cents: Int, age: Age?) | free(Text) | flag(Text)
+
+const no_damage = "The move-out inspection found no damage."
+const old_damage = "Damage that was recorded at move-in"
+
+const no_invoice =
+  "There's no invoice for it. It needs a row in invoices.csv with an invoice number."
 
 fn is_same(a: Str, b: Str) -> Bool { a.lower_ascii() == b.lower_ascii() }
 
 fn verdict(world: World, found: Found, billed: Line?) -> Verdict {
-  if found.condition == "good" { return :free }
-  if found.condition == "wear" { return :free }
+  if found.condition == "good" { return :free(no_damage) }
+  if found.condition == "wear" { return :free("Ordinary wear is never charged.") }
 
   before = world.move_in.filter(seen => is_same(seen.item, found.item))
-  if before.is_empty() { return :flag }
-  if before.any(seen => seen.condition == "damage") {
-    if found.condition == "damage" { return :free }
-    if found.condition == "worse" { return :free }
-    if billed is some(line) and line.work == "replacement" { return :free }
-  } else if found.condition == "worse" {
-    return :flag
+  if before.is_empty() {
+    return :flag(
+      "The item isn't in move-in.csv, so nothing shows that the damage is new. "
+        + "Check how its name is spelled there."
+    )
   }
 
-  line = billed else return :flag
-  if line.invoice == "" { return :flag }
-  if line.vendor == "" { return :flag }
-  if line.date == "" { return :flag }
-  cents = line.cents else return :flag
-  if line.date < world.moved_in { return :flag }
+  if before.any(seen => seen.condition == "damage") {
+    if found.condition == "damage" { return :free("{old_damage} is never charged.") }
+    if found.condition == "worse" {
+      return :free("{old_damage} isn't charged, even if it got worse.")
+    }
+
+    if billed is some(line) and line.work == "replacement" {
+      return :free("The replacement also mends damage that was recorded at move-in.")
+    }
+  } else if found.condition == "worse" {
+    return :flag(
+      "It's marked as worse, but move-in.csv has no damage for the item. "
+        + "Check both inspections."
+    )
+  }
+
+  line = billed else return :flag(no_invoice)
+  if line.invoice == "" { return :flag(no_invoice) }
+  if line.vendor == "" { return :flag("The invoice has no vendor.") }
+  if line.date == "" { return :flag("The invoice has no date.") }
+  cents = line.cents else return :flag("The invoice has no amount.")
+  if line.date < world.moved_in {
+    return :flag("The invoice is dated before the tenant moved in.")
+  }
 
   copies = world.lines.count(
     other => is_same(other.vendor, line.vendor)
       and is_same(other.invoice, line.invoice)
       and (other.number else 1) == (line.number else 1)
   )
-  if copies > 1 { return :flag }
+  if copies > 1 {
+    return :flag(
+      "This invoice line is entered more than once. "
+        + "Remove the copies, or if they're different lines, give each its own line number."
+    )
+  }
 
   if line.work == "repair" { :pay(cents, none) } else { prorated(world, found.item, cents) }
 }
 
 fn prorated(world: World, item: Str, cents: Int) -> Verdict {
   installed = world.installed.first_where(each => is_same(each.item, item) and each.date != "")
-    else return :flag
-  if installed.date >= world.moved_out { return :flag }
-  if installed.kind == "" { return :flag }
+    else return :flag("The replaced item's age is unknown. Give its date in installed.csv.")
+  if installed.date >= world.moved_out {
+    return :flag(
+      "The date in installed.csv isn't before move-out. "
+        + "It has to be the old item's date, and not the new one's."
+    )
+  }
 
-  span = world.spans.first_where(each => is_same(each.kind, installed.kind)) else return :flag
-  age = age_at(world.moved_out, installed.date, span.months) else return :flag
+  if installed.kind == "" {
+    return :flag("The item has no kind in installed.csv, so its expected life is unknown.")
+  }
+
+  span = world.spans.first_where(each => is_same(each.kind, installed.kind))
+    else return :flag("The table of lifespans has no row for \"{installed.kind}\".")
+  age = age_at(world.moved_out, installed.date, span.months) else return :flag(
+    "The item's expected life would end after the year 9999. " + "Check its date and its lifespan."
+  )
   :pay(cents * age.days_left / age.days, age)
 }
 
@@ -104,7 +143,8 @@ fn rulings(world: World) -> List<Ruling> {
     if world.move_out.first_where(each => is_same(each.id, line.finding)) is some(found) {
       all.push(Ruling { found, line, verdict: verdict(world, found, line) })
     } else {
-      all.push(Ruling { found: none, line, verdict: :flag })
+      uncited: Verdict = :flag("It doesn't cite any finding that's in move-out.csv.")
+      all.push(Ruling { found: none, line, verdict: uncited })
     }
   }
 
@@ -116,6 +156,114 @@ fn rulings(world: World) -> List<Ruling> {
   all
 }
 
+fn dollars(cents: Int) -> Text { "${(cents / 100).with_commas()}.{(cents % 100).zero_pad(2)}" }
+
+fn noted(notes: Str) -> Text {
+  if notes == "" { "" } else { ": {notes}" }
+}
+
+table label(condition: Str) -> Str {
+  "wear"     => "ordinary wear"
+  "worse"    => "old damage, now worse"
+  "separate" => "new, separate damage"
+  "damage"   => "damage"
+  else       => "good"
+}
+
+fn inspections(world: World, found: Found) -> Text {
+  before = world.move_in.filter(seen => is_same(seen.item, found.item))
+  before.map(seen => "Move-in: {label(seen.condition)}{noted(seen.notes)} ").join("")
+    + "Move-out: {label(found.condition)} (finding {found.id}){noted(found.notes)} "
+}
+
+fn invoice_and_arithmetic(line: Line, cents: Int, known_age: Age?) -> Text {
+  cost = dollars(line.cents else panic("a line that's paid has an amount"))
+  invoice = "Invoice: {line.vendor} invoice {line.invoice}, line {line.number else 1}, "
+    + "dated {line.date}, for {cost}{noted(line.description)}"
+  age = known_age else return "{invoice} Charge: The cost of the repair = {dollars(cents)} "
+
+  (count, unit) = if age.months % 12 == 0 {
+    (age.months / 12, "year")
+  } else {
+    (age.months, "month")
+  }
+
+  span = if count == 1 { "1 {unit}" } else { "{count.with_commas()} {unit}s" }
+  (days_left, days) = (age.days_left.with_commas(), age.days.with_commas())
+  share = if age.days_left == 0 {
+    "It had no life left at move-out, so you pay nothing."
+  } else {
+    "At move-out it had {days_left} of its {days} days left. "
+      + "You pay that share, rounded down to the cent."
+  }
+
+  "{invoice} Life: The old one was installed on {age.installed} and expected to last {span}, "
+    + "until {age.ends}. {share} Charge: {cost} x {days_left} / {days} days = {dollars(cents)} "
+}
+
+fn not_charged(world: World, ruling: Ruling) -> Text {
+  (some(found), :free(reason)) = (ruling.found, ruling.verdict) else return ""
+  if found.condition == "good" and ruling.line is none { return "" }
+
+  work = if ruling.line is some(line) and line.cents is some(cents) {
+    "Work: {line.work} for {dollars(cents)}{noted(line.description)} "
+  } else {
+    ""
+  }
+
+  "- {found.item} {inspections(world, found)}{work}Reason: {reason} "
+}
+
+fn statement(world: World) -> Text {
+  var titles = List<Text>(), deductions = "", total = 0
+  for ruling in rulings(world) {
+    Ruling { found: some(found), line: some(line), verdict: :pay(cents, age) } =
+      ruling else continue
+    title = "{titles.size + 1}. {found.item}, {line.work} {dollars(cents)} "
+    deductions += title + inspections(world, found) + invoice_and_arithmetic(line, cents, age)
+    titles.push(title)
+    total += cents
+  }
+
+  waivers = rulings(world).map(ruling => not_charged(world, ruling)).join("")
+  "SECURITY DEPOSIT STATEMENT Tenant: Ann Address: Elm St "
+    + "Tenancy: {world.moved_in} to {world.moved_out} "
+    + (if titles.is_empty() { "DEDUCTIONS None. " } else { "DEDUCTIONS {deductions}" })
+    + (if waivers == "" { "" } else { "NOT CHARGED {waivers}" })
+    + "SUMMARY {titles.join("")}"
+    + "Total deductions {dollars(total)} Deposit held {dollars(world.deposit)} "
+    + if total > world.deposit {
+      "BALANCE OWED BY TENANT {dollars(total - world.deposit)}"
+    } else {
+      "REFUND DUE TO TENANT {dollars(world.deposit - total)}"
+    }
+}
+
+fn flag_entry(ruling: Ruling) -> Text? {
+  :flag(advice) = ruling.verdict else return none
+  var subjects = List<Text>()
+  if ruling.found is some(found) { subjects.push("{found.item}, finding {found.id}") }
+  if ruling.line is some(line) {
+    cost = line.cents.map(cents => " for {dollars(cents)}") else ""
+    subjects.push("{line.work}{cost} (invoices.csv:{line.row})")
+  }
+
+  "! {subjects.join("; ")} {advice}"
+}
+
+fn manager_report(world: World) -> Text {
+  entries = rulings(world).filter_map(ruling => flag_entry(ruling))
+  if entries.is_empty() { return "" }
+
+  count = if entries.size == 1 { "1 item is" } else { "{entries.size} items are" }
+  "FOR THE MANAGER: {count} left out of the statement and its total. {entries.join(" ")}"
+}
+
+// The text with its layout taken out.
+fn words(text: Str) -> Text {
+  text.words().filter(word => not word.starts_with("---")).join(" ")
+}
+
 // The amounts at the ends of the lines that have one, without their commas.
 fn figures(text: Str) -> List<Text> {
   text.lines().filter_map(line => line.cut_last('$').1.map(figure => figure.replace(",", "")))
@@ -124,11 +272,15 @@ fn figures(text: Str) -> List<Text> {
 fn check(world: World) {
   expected = rulings(world)
   payments = expected.filter_map(each => if each.verdict is :pay(cents, _) { cents } else { none })
-  flags = expected.count(each => each.verdict is :flag)
+  flags = expected.count(each => each.verdict is :flag(_))
   total = payments.sum()
 
   write_world(world)
   ran = run_command("unit")
+  expect words(ran.stdout) == statement(world)
+  expect words(ran.stderr) == manager_report(world)
+
+  // The figures and the flags also have to be on lines of their own.
   (body, some(summary)) = ran.stdout.cut_text("\nSUMMARY\n") else panic("it has a summary")
   arithmetic = body.lines().filter(line => line.starts_with("   Charge:")).join("\n")
   expect figures(arithmetic) == payments.map(cents => plain(cents))
@@ -140,8 +292,41 @@ fn check(world: World) {
   expect ran.exit_code == if flags > 0 { 1 } else { 0 }
 }
 
-test "the printed figures and flags agree with a plain model" (seed: Int) with scenarios {
+test "every word that's printed agrees with a plain model" (seed: Int) with scenarios {
   scenarios.run(main.main, autostart: false, () => {
     for world in some_worlds(seed, 5) { check(world) }
   })
+}
+
+// A comparison only counts if the worlds reach what it compares.
+test "the worlds reach every kind of deduction, reason and advice" {
+  printed = some_worlds(1, 200).map(world => statement(world) + manager_report(world)).join(" ")
+  for phrase in [
+    "cost of the repair",
+    "You pay that share",
+    "you pay nothing",
+    "REFUND",
+    "OWED",
+    "found no damage",
+    "Ordinary wear is",
+    "move-in is never",
+    "got worse",
+    "also mends",
+    "doesn't cite",
+    "isn't in move-in.csv",
+    "marked as worse",
+    "no invoice",
+    "no vendor",
+    "no date",
+    "no amount",
+    "dated before",
+    "more than once",
+    "age is unknown",
+    "isn't before move-out",
+    "no kind",
+    "no row for",
+    "year 9999",
+  ] {
+    expect printed.contains(phrase)
+  }
 }
