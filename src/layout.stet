@@ -41,6 +41,7 @@ test "figures line up, whatever the title's script or length" {
     and last.ends_with("  $5.00")
     and unicode.display_width(last) == 78
   expect lines.all(line => unicode.display_width(line) <= 78)
+  expect unicode.words(lines_text).join(" ") == "1. {title.trim()} $5.00"
 }
 
 test "a long field wraps beneath its own text" {

@@ -94,6 +94,17 @@ test "bad input prints no statement" with scenarios {
   })
 }
 
+test "a missing file isn't taken for an empty one" with scenarios {
+  missing = each("tenancy", "move-in", "move-out", "invoices", "installed", "lifespans")
+  scenarios.run(main, autostart: false, () => {
+    for (name, bytes) in example {
+      if name != "{missing}.csv" { write_file("unit/{name}", bytes) }
+    }
+
+    expect run_command("unit") == refusal("unit/{missing}.csv: no such file or folder")
+  })
+}
+
 test "a statement that can't be written is reported" with scenarios {
   with_example(() => {
     process = start_command("unit")

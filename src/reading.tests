@@ -52,6 +52,31 @@ test "missing evidence isn't a mistake in the file" {
     == [Installation { item: Name("Rug"), kind: none, date: none }]
 }
 
+test "a cell that can't be read is a mistake, and isn't taken for a blank one" {
+  row = each(
+    "1,0,Ace,2027-01-04,F1,repair,5,",
+    "1,-1,Ace,2027-01-04,F1,repair,5,",
+    "1,one,Ace,2027-01-04,F1,repair,5,",
+    "1,1,Ace,1/4/27,F1,repair,5,",
+    "1,1,Ace,2027-01-04,F1,repair,-5,",
+  )
+  expect bills("{bills_header}{row}\n") fails Mistake { line: 2, .. }
+  expect installations("item,kind,installed\nRug,carpet,2021\n") fails Mistake { line: 2, .. }
+  expect lifespans("kind,life\ncarpet,{each("", "8")}\n") fails Mistake { line: 2, .. }
+}
+
+test "a row has to say whom or what it's about" {
+  who = each(",1 Elm St", "Ann,")
+  expect tenancy("{tenancy_header}{who},2024-01-01,2026-12-31,0\n") fails Mistake { line: 2, .. }
+
+  // Damage that named no item would be lost, and the tenant could be charged for it.
+  expect move_in("item,condition,notes\nRug,good,\n,damage,Burn\n") fails Mistake { line: 3, .. }
+  expect move_out("finding,item,condition,notes\n{each(",Rug", "F1,")},damage,\n") fails Mistake {
+    line: 2,
+    ..,
+  }
+}
+
 test "a name that's looked up can't be on two rows" {
   expect move_out("finding,item,condition,notes\nF1,Rug,wear,\nf1,Rug,damage,\n") fails Mistake {
     line: 3,
