@@ -5,6 +5,13 @@
   damage is charged in full, however old the item is, and even if the item was then replaced too.
 - **May an item that was damaged at move-in be replaced at the tenant's cost,** if separate new damage
   ruined it? The replacement would mend the old damage too, so it isn't charged.
+- **Should damage at move-in that matches no move-out finding be flagged?** If an item has a `good`
+  row and a misspelled `damage` row, the old damage isn't found and the tenant is charged, against
+  rule 1. A flag would catch that, but would also fire whenever the move-out inspection leaves out
+  an item that was already damaged, so there's none.
+- **Should an installation date on or after the replacement's invoice date be flagged?** It's probably
+  the new item's date, and the tenant then pays for nearly all of it, against rule 3. Today it's
+  flagged only if it's on or after the day of move-out.
 
 ## Rules that must always hold
 1. I never pay for damage that was recorded when I moved in.
@@ -28,7 +35,8 @@
 - A life ends on the same day of the month as it began, or on the last day of a shorter month. One
   that would end after the year 9999 is flagged.
 - All six files have to be there, though any but tenancy.csv may have just its header. Columns may
-  come in any order, and extra columns and empty rows are ignored.
+  come in any order, and extra columns and empty rows are ignored. A column that's read can't be
+  there twice, and any other row has as many cells as the header.
 - A repeated finding id, installed item or lifespan kind is a mistake in the input. So is a negative
   amount, so enter an invoice line net of any credit.
 - A name that has only invisible characters is blank.

@@ -55,8 +55,25 @@ For any records, once they're read:
 - Each deduction has a complete invoice line and the finding which that line cites. It's never above
   the line's amount, and no line (the same vendor, number and line) is charged twice.
 - What the table calls charged is charged if it has its evidence, and is flagged if it doesn't.
+- Every other invoice line, and every finding with no invoice line, is waived or flagged, once. The
+  reason picked for a waiver is true of the inspections, and what a flag finds wrong really is.
 - The total is the sum of the deductions, and the refund or balance is its difference from the deposit.
+- The statement has an entry for every deduction, and for every waiver but that of a `good` item with
+  no invoice line. Each entry quotes all of its item's move-in rows. The statement gives the total,
+  and ends with the refund or balance.
+- A run that finishes has printed that statement and nothing else on standard output, and has
+  reported every flag. It counts as complete exactly when nothing is flagged. A mistake in the input
+  prints no statement.
 
-Reading the files, deciding that two spellings are the same name, and printing the statement and the
-flags are only tested. The tests include a comparison of the printed figures with a separate model,
-on generated tenancies. That the total fits in 64 bits of cents is checked on every run.
+## What's only tested
+- Reading the files, and deciding that two spellings are the same name. A misspelled name is another
+  item, so a misspelled `damage` row beside a `good` one goes unnoticed (see [NOTES.md](NOTES.md)).
+- The words and figures inside each entry, including each reason and each piece of advice, the
+  printing of amounts, and the layout. The proofs say that the entries are there, and not what they
+  say, what order they're in, or that nothing else is in the statement.
+- Which problem a flag names when there are several, and the number of each exit code.
+
+The tests compare every word of the statement and the flags with a separate model, which has its own
+calendar, on generated tenancies that reach every kind of deduction, reason and advice.
+
+That the total fits in 64 bits of cents is checked on every run.
