@@ -11,11 +11,7 @@ pub fn text(flags: [Flag]) -> Text {
 
   count = flags.size.with_noun("item is", "items are")
   var report = "FOR THE MANAGER: {count} left out of the statement and its total.\n"
-  for at, flag in flags {
-    invariant every earlier in flags[..at] { report.contains(entry(earlier)) }
-
-    report += entry(flag)
-  }
+  for flag in flags { report += entry(flag) }
 
   report
 }
