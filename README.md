@@ -62,8 +62,8 @@ For any records, once they're read:
   no invoice line. Each entry quotes all of its item's move-in rows. The statement gives the total,
   and ends with the refund or balance.
 - A run that finishes has printed that statement and nothing else on standard output, and has
-  reported every flag. It counts as complete exactly when nothing is flagged. A mistake in the input
-  prints no statement.
+  reported every flag. It counts as complete exactly when nothing is flagged. A run that refuses its
+  input prints no statement.
 
 ## What's only tested
 - Reading the files, and deciding that two spellings are the same name. A misspelled name is another

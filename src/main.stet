@@ -28,6 +28,10 @@ table Exit    | code: u8 {
   output_lost | 3
 }
 
+// Standard output is for the tenant. Only the statement goes there, and what cli prints for --help.
+claim never uses Console except [cli.read, cli.report, io.write_stdout]
+claim never uses io.write_stdout except [run]
+
 data Failure { exit: Exit, message: Text }
 
 fn load<T: Owned>(path: Path, parse: fn(Str) -> T fails sheet.Mistake) -> T {
