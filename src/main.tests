@@ -68,6 +68,21 @@ test "an invisible character doesn't make a second invoice line, or a vendor" wi
   })
 }
 
+test "the new carpet's date isn't taken for the old one's, even before move-out" with scenarios {
+  with_example(() => {
+    // The carpet was bought, laid two days later, and the labor was billed two days after that.
+    labor = "31,1,Lay It,2026-12-22,F1,replacement,400.00,Labor\n"
+    invoices = example_text("invoices.csv").replace("2027-01-04,F1", "2026-12-18,F1")
+    write_file("unit/invoices.csv", invoices + labor)
+    installed = example_text("installed.csv").replace("2021-03-01", "2026-12-20")
+    write_file("unit/installed.csv", installed)
+
+    ran = run_command("unit")
+    expect ran.stdout.ends_with(" $1,355.00\n")  // Only the door is charged.
+    expect ran.stderr.count("Living room carpet, finding F1") == 2
+  })
+}
+
 test "--lifespans replaces the folder's table" with scenarios {
   with_example(() => {
     write_file("unit/lifespans.csv", "unreadable")
