@@ -1,4 +1,5 @@
 // Settles a whole tenancy: every outcome, the total, and who owes whom.
+import time { Date }
 import ./deductions { Charge, Flag, Outcome, Waiver }
 import ./evidence
 import ./liability
@@ -38,7 +39,7 @@ pub fn settle(case: Records) -> Settlement {
     every finding in case.move_out { is_accounted_for(finding, result) }
   }
 
-  // No deduction is for wear, old damage or a worn-out item, or is above its invoice.
+  // No deduction is for wear, old damage, a worn-out item or a new one, or is above its invoice.
   claim if succeeds {
     every charge in result.charges { is_harmless(case, charge) }
   }
@@ -144,11 +145,26 @@ spec fn is_harmless(case: Records, charge: Charge) -> Bool {
     and (if charge.life is some(life) and life.ends <= case.tenancy.moved_out {
       charge.amount == 0
     })
+    and (if charge.life is some(life) {
+      was_there_before_replacement(case, finding, life.installed)
+    })
     and every seen in case.move_in {
       if seen.item.key == finding.item.key and seen.condition is :damage {
         finding.condition is :separate and charge.life is none
       }
     }
+}
+
+// The life that the tenant pays for is that of an item which was in place before they left, and
+// before any part of its replacement was billed.
+spec fn was_there_before_replacement(case: Records, finding: Finding, installed: Date) -> Bool {
+  installed < case.tenancy.moved_out and every bill in case.bills {
+    if bill.finding?.key == finding.id.key
+        and bill.work is :replacement
+        and bill.date is some(date) {
+      installed < date or date < case.tenancy.moved_in
+    }
+  }
 }
 
 // No invoice line is charged twice, however the bills are entered.
