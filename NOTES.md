@@ -9,9 +9,6 @@
   row and a misspelled `damage` row, the old damage isn't found and the tenant is charged, against
   rule 1. A flag would catch that, but would also fire whenever the move-out inspection leaves out
   an item that was already damaged, so there's none.
-- **Should an installation date on or after the replacement's invoice date be flagged?** It's probably
-  the new item's date, and the tenant then pays for nearly all of it, against rule 3. Today it's
-  flagged only if it's on or after the day of move-out.
 
 ## Rules that must always hold
 1. I never pay for damage that was recorded when I moved in.
@@ -28,6 +25,8 @@
 - Wear at move-in isn't damage, so new damage to an item that was worn then is charged.
 - An item counts as damaged at move-in if any of its rows says so.
 - A finding may have several invoice lines, such as parts and labor. Each is its own deduction.
+- If an item's installation date isn't before one of a finding's replacement lines, all of them are
+  flagged. A line that's dated before move-in doesn't count against the others.
 - Every copy of a repeated invoice line is kept out of the total, and not just the later ones.
 - A flag names only the first thing that's missing. What wouldn't be charged anyway isn't flagged.
 - The tenant's statement doesn't mention flagged items, or items in good order with no work done.

@@ -45,13 +45,14 @@ of expected life, rounded down to the cent. Enter repainting as a replacement, s
 A deduction is flagged if it has no finding, if its item isn't in the move-in inspection, if its
 invoice lacks a number, vendor, date or amount, or if a replaced item's age or lifespan is unknown.
 So is an invoice that's dated before move-in, an invoice line that's entered twice, and an item that
-was installed on or after the day of move-out.
+was installed on or after the day of move-out, or the day that its replacement was billed.
 
 ## What's proved
 For any records, once they're read:
 - Nothing marked `good`, `wear` or `worse` is charged. On an item that was damaged at move-in, only
   a repair of what the inspector marked `separate` is.
-- A replacement costs the share above, to the cent, and nothing once its life has ended.
+- A replacement costs the share above, to the cent, and nothing once its life has ended. The item's
+  installation date is before move-out, and before its replacement was billed.
 - Each deduction has a complete invoice line and the finding which that line cites. It's never above
   the line's amount, and no line (the same vendor, number and line) is charged twice.
 - What the table calls charged is charged if it has its evidence, and is flagged if it doesn't.

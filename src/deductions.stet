@@ -51,7 +51,7 @@ fn price(case: Records, finding: Finding, bill: Bill) -> Charge {
   match bill.work {
     :repair => charge
     :replacement => {
-      old_life = evidence.life_for(case, finding.item)
+      old_life = evidence.life_for(case, finding)
       Charge { ..charge, life: old_life, amount: old_life.share_of(invoice.amount) }
     }
   }
@@ -111,7 +111,7 @@ pub spec fn is_right_for_unbilled(case: Records, finding: Finding, outcome: Outc
 
 spec fn has_evidence(case: Records, finding: Finding, bill: Bill) -> Bool {
   evidence.is_invoiced(case, bill)
-    and (bill.work is :repair or evidence.has_known_life(case, finding.item))
+    and (bill.work is :repair or evidence.has_known_life(case, finding))
 }
 
 spec fn is_priced_right(case: Records, bill: Bill, charge: Charge) -> Bool {

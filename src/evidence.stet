@@ -16,6 +16,7 @@ pub type Gap =
   | line_repeated
   | no_installation_date
   | installed_after_move_out
+  | installed_after_invoice
   | no_lifespan(kind: Name?)
   | life_past_calendar
 
@@ -69,21 +70,39 @@ fn is_same_name(a: Name?, b: Name?) -> Bool {
 }
 
 // The life of the item that was replaced.
-pub fn life_for(case: Records, item: Name) -> Life {
-  claim succeeds == has_known_life(case, item)
-  claim if succeeds { is_recorded_life(case, item, result) }
-  claim if fails Gap(gap) { is_life_gap(case, item, gap) }
+pub fn life_for(case: Records, finding: Finding) -> Life {
+  claim succeeds == has_known_life(case, finding)
+  claim if succeeds { is_recorded_life(case, finding.item, result) }
+  claim if fails Gap(gap) { is_life_gap(case, finding, gap) }
 
-  installation = case.installations.first_where(each => each.item.key == item.key)
+  installation = case.installations.first_where(each => each.item.key == finding.item.key)
     else fail Gap.no_installation_date
   installed = installation.date else fail Gap.no_installation_date
 
   // Such a date is probably the new item's, and would charge the tenant for the whole of it.
   if installed >= case.tenancy.moved_out { fail Gap.installed_after_move_out }
+  if was_replaced_by(case, finding, installed) { fail Gap.installed_after_invoice }
 
   lifespan = case.lifespans.first_where(each => is_same_name(installation.kind, each.kind))
     else fail Gap.no_lifespan(installation.kind)
   life.measure(installed, lifespan.months, case.tenancy.moved_out) else fail Gap.life_past_calendar
+}
+
+// Whether any part of the finding's replacement was billed between move-in and `day`, inclusive.
+fn was_replaced_by(case: Records, finding: Finding, day: Date) -> Bool {
+  claim result == any bill in case.bills {
+    bill.finding?.key == finding.id.key
+      and bill.work is :replacement
+      and bill.date is some(date)
+      and case.tenancy.moved_in <= date <= day
+  }
+
+  case.bills.any(
+    bill => cites(bill, finding)
+      and bill.work is :replacement
+      and bill.date is some(date)
+      and case.tenancy.moved_in <= date <= day
+  )
 }
 
 pub spec fn is_invoiced(case: Records, bill: Bill) -> Bool {
@@ -111,10 +130,11 @@ spec fn lifespan_of(case: Records, installation: Installation) -> Lifespan? {
   case.lifespans.first_where(each => installation.kind is some(kind) and kind.key == each.kind.key)
 }
 
-pub spec fn has_known_life(case: Records, item: Name) -> Bool {
-  installation_of(case, item) is some(installation)
+pub spec fn has_known_life(case: Records, finding: Finding) -> Bool {
+  installation_of(case, finding.item) is some(installation)
     and installation.date is some(installed)
     and installed < case.tenancy.moved_out
+    and not was_replaced_by(case, finding, installed)
     and lifespan_of(case, installation) is some(lifespan)
     and installed.plus_months(lifespan.months) is not none
 }
@@ -131,8 +151,7 @@ pub spec fn is_recorded_life(case: Records, item: Name, found: Life) -> Bool {
 pub spec fn is_true_gap(case: Records, finding: Finding, bill: Bill, gap: Gap) -> Bool {
   if gap is :inspections(doubt) { return liability.is_true_doubt(case.move_in, finding, doubt) }
 
-  is_invoice_gap(case, bill, gap)
-    or (bill.work is :replacement and is_life_gap(case, finding.item, gap))
+  is_invoice_gap(case, bill, gap) or (bill.work is :replacement and is_life_gap(case, finding, gap))
 }
 
 spec fn is_invoice_gap(case: Records, bill: Bill, gap: Gap) -> Bool {
@@ -147,11 +166,12 @@ spec fn is_invoice_gap(case: Records, bill: Bill, gap: Gap) -> Bool {
   }
 }
 
-spec fn is_life_gap(case: Records, item: Name, gap: Gap) -> Bool {
-  installation = installation_of(case, item) else return gap is :no_installation_date
+spec fn is_life_gap(case: Records, finding: Finding, gap: Gap) -> Bool {
+  installation = installation_of(case, finding.item) else return gap is :no_installation_date
   installed = installation.date else return gap is :no_installation_date
   match gap {
     :installed_after_move_out => installed >= case.tenancy.moved_out
+    :installed_after_invoice => was_replaced_by(case, finding, installed)
     :no_lifespan(kind) => kind == installation.kind and lifespan_of(case, installation) is none
     :life_past_calendar => lifespan_of(case, installation) is some(lifespan)
       and installed.plus_months(lifespan.months) is none

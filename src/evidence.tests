@@ -34,7 +34,7 @@ fn days_left(kind: Name?, installed: Date?, months: life.Months = 96) -> Int {
   var case = burned_carpet()
   case.installations = [Installation { item: Name("Hall carpet"), kind, date: installed }]
   case.lifespans[1].months = months
-  life_for(case, Name("HALL CARPET")).days_left
+  life_for(case, Finding { ..case.move_out[0], item: Name("HALL CARPET") }).days_left
 }
 
 test "a life needs an installation date before move-out, and a lifespan" {
@@ -46,5 +46,33 @@ test "a life needs an installation date before move-out, and a lifespan" {
   expect days_left(none, date("2021-03-01")) fails :no_lifespan(none)
   expect days_left(Name("rug"), date("2021-03-01")) fails :no_lifespan(some(_))
   expect days_left(carpet, date("2021-03-01"), Int.max_value()) fails :life_past_calendar
-  expect life_for(burned_carpet(), Name("Oven")) fails :no_installation_date
+
+  case = burned_carpet()
+  oven = Finding { ..case.move_out[0], item: Name("Oven") }
+  expect life_for(case, oven) fails :no_installation_date
+}
+
+// The carpet was put in on 2026-06-15 and replaced after move-out, and there's one more bill.
+fn is_age_trusted(billed: Str, work: records.Work, finding: Str) -> Bool {
+  var case = burned_carpet()
+  case.installations[0].date = date("2026-06-15")
+  case.bills.push(Bill {
+    ..case.bills[0],
+    line: 2,
+    date: date(billed),
+    work,
+    finding: Name(finding),
+  })
+
+  _ = life_for(case, case.move_out[0]) catch :installed_after_invoice { return false }
+  true
+}
+
+test is_age_trusted {
+  "2026-06-16", :replacement, "F1" => true
+  "2026-06-15", :replacement, "F1" => false
+  "2024-01-01", :replacement, "F1" => false
+  "2023-12-31", :replacement, "F1" => true
+  "2026-06-15", :repair, "F1"      => true
+  "2026-06-15", :replacement, "F2" => true
 }

@@ -109,15 +109,29 @@ fn verdict(world: World, found: Found, billed: Line?) -> Verdict {
     )
   }
 
-  if line.work == "repair" { :pay(cents, none) } else { prorated(world, found.item, cents) }
+  if line.work == "repair" { :pay(cents, none) } else { prorated(world, found, cents) }
 }
 
-fn prorated(world: World, item: Str, cents: Int) -> Verdict {
-  installed = world.installed.first_where(each => is_same(each.item, item) and each.date != "")
-    else return :flag("The replaced item's age is unknown. Give its date in installed.csv.")
+fn prorated(world: World, found: Found, cents: Int) -> Verdict {
+  installed = world.installed.first_where(
+    each => is_same(each.item, found.item) and each.date != ""
+  ) else return :flag("The replaced item's age is unknown. Give its date in installed.csv.")
   if installed.date >= world.moved_out {
     return :flag(
       "The date in installed.csv isn't before move-out. "
+        + "It has to be the old item's date, and not the new one's."
+    )
+  }
+
+  first_billed = world.lines
+      .filter(line => is_same(line.finding, found.id) and line.work == "replacement")
+      .map(line => line.date)
+      .filter(date => date >= world.moved_in)
+      .min()
+    else panic("the line that's being prorated is one of them")
+  if installed.date >= first_billed {
+    return :flag(
+      "The date in installed.csv isn't before the replacement was billed. "
         + "It has to be the old item's date, and not the new one's."
     )
   }
@@ -323,6 +337,7 @@ test "the worlds reach every kind of deduction, reason and advice" {
     "more than once",
     "age is unknown",
     "isn't before move-out",
+    "replacement was billed",
     "no kind",
     "no row for",
     "year 9999",

@@ -50,6 +50,9 @@ fn advice(gap: Gap) -> Text {
     :no_installation_date => "The replaced item's age is unknown. Give its date in installed.csv."
     :installed_after_move_out => "The date in installed.csv isn't before move-out. "
       + "It has to be the old item's date, and not the new one's."
+    :installed_after_invoice =>
+      "The date in installed.csv isn't before the replacement was billed. "
+        + "It has to be the old item's date, and not the new one's."
     :no_lifespan(none) => "The item has no kind in installed.csv, so its expected life is unknown."
     :no_lifespan(some(kind)) => "The table of lifespans has no row for \"{kind.text}\"."
     :life_past_calendar => "The item's expected life would end after the year 9999. "

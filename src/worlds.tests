@@ -47,7 +47,7 @@ const move_in_dates: List<Text> = ["2024-01-01", "2024-01-02"]
 const move_out_dates: List<Text> = ["2026-12-31", "2026-12-31", "2026-02-27"]
 
 const invoice_dates: List<Text> = [
-  "2024-01-01", "2024-01-02", "2026-12-31", "2027-01-04", "2027-01-05", "2031-06-30",
+  "2024-01-01", "2024-01-02", "2025-01-01", "2026-12-31", "2027-01-04", "2027-01-05", "2031-06-30",
 ]
 
 const installation_dates: List<Text> = [
