@@ -68,6 +68,26 @@ test "an invisible character doesn't make a second invoice line, or a vendor" wi
   })
 }
 
+test "a hyphen pasted from a PDF doesn't get an invoice line charged twice" with scenarios {
+  with_example(() => {
+    typed = "G-1,1,City Glass,2027-01-05,F6,repair,60.00,\n"
+    pasted = typed.replace("G-1", "G\u{2011}1")
+    write_file("unit/invoices.csv", example_text("invoices.csv") + typed + pasted)
+    expect run_command("unit").stdout.ends_with(" $1,030.16\n")  // Neither copy is charged.
+  })
+}
+
+test "autocorrect doesn't hide damage that was recorded at move-in" with scenarios {
+  (typed, corrected) =
+    each(("Door - hall", "Door \u{2013} hall"), (`"30"" door"`, "30\u{201d} door"))
+  with_example(() => {
+    write_file("unit/move-out.csv", example_text("move-out.csv").replace("Bedroom door", typed))
+    move_in = example_text("move-in.csv").replace("Bedroom door", typed)
+    write_file("unit/move-in.csv", "{move_in}{corrected},damage,Hole\n")
+    expect run_command("unit").stdout.ends_with(" $1,175.16\n")  // The door's $145 isn't charged.
+  })
+}
+
 test "the new carpet's date isn't taken for the old one's, even before move-out" with scenarios {
   with_example(() => {
     // The carpet was bought, laid two days later, and the labor was billed two days after that.
