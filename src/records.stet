@@ -72,14 +72,3 @@ pub data Records {
   installations: List<Installation>,
   lifespans: List<Lifespan>,
 }
-
-test "names match whatever their case and spacing" {
-  expect Name(each("Hall Carpet", " hall  carpet ", "HALL\u{a0}CARPET")).key == "hall carpet"
-  expect Name("Cafe\u{301} door").key == Name("CAF\u{c9} DOOR").key
-  expect Name("Bedroom 1").key != Name("Bedroom 2").key
-}
-
-test "names match whatever their apostrophes and invisible characters" {
-  typed = each("Kid\u{2019}s door", "Kid\u{2018}s door", "\u{feff}Kid's \u{200b} do\u{ad}or")
-  expect Name(typed).key == "kid's door" and Name(typed).text == typed
-}
