@@ -28,8 +28,8 @@ Copy [example/](example), and edit its six files in a spreadsheet. Save them as 
 | lifespans.csv | kind, life | how long a kind should last, as `8 years` or `30 months` |
 
 Write dates as 2026-12-31, and amounts as 1200.50 or $1,200.50. Give an item the same name on every
-row, since that's how old damage is found. Case, extra spaces, invisible characters and curly or
-straight apostrophes don't matter.
+row, since that's how old damage is found. Case, extra spaces, invisible characters and the style of
+a quote, a dash or a fraction don't matter.
 
 ## What's charged
 | At move-out | If the item was undamaged at move-in | If it was damaged at move-in |

@@ -15,12 +15,23 @@ pub fn Name.new(text: Str) -> Name {
 // from autocorrect. U+FFFD is what the reader puts in place of a control character.
 fn as_seen(text: Str) -> Text {
   var seen = ""
-  for char in text.chars {
+  for char in unicode.nfkc(text).chars {
     if unicode.is_default_ignorable(char) or char == '\u{fffd}' { continue }
-    seen.push_char(if char is '\u{2018}' | '\u{2019}' { '\'' } else { char })
+    seen.push_char(as_typed(char))
   }
 
-  seen
+  seen.replace("''", `"`)  // An inch mark may be two apostrophes, or two primes after NFKC.
+}
+
+// Returns the key that a person would press for this character.
+fn as_typed(char: Char) -> Char {
+  match char {
+    '\u{2018}'..='\u{201b}' | '\u{2032}' | '\u{2bc}' => '\''  // curly quotes, prime, apostrophe
+    '\u{201c}'..='\u{201f}' => '"'
+    '\u{2044}' => '/'  // the slash of a fraction
+    '\u{2212}' => '-'  // minus
+    else => if unicode.category(char) is :dash_punctuation { '-' } else { char }
+  }
 }
 
 pub data Tenancy { tenant: Text, address: Text, moved_in: Date, moved_out: Date, deposit: Amount }
