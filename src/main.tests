@@ -88,6 +88,17 @@ test "autocorrect doesn't hide damage that was recorded at move-in" with scenari
   })
 }
 
+test "a note in place of an invoice number isn't taken for an invoice" with scenarios {
+  note = each("pending", "N/A", "none", "-", "?", "#REF!")
+  with_example(() => {
+    quote = "{note},,City Glass,2027-01-05,F6,repair,60.00,\n"
+    write_file("unit/invoices.csv", example_text("invoices.csv") + quote)
+    ran = run_command("unit")
+    expect ran.stdout == example_text("statement.txt")
+    expect ran.stderr.contains("Bathroom mirror, finding F6; repair for $60.00 (invoices.csv:8)")
+  })
+}
+
 test "the new carpet's date isn't taken for the old one's, even before move-out" with scenarios {
   with_example(() => {
     // The carpet was bought, laid two days later, and the labor was billed two days after that.
