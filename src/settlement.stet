@@ -1,5 +1,6 @@
 // Settles a whole tenancy: every outcome, the total, and who owes whom.
 import time { Date }
+import unicode
 import ./deductions { Charge, Flag, Outcome, Waiver }
 import ./evidence
 import ./liability
@@ -40,6 +41,7 @@ pub fn settle(case: Records) -> Settlement {
   }
 
   // No deduction is for wear, old damage, a worn-out item or a new one, or is above its invoice.
+  // That invoice has a real number, with a digit in it.
   claim if succeeds {
     every charge in result.charges { is_harmless(case, charge) }
   }
@@ -141,6 +143,7 @@ spec fn is_harmless(case: Records, charge: Charge) -> Bool {
   finding = charge.finding
   case.move_out.has(finding)
     and finding.condition is not :good | :wear | :worse
+    and charge.invoice.number.key.chars.any(char => unicode.is_digit(char))
     and charge.amount <= charge.invoice.amount
     and (if charge.life is some(life) and life.ends <= case.tenancy.moved_out {
       charge.amount == 0
