@@ -42,10 +42,12 @@ a quote, a dash or a fraction don't matter.
 A repair is charged in full. A replacement is charged at cost × days of life left at move-out ÷ days
 of expected life, rounded down to the cent. Enter repainting as a replacement, so that it's prorated.
 
-A deduction is flagged if it has no finding, if its item isn't in the move-in inspection, if its
-invoice lacks a number, vendor, date or amount, or if a replaced item's age or lifespan is unknown.
-So is an invoice that's dated before move-in, an invoice line that's entered twice, and an item that
-was installed on or after the day of move-out, or the day that its replacement was billed.
+A deduction is flagged if:
+- it has no finding, or its item isn't in the move-in inspection
+- its invoice lacks a number, vendor, date or amount. A number has to have a digit, so `pending` isn't one
+- its invoice is dated before move-in, or the same invoice line is entered twice
+- a replaced item's age or lifespan is unknown
+- a replaced item was installed on or after the day of move-out, or the day that its replacement was billed
 
 ## What's proved
 For any records, once they're read:

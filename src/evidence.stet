@@ -1,5 +1,6 @@
 // Finds the evidence that a deduction needs, or fails with the gap in it.
 import time { Date }
+import unicode
 import ./liability { Doubt }
 import ./life { Life }
 import ./money { Amount }
@@ -9,6 +10,7 @@ pub type Gap =
   | no_finding
   | inspections(Doubt)
   | no_invoice
+  | not_an_invoice_number
   | no_vendor
   | no_invoice_date
   | no_amount
@@ -42,6 +44,7 @@ pub fn invoice_for(case: Records, bill: Bill) -> Invoice {
   claim if fails Gap(gap) { is_invoice_gap(case, bill, gap) }
 
   number = bill.invoice else fail Gap.no_invoice
+  if not has_digit(number) { fail Gap.not_an_invoice_number }
   vendor = bill.vendor else fail Gap.no_vendor
   date = bill.date else fail Gap.no_invoice_date
   amount = bill.amount else fail Gap.no_amount
@@ -52,6 +55,9 @@ pub fn invoice_for(case: Records, bill: Bill) -> Invoice {
 
   Invoice { number, line: bill.line, vendor, date, amount }
 }
+
+// Tells an invoice number from a note such as "pending" or "N/A".
+fn has_digit(number: Name) -> Bool { number.key.chars.any(char => unicode.is_digit(char)) }
 
 pub fn is_same_line(a: Bill, b: Bill) -> Bool {
   // Two vendors may use the same number, and lines with no vendor or number aren't copies.
@@ -106,7 +112,8 @@ fn was_replaced_by(case: Records, finding: Finding, day: Date) -> Bool {
 }
 
 pub spec fn is_invoiced(case: Records, bill: Bill) -> Bool {
-  bill.invoice is not none
+  bill.invoice is some(number)
+    and has_digit(number)
     and bill.vendor is not none
     and bill.amount is not none
     and bill.date is some(date)
@@ -157,6 +164,7 @@ pub spec fn is_true_gap(case: Records, finding: Finding, bill: Bill, gap: Gap) -
 spec fn is_invoice_gap(case: Records, bill: Bill, gap: Gap) -> Bool {
   match gap {
     :no_invoice => bill.invoice is none
+    :not_an_invoice_number => bill.invoice is some(number) and not has_digit(number)
     :no_vendor => bill.vendor is none
     :no_invoice_date => bill.date is none
     :no_amount => bill.amount is none

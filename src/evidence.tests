@@ -18,6 +18,13 @@ test "an invoice needs a number, a vendor, an amount and a date no earlier than 
   expect invoice_for(case, Bill { ..bill, amount: none }) fails :no_amount
 }
 
+test "one digit of any script makes an invoice number" {
+  case = burned_carpet()
+  bill = case.bills[0]
+  expect invoice_for(case, Bill { ..bill, invoice: Name(each("0", "INV-9a", "\u{667}")) }) succeeds
+  expect invoice_for(case, Bill { ..bill, invoice: Name("INV-") }) fails :not_an_invoice_number
+}
+
 test "an invoice line counts only if it's entered once" {
   var case = burned_carpet()
   bill = case.bills[0]

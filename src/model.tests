@@ -90,6 +90,10 @@ fn verdict(world: World, found: Found, billed: Line?) -> Verdict {
 
   line = billed else return :flag(no_invoice)
   if line.invoice == "" { return :flag(no_invoice) }
+  if not line.invoice.bytes.any(byte => byte.is_digit()) {
+    return :flag("The invoice number has no digit, so it's taken for a note.")
+  }
+
   if line.vendor == "" { return :flag("The invoice has no vendor.") }
   if line.date == "" { return :flag("The invoice has no date.") }
   cents = line.cents else return :flag("The invoice has no amount.")
@@ -308,13 +312,13 @@ fn check(world: World) {
 
 test "every word that's printed agrees with a plain model" (seed: Int) with scenarios {
   scenarios.run(main.main, autostart: false, () => {
-    for world in some_worlds(seed, 5) { check(world) }
+    for world in some_worlds(seed, 25) { check(world) }
   })
 }
 
 // A comparison only counts if the worlds reach what it compares.
 test "the worlds reach every kind of deduction, reason and advice" {
-  printed = some_worlds(1, 200).map(world => statement(world) + manager_report(world)).join(" ")
+  printed = some_worlds(1, 1000).map(world => statement(world) + manager_report(world)).join(" ")
   for phrase in [
     "cost of the repair",
     "You pay that share",
@@ -330,6 +334,7 @@ test "the worlds reach every kind of deduction, reason and advice" {
     "isn't in move-in.csv",
     "marked as worse",
     "no invoice",
+    "no digit",
     "no vendor",
     "no date",
     "no amount",

@@ -41,6 +41,7 @@ fn advice(gap: Gap) -> Text {
       + "but move-in.csv has no damage for the item. Check both inspections."
     :no_invoice =>
       "There's no invoice for it. " + "It needs a row in invoices.csv with an invoice number."
+    :not_an_invoice_number => "The invoice number has no digit, so it's taken for a note."
     :no_vendor => "The invoice has no vendor."
     :no_invoice_date => "The invoice has no date."
     :no_amount => "The invoice has no amount."

@@ -92,10 +92,11 @@ fn Dice.line(edit self, row: Int, findings: Int) -> Line {
   cents = @pick([0, 1, @below(1000), @below(150_000), @below(150_000), @below(1_000_000_000)])
   Line {
     row,
-    invoice: @or_blank(@respell("N{@below(4)}")),
+    invoice: @or_blank(@respell(if @is_missing() { "Pending" } else { "N{@below(4)}" })),
     number: @pick<Int?>([none, 1, 2, 3]),
     vendor: @or_blank(@name(vendors)),
-    date: @or_blank(@pick(invoice_dates)),
+    // Most are after move-out, or few replacements would get as far as being prorated.
+    date: @or_blank(if @below(3) == 0 { @pick(invoice_dates) } else { "2027-01-05" }),
     finding: @or_blank(@respell("F{finding}")),
     work: if @below(3) == 0 { "repair" } else { "replacement" },
     cents: if @is_missing() { none } else { cents },
