@@ -9,6 +9,18 @@
   row and a misspelled `damage` row, the old damage isn't found and the tenant is charged, against
   rule 1. A flag would catch that, but would also fire whenever the move-out inspection leaves out
   an item that was already damaged, so there's none.
+- **Should an item that was installed during the tenancy be flagged?** If the new carpet's date is
+  entered by mistake, and it was laid before move-out and billed afterward, it passes for the old
+  one's. The tenant then pays for nearly all of it, against rule 3. A flag would catch that, but would
+  also hold back every item that really was renewed during the tenancy. Such an item also keeps any
+  damage that its predecessor had at move-in, so plain `damage` to it isn't charged.
+- **Should a repeat be looked for more loosely?** A line that's entered as invoice `0088` and as `88`,
+  or from `Ace Inc` and from `Ace Inc.`, is charged twice, against rule 5. Flagging lines that have the
+  same finding and amount would catch that, and also two honest lines of equal price.
+- **May two findings on one item each be charged a replacement?** Both are today, since the lines may
+  be parts and labor. If they're two whole carpets, the tenant pays twice for the old one's life.
+- **Should an invoice from long before or after move-out be flagged?** Any date from the day of move-in
+  on is accepted. So a repair that was billed on that day, or in a mistyped year such as 2207, is charged.
 
 ## Rules that must always hold
 1. I never pay for damage that was recorded when I moved in.
@@ -28,7 +40,8 @@
 - If an item's installation date isn't before one of a finding's replacement lines, all of them are
   flagged. A line that's dated before move-in doesn't count against the others.
 - Every copy of a repeated invoice line is kept out of the total, and not just the later ones.
-- A flag names only the first thing that's missing. What wouldn't be charged anyway isn't flagged.
+- A flag names only the first thing that's missing. What the inspections excuse isn't flagged, but a
+  replacement that lacks evidence is, even if it would come to $0.00.
 - The tenant's statement doesn't mention flagged items, or items in good order with no work done.
 - A replaced item with no life left is listed as a deduction of $0.00, with its arithmetic.
 - A life ends on the same day of the month as it began, or on the last day of a shorter month. One
@@ -38,5 +51,8 @@
   there twice, and any other row has as many cells as the header.
 - A repeated finding id, installed item or lifespan kind is a mistake in the input. So is a negative
   amount, so enter an invoice line net of any credit.
-- A name that has only invisible characters is blank.
+- A name that has only invisible characters is blank. Any other vendor counts as one, even `N/A`.
+- A control character or a direction mark in a cell is printed as U+FFFD, the replacement character.
+- A flag or a mistake gives the line of the file. That's past the spreadsheet's row number if an earlier
+  cell has a line break in it.
 - Amounts are in dollars. No interest is added to the deposit, and there's no place for unpaid rent.

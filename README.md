@@ -53,8 +53,9 @@ A deduction is flagged if:
 For any records, once they're read:
 - Nothing marked `good`, `wear` or `worse` is charged. On an item that was damaged at move-in, only
   a repair of what the inspector marked `separate` is.
-- A replacement costs the share above, to the cent, and nothing once its life has ended. The item's
-  installation date is before move-out, and before its replacement was billed.
+- A replacement costs the share above, to the cent, and nothing once its life has ended. The
+  installation date that's used is before move-out, and before that replacement was billed. Nothing
+  else shows that it's the old item's date.
 - Each deduction has a complete invoice line and the finding which that line cites. It's never above
   the line's amount, and no line (the same vendor, number and line) is charged twice.
 - What the table calls charged is charged if it has its evidence, and is flagged if it doesn't.
@@ -70,7 +71,8 @@ For any records, once they're read:
 
 ## What's only tested
 - Reading the files, and deciding that two spellings are the same name. A misspelled name is another
-  item, so a misspelled `damage` row beside a `good` one goes unnoticed (see [NOTES.md](NOTES.md)).
+  name, so a misspelled `damage` row beside a `good` one goes unnoticed, and so does an invoice line
+  that's repeated under another spelling of its vendor or number (see [NOTES.md](NOTES.md)).
 - The words and figures inside each entry, including each reason and each piece of advice, the
   printing of amounts, and the layout. The proofs say that the entries are there, and not what they
   say, what order they're in, or that nothing else is in the statement.
