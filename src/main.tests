@@ -114,6 +114,66 @@ test "the new carpet's date isn't taken for the old one's, even before move-out"
   })
 }
 
+fn unmatched(line: Int, item: Str) -> Text {
+  "deposit: unit/move-in.csv:{line}: \"{item}\" has damage, but no row of move-out.csv names it. "
+    + "Correct the spelling, or add the item to move-out.csv.\n"
+}
+
+test "misspelled damage at move-in stops the statement" with scenarios {
+  with_example(() => {
+    write_file("unit/move-in.csv", example_text("move-in.csv") + "Bedrom door,damage,hole\n")
+    expect run_command("unit")
+      == CommandResult { exit_code: 2, stderr: unmatched(10, "Bedrom door") }
+  })
+}
+
+// Runs the example's tenancy with these rows in place of its own. `installed` has its own header.
+fn run_rows(
+  move_in: Str,
+  move_out: Str,
+  invoices: Str,
+  installed: Str = "item,kind,installed\n",
+) -> CommandResult {
+  invoice_columns = "invoice,line,vendor,date,finding,work,amount,description"
+  write_file("unit/move-in.csv", "item,condition,notes\n{move_in}")
+  write_file("unit/move-out.csv", "finding,item,condition,notes\n{move_out}")
+  write_file("unit/invoices.csv", "{invoice_columns}\n{invoices}")
+  write_file("unit/installed.csv", installed)
+  write_file("unit/lifespans.csv", "kind,life\ncarpet,8 years\npaint,5 years\n")
+  run_command("unit")
+}
+
+const door_repair = "88,1,Ortiz Repairs,2027-01-05,F1,repair,145.00,Patch\n"
+
+test "every damage row that move-out doesn't name is reported in one run" with scenarios {
+  with_example(() => {
+    ran = run_rows(
+      "Bedroom door,good,\nCounter,damage,Chip\nBedrom door,damage,Hole\n\ncounter,damage,Burn\n",
+      "F1,Bedroom door,damage,Hole\n",
+      door_repair,
+    )
+    expect ran == CommandResult {
+      exit_code: 2,
+      stderr: unmatched(3, "Counter") + unmatched(4, "Bedrom door") + unmatched(6, "counter"),
+    }
+  })
+}
+
+test "move-out may name old damage in any condition, and leave out other items" with scenarios {
+  condition = each("good", "wear", "damage", "worse")
+  with_example(() => {
+    ran = run_rows(
+      "Bedroom door,good,\nbedroom  DOOR,damage,Hole\nCounter,damage,Chip\nOven,good,\n"
+        + "Hall paint,wear,Scuffs\n",
+      "F1,Bedroom door,damage,Hole\nF2,Counter,{condition},\n",
+      door_repair,
+    )
+    expect ran.exit_code == 0 and ran.stderr == ""
+    expect ran.stdout.contains("DEDUCTIONS\n\nNone.\n\nNOT CHARGED\n\n-  Bedroom door\n")
+    expect ran.stdout.ends_with(" $1,500.00\n")
+  })
+}
+
 test "--lifespans replaces the folder's table" with scenarios {
   with_example(() => {
     write_file("unit/lifespans.csv", "unreadable")
