@@ -32,6 +32,13 @@ table Exit    | code: u8 {
 claim never uses Console except [cli.read, cli.report, io.write_stdout]
 claim never uses io.write_stdout except [run]
 
+// No statement is made while damage recorded at move-in matches no item of the move-out inspection.
+claim before statement.text(case, _) {
+  every seen in case.move_in {
+    if seen.condition is :damage { case.move_out.any(found => found.item.key == seen.item.key) }
+  }
+}
+
 data Failure { exit: Exit, message: Text }
 
 fn load<T: Owned>(path: Path, parse: fn(Str) -> T fails sheet.Mistake) -> T {
