@@ -5,10 +5,6 @@
   damage is charged in full, however old the item is, and even if the item was then replaced too.
 - **May an item that was damaged at move-in be replaced at the tenant's cost,** if separate new damage
   ruined it? The replacement would mend the old damage too, so it isn't charged.
-- **Should damage at move-in that matches no move-out finding be flagged?** If an item has a `good`
-  row and a misspelled `damage` row, the old damage isn't found and the tenant is charged, against
-  rule 1. A flag would catch that, but would also fire whenever the move-out inspection leaves out
-  an item that was already damaged, so there's none.
 - **Should an item that was installed during the tenancy be flagged?** If the new carpet's date is
   entered by mistake, and it was laid before move-out and billed afterward, it passes for the old
   one's. The tenant then pays for nearly all of it, against rule 3. A flag would catch that, but would
@@ -32,6 +28,7 @@
 5. I never pay more than an invoice line says, or pay for it twice.
 6. New damage that has all its evidence is charged, so the owner isn't left with the bill.
 7. My refund or balance is the deposit less the deductions that I'm shown, to the cent.
+8. No statement is printed while damage recorded at move-in matches no item of the move-out inspection.
 
 ## Other rules
 - Wear at move-in isn't damage, so new damage to an item that was worn then is charged.
@@ -51,6 +48,8 @@
   there twice, and any other row has as many cells as the header.
 - A repeated finding id, installed item or lifespan kind is a mistake in the input. So is a negative
   amount, so enter an invoice line net of any credit.
+- Damage that the move-out inspection doesn't name is looked for once all six files have been read, so
+  a mistake inside one of them is reported first.
 - A name that has only invisible characters is blank. Any other vendor counts as one, even `N/A`.
 - A control character or a direction mark in a cell is printed as U+FFFD, the replacement character.
 - A flag or a mistake gives the line of the file. That's past the spreadsheet's row number if an earlier

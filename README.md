@@ -31,6 +31,10 @@ Write dates as 2026-12-31, and amounts as 1200.50 or $1,200.50. Give an item the
 row, since that's how old damage is found. Case, extra spaces, invisible characters and the style of
 a quote, a dash or a fraction don't matter.
 
+An item with a `damage` row in move-in.csv has to be named by some row of move-out.csv, in any
+condition. Otherwise it's a mistake in the input, and every such row is listed: correct its spelling,
+or add the item to move-out.csv. An item with only `good` or `wear` rows may be left out.
+
 ## What's charged
 | At move-out | If the item was undamaged at move-in | If it was damaged at move-in |
 |-|-|-|
@@ -49,8 +53,13 @@ A deduction is flagged if:
 - a replaced item's age or lifespan is unknown
 - a replaced item was installed on or after the day of move-out, or the day that its replacement was billed
 
+## Slips that go unnoticed
+- A slip in an item's name that spells another listed item's name.
+
 ## What's proved
 For any records, once they're read:
+- No statement is printed while damage recorded at move-in matches no item of the move-out
+  inspection. That check refuses nothing else.
 - Nothing marked `good`, `wear` or `worse` is charged. On an item that was damaged at move-in, only
   a repair of what the inspector marked `separate` is.
 - A replacement costs the share above, to the cent, and nothing once its life has ended. The
@@ -71,8 +80,9 @@ For any records, once they're read:
 
 ## What's only tested
 - Reading the files, and deciding that two spellings are the same name. A misspelled name is another
-  name, so a misspelled `damage` row beside a `good` one goes unnoticed, and so does an invoice line
-  that's repeated under another spelling of its vendor or number (see [NOTES.md](NOTES.md)).
+  name, so an invoice line that's repeated under another spelling of its vendor or number goes
+  unnoticed (see [NOTES.md](NOTES.md)).
+- What a mistake's message says, and that it lists every row of unmatched damage.
 - The words and figures inside each entry, including each reason and each piece of advice, the
   printing of amounts, and the layout. The proofs say that the entries are there, and not what they
   say, what order they're in, or that nothing else is in the statement.

@@ -73,6 +73,15 @@ pub fn judge(move_in: [Observation], finding: Finding, work: Work?) -> Liability
   liability(finding.condition, history(move_in, finding), work == Work.replacement)
 }
 
+// The damage at move-in whose item no finding names. It may be a misspelling of an item that one
+// does name, whose old damage would then pass for new.
+pub fn unmatched_damage(move_in: [Observation], move_out: [Finding]) -> List<Observation> {
+  move_in.filter(
+    seen => seen.condition is :damage
+      and not move_out.any(finding => finding.item.key == seen.item.key)
+  )
+}
+
 table liability(now: MoveOutCondition, before: History, is_replaced: Bool) -> Liability {
   :good                | _          | _     => :excused(:no_damage)
   :wear                | _          | _     => :excused(:ordinary_wear)

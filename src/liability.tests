@@ -2,8 +2,8 @@ import ./records { MoveInCondition, Name }
 
 // Judges a finding on a wall, in a home whose door was damaged at move-in.
 fn wall(before: [MoveInCondition], now: MoveOutCondition, work: Work?) -> Liability {
-  door = Observation { item: Name("door"), condition: :damage, notes: "" }
-  walls = before.map(condition => Observation { item: Name("WALL"), condition, notes: "" })
+  door = Observation { row: 2, item: Name("door"), condition: :damage, notes: "" }
+  walls = before.map(condition => Observation { ..door, item: Name("WALL"), condition })
   judge(
     walls + [door],
     Finding { id: Name("1"), item: Name("Wall"), condition: now, notes: "" },

@@ -4,8 +4,9 @@
 import cli
 import io
 import system
+import ./liability
 import ./reading
-import ./records { Records }
+import ./records { Observation, Records }
 import ./review
 import ./settlement
 import ./sheet
@@ -39,16 +40,16 @@ claim before statement.text(case, _) {
   }
 }
 
-data Failure { exit: Exit, message: Text }
+data Failure { exit: Exit, messages: List<Text> }
 
 fn load<T: Owned>(path: Path, parse: fn(Str) -> T fails sheet.Mistake) -> T {
   text = io.read_text(path) catch e {
     hint = if e.reason is :not_utf8 { " (save it as CSV UTF-8)" } else { "" }
-    fail Failure { exit: :bad_input, message: e.unquoted() + hint }
+    fail Failure { exit: :bad_input, messages: [e.unquoted() + hint] }
   }
 
   parse(text) catch mistake {
-    fail Failure { exit: :bad_input, message: "{path}:{mistake.line}: {mistake.message}" }
+    fail Failure { exit: :bad_input, messages: ["{path}:{mistake.line}: {mistake.message}"] }
   }
 }
 
@@ -68,6 +69,25 @@ fn load_records(options: Options) -> Records {
     installations: load("{folder}/installed.csv", text => reading.installations(text)),
     lifespans: load(lifespans, text => reading.lifespans(text)),
   }
+}
+
+fn check_old_damage(folder: Path, case: Records) {
+  // Nothing else is refused here, so an item with only `good` or `wear` rows may be left out.
+  claim fails == any seen in case.move_in {
+    seen.condition is :damage and every found in case.move_out { found.item.key != seen.item.key }
+  }
+
+  unmatched = liability.unmatched_damage(case.move_in, case.move_out)
+  if unmatched.is_empty() { return }
+  fail Failure {
+    exit: :bad_input,
+    messages: unmatched.map(seen => unmatched_message(folder, seen)),
+  }
+}
+
+fn unmatched_message(folder: Path, seen: Observation) -> Text {
+  "{folder}/move-in.csv:{seen.row}: \"{seen.item.text}\" has damage, but no row of move-out.csv "
+    + "names it. Correct the spelling, or add the item to move-out.csv."
 }
 
 fn run(options: Options) -> Exit {
@@ -96,12 +116,13 @@ fn run(options: Options) -> Exit {
   claim if fails Failure { exit: :bad_input, .. } { io.write_stdout never called }
 
   case = load_records(options)
+  check_old_damage(options.folder.path(), case)
   settled = settlement.settle(case) catch settlement.TotalTooLarge(_) {
-    fail Failure { exit: :bad_input, message: "the deductions are too large to add up" }
+    fail Failure { exit: :bad_input, messages: ["the deductions are too large to add up"] }
   }
 
   io.write_stdout(statement.text(case, settled)) catch e {
-    fail Failure { exit: :output_lost, message: "the statement is incomplete: {e.unquoted()}" }
+    fail Failure { exit: :output_lost, messages: ["the statement is incomplete: {e.unquoted()}"] }
   }
 
   if settled.flags.is_empty() { return :complete }
@@ -114,7 +135,8 @@ fn run(options: Options) -> Exit {
 fn main() -> u8 {
   options = cli.read<Options>("deposit") catch e { return cli.report(e) }
   exit = run(options) catch failure {
-    return io.report(failure.exit.code, "deposit: {system.unquoted_line(failure.message)}")
+    for message in failure.messages { Log.line("deposit: {system.unquoted_line(message)}") }
+    return failure.exit.code
   }
 
   exit.code

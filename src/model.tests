@@ -1,6 +1,6 @@
 // Compares the whole command with a plain model that's written from README.md. The model calls none
 // of the program's code, or its calendar: it reads what's printed for the files of a made-up world.
-import server/scenarios { run_command }
+import server/scenarios { CommandResult, run_command }
 import ./main
 import ./worlds { Found, Line, World, plain, some_worlds, write_world }
 
@@ -277,6 +277,23 @@ fn manager_report(world: World) -> Text {
   "FOR THE MANAGER: {count} left out of the statement and its total. {entries.join(" ")}"
 }
 
+// What's said in place of a statement, or "" if the input has no mistake.
+fn mistakes(world: World) -> Text {
+  var said = ""
+  for at, seen in world.move_in {
+    if seen.condition != "damage" { continue }
+    if world.move_out.any(found => is_same(found.item, seen.item)) { continue }
+    said += "deposit: unit/move-in.csv:{at + 2}: \"{seen.item}\" has damage, but no row of "
+      + "move-out.csv names it. Correct the spelling, or add the item to move-out.csv.\n"
+  }
+
+  said
+}
+
+fn everything_printed(world: World) -> Text {
+  if mistakes(world) != "" { mistakes(world) } else { statement(world) + manager_report(world) }
+}
+
 // The text with its layout taken out.
 fn words(text: Str) -> Text {
   text.words().filter(word => not word.starts_with("---")).join(" ")
@@ -295,6 +312,11 @@ fn check(world: World) {
 
   write_world(world)
   ran = run_command("unit")
+  if mistakes(world) != "" {
+    expect ran == CommandResult { exit_code: 2, stderr: mistakes(world) }
+    return
+  }
+
   expect words(ran.stdout) == statement(world)
   expect words(ran.stderr) == manager_report(world)
 
@@ -318,7 +340,7 @@ test "every word that's printed agrees with a plain model" (seed: Int) with scen
 
 // A comparison only counts if the worlds reach what it compares.
 test "the worlds reach every kind of deduction, reason and advice" {
-  printed = some_worlds(1, 1000).map(world => statement(world) + manager_report(world)).join(" ")
+  printed = some_worlds(1, 1000).map(world => everything_printed(world)).join(" ")
   for phrase in [
     "cost of the repair",
     "You pay that share",
@@ -346,6 +368,7 @@ test "the worlds reach every kind of deduction, reason and advice" {
     "no kind",
     "no row for",
     "year 9999",
+    "Correct the spelling",
   ] {
     expect printed.contains(phrase)
   }

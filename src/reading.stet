@@ -26,6 +26,7 @@ pub fn tenancy(text: Str) -> Tenancy {
 
 pub fn move_in(text: Str) -> List<Observation> {
   sheet.rows(text, ["item", "condition", "notes"]).map(row => Observation {
+    row: row.line,
     item: row.name("item"),
     condition: row.required(
       "condition",

@@ -51,8 +51,8 @@ pub table MoveOutCondition | label: Str {
   separate                 | "new, separate damage"
 }
 
-// A line of the move-in inspection. An item may have several.
-pub data Observation { item: Name, condition: MoveInCondition, notes: Text }
+// A line of the move-in inspection. An item may have several. `row` is its line in the file.
+pub data Observation { row: Int, item: Name, condition: MoveInCondition, notes: Text }
 
 // A line of the move-out inspection. An item may have several, each with its own id.
 pub data Finding { id: Name, item: Name, condition: MoveOutCondition, notes: Text }

@@ -15,7 +15,7 @@ pub fn burned_carpet() -> Records {
       moved_out: date("2026-12-31"),
       deposit: 1000,
     },
-    move_in: [Observation { item, condition: :good, notes: "" }],
+    move_in: [Observation { row: 2, item, condition: :good, notes: "" }],
     move_out: [Finding { id: Name("F1"), item, condition: :damage, notes: "Burned" }],
     bills: [
       Bill {

@@ -48,9 +48,11 @@ test "what isn't charged is listed with its reason" {
 
 test "all of an item's move-in rows are quoted, in order, and no other item's" {
   var case = burned_carpet()
-  case.move_in.push(Observation { item: Name("Oven"), condition: :damage, notes: "Dent" })
-  case.move_in.push(Observation { item: Name("HALL CARPET"), condition: :damage, notes: "Stain" })
-  case.move_in.push(Observation { item: Name("Hall carpet"), condition: :wear, notes: "" })
+  case.move_in += [
+    Observation { row: 3, item: Name("Oven"), condition: :damage, notes: "Dent" },
+    Observation { row: 4, item: Name("HALL CARPET"), condition: :damage, notes: "Stain" },
+    Observation { row: 5, item: Name("Hall carpet"), condition: :wear, notes: "" },
+  ]
   case.move_out[0].condition = :separate
 
   // The repair is a deduction, and the replacement is waived.

@@ -110,19 +110,30 @@ pub fn some_worlds(seed: Int, count: Size) -> List<World> {
 }
 
 fn Dice.world(edit self) -> World {
-  findings = @below(6)
+  move_in = List.filled_by(@below(9), at => Seen {
+    item: @name(items),
+    condition: @pick(move_in_words),
+    notes: @notes("Seen {at}"),
+  })
+
+  // Most inspections go back to all of the old damage, or few worlds would get a statement.
+  var inspected = List.filled_by(@below(6), _ => @name(items))
+  for seen in move_in {
+    is_left_out = inspected.all(item => item.lower_ascii() != seen.item.lower_ascii())
+    if seen.condition == "damage" and is_left_out and @below(4) > 0 {
+      inspected.push(@respell(seen.item))
+    }
+  }
+
+  findings = inspected.size
   World {
     moved_in: @pick(move_in_dates),
     moved_out: @pick(move_out_dates),
     deposit: @pick([0, @below(60_000), @below(300_000)]),
-    move_in: List.filled_by(@below(9), at => Seen {
-      item: @name(items),
-      condition: @pick(move_in_words),
-      notes: @notes("Seen {at}"),
-    }),
+    move_in,
     move_out: List.filled_by(findings, at => Found {
       id: "F{at}",
-      item: @name(items),
+      item: inspected[at],
       condition: @pick(move_out_words),
       notes: @notes("Found {at}"),
     }),
