@@ -24,7 +24,7 @@ Copy [example/](example), and edit its six files in a spreadsheet. Save them as 
 | move-in.csv | item, condition, notes | what was seen of an item: `good`, `wear` or `damage` |
 | move-out.csv | finding, item, condition, notes | a finding, with an id of your choice and a condition from the table below |
 | invoices.csv | invoice, line, vendor, date, finding, work, amount, description | one line of an invoice, for the `repair` or `replacement` of one finding. A blank `line` is 1 |
-| installed.csv | item, kind, installed | when the *old* item was put in |
+| installed.csv | item, kind, installed, renewed | when the *old* item was put in. `renewed` is `yes`, `no` or blank, and the column may be left out |
 | lifespans.csv | kind, life | how long a kind should last, as `8 years` or `30 months` |
 
 Write dates as 2026-12-31, and amounts as 1200.50 or $1,200.50. Give an item the same name on every

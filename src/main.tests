@@ -191,6 +191,13 @@ test "bad input prints no statement" with scenarios {
     write_file("unit/invoices.csv", example_text("invoices.csv") + huge)
     expect run_command("unit") == refusal("the deductions are too large to add up")
 
+    write_file(
+      "unit/installed.csv",
+      "item,kind,installed,renewed\nCarpet,carpet,2025-01-01,maybe\n",
+    )
+    expect run_command("unit")
+      == refusal(`unit/installed.csv:2: renewed must be yes or no, but is "maybe"`)
+
     write_file("unit/move-in.csv", "item,condition,notes\nOven,fine,\n")
     expect run_command("unit")
       == refusal(`unit/move-in.csv:2: condition must be good, wear or damage, but is "fine"`)

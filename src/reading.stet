@@ -70,12 +70,13 @@ pub fn bills(text: Str) -> List<Bill> {
 }
 
 pub fn installations(text: Str) -> List<Installation> {
-  rows = sheet.rows(text, ["item", "kind", "installed"])
+  rows = sheet.rows(text, ["item", "kind", "installed"], optional: ["renewed"])
   check_unique(rows, "item")
   rows.map(row => Installation {
     item: row.name("item"),
     kind: row.optional_name("kind"),
     date: row.optional_date("installed"),
+    is_renewed: row.optional("renewed", "yes or no", cell => parse_yes_or_no(cell)) else false,
   })
 }
 
@@ -104,6 +105,14 @@ fn check_unique(rows: [Row], column: Str) {
 fn parse_count(text: Str) -> Int? {
   count = try text.to_int()
   if count >= 1 { count } else { none }
+}
+
+fn parse_yes_or_no(text: Str) -> Bool? {
+  match text.lower_ascii() {
+    "yes" => true
+    "no" => false
+    else => none
+  }
 }
 
 fn parse_span(text: Str) -> Months? {

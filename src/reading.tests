@@ -65,6 +65,21 @@ test "a cell that can't be read is a mistake, and isn't taken for a blank one" {
   expect lifespans("kind,life\ncarpet,{each("", "8")}\n") fails Mistake { line: 2, .. }
 }
 
+fn is_renewed(cell: Str) -> Bool {
+  installations("item,kind,installed,renewed\nRug,carpet,2025-01-01,{cell}\n")[0].is_renewed
+}
+
+test "renewed is yes, no or blank, and is no if the column is left out" {
+  expect is_renewed(each("yes", "Yes", " YES "))
+  expect not is_renewed(each("no", "NO", ""))
+  expect not installations("item,kind,installed\nRug,carpet,2025-01-01\n")[0].is_renewed
+}
+
+test "any other word under renewed is a mistake" {
+  word = each("maybe", "y", "true", "1", "yes?")
+  expect is_renewed(word) fails Mistake { line: 2, .. }
+}
+
 test "a row has to say whom or what it's about" {
   who = each(",1 Elm St", "Ann,")
   expect tenancy("{tenancy_header}{who},2024-01-01,2026-12-31,0\n") fails Mistake { line: 2, .. }

@@ -72,7 +72,9 @@ pub data Bill {
   description: Text,
 }
 
-pub data Installation { item: Name, kind: Name?, date: Date? }
+// `is_renewed` is the manager's word that the damaged item was itself put in during the tenancy.
+pub data Installation { item: Name, kind: Name?, date: Date?, is_renewed: Bool = false }
+
 pub data Lifespan { kind: Name, months: Months }
 
 pub data Records {

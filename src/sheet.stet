@@ -10,17 +10,18 @@ pub data Mistake { line: Int, message: Text }
 
 pub type Row { pub readonly line: Int, cells: Map<Text, Text> }
 
-// The header has to name all of `columns`, in any order and case. Other columns are ignored, and so
-// are rows that have nothing in any column.
-pub fn rows(text: Str, columns: [Str]) -> List<Row> {
-  read_rows(text, columns) catch csv.ParseError(e) {
+// The header has to name all of `columns`, in any order and case. One of `optional` that it leaves
+// out is read as blank. Other columns are ignored, and so are rows that have nothing in any column.
+pub fn rows(text: Str, columns: [Str], optional: [Str] = []) -> List<Row> {
+  read_rows(text, columns, optional) catch csv.ParseError(e) {
     fail Mistake { line: e.line, message: "{e.kind.message()}" }
   }
 }
 
-fn read_rows(text: Str, columns: [Str]) -> List<Row> {
+fn read_rows(text: Str, required: [Str], optional: [Str]) -> List<Row> {
   var reader = csv.reader(text, ',')
   header = (next_cells(edit reader) else []).map(name => name.lower_ascii())
+  columns = required + optional.filter(column => header.any(name => name == column))
   positions = columns.map(column => position_of(column, header, reader.line))
 
   var found = List<Row>()
@@ -32,6 +33,7 @@ fn read_rows(text: Str, columns: [Str]) -> List<Row> {
     }
 
     var cells = Map<Text, Text>()
+    for column in optional { cells[column] = "" }
     for index, column in columns { cells[column] = row[positions[index]] }
     found.push(Row { line: reader.line, cells })
   }

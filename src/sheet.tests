@@ -15,6 +15,14 @@ test "extra columns are ignored even if they share a name, but one that's read c
   expect items("item,Item\nRug,Door\n") fails Mistake { line: 1, .. }
 }
 
+fn notes(text: Str) -> Text { rows(text, ["item"], optional: ["notes"])[0].text("notes") }
+
+test "an optional column is blank if it's left out, and can't be there twice" {
+  expect notes("Notes,item\nStain,Rug\n") == "Stain"
+  expect notes("item\nRug\n") == ""
+  expect notes("notes,item,notes\nStain,Rug,Burn\n") fails Mistake { line: 1, .. }
+}
+
 test "an empty row is ignored whatever its length, even above the header" {
   empty = each("", " ", ",", ",,,,")
   expect items("{empty}\nitem,notes\n{empty}\nRug,\n{empty}\n") == "4|Rug"
