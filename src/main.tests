@@ -174,6 +174,63 @@ test "move-out may name old damage in any condition, and leave out other items" 
   })
 }
 
+// The text with its layout taken out.
+fn words(text: Str) -> Text {
+  text.words().filter(word => not word.starts_with("---")).join(" ")
+}
+
+const unconfirmed = "The date in installed.csv is after move-in. Give the old item's date, or put "
+  + "\"yes\" under \"renewed\" if the damaged item was itself put in during the tenancy."
+
+test "the new carpet's date isn't taken for the old one's, even before its invoice" with scenarios {
+  with_example(() => {
+    installed = example_text("installed.csv").replace("2021-03-01", "2026-12-20")
+    write_file("unit/installed.csv", installed)
+
+    ran = run_command("unit")
+    expect ran.exit_code == 1
+    expect words(ran.stdout)
+      .ends_with("Total deductions $145.00 Deposit held $1,500.00 REFUND DUE TO TENANT $1,355.00")
+    expect words(ran.stderr)
+      .contains("finding F1; replacement for $1,200.00 (invoices.csv:2) {unconfirmed}")
+  })
+}
+
+test "an item that was renewed, or put in on the day of move-in, is prorated" with scenarios {
+  with_example(() => {
+    ran = run_rows(
+      "Carpet,good,\nHall paint,good,\n",
+      "F1,Carpet,damage,Stains\nF2,Hall paint,damage,Crayon\n",
+      "2207,1,Ace Floors,2027-01-04,F1,replacement,1200.00,Carpet\n"
+        + "88,1,Ortiz Repairs,2027-01-05,F2,replacement,310.00,Repaint\n",
+      "item,kind,installed,renewed\nCarpet,carpet,2025-01-01,Yes\nHall paint,paint,2024-01-01,\n",
+    )
+    expect ran.exit_code == 0 and ran.stderr == ""
+    expect ran.stdout.contains("$1,200.00 x 2,193 / 2,922 days = $900.61\n")
+    expect ran.stdout.contains("$310.00 x 732 / 1,827 days = $124.20\n")
+    expect ran.stdout.ends_with(" $475.19\n")
+  })
+}
+
+test "yes lifts no other flag, no doesn't confirm, and a repair needs neither" with scenarios {
+  with_example(() => {
+    ran = run_rows(
+      "Carpet,good,\nHall paint,good,\nDoor,good,\n",
+      "F1,Carpet,damage,Stains\nF2,Hall paint,damage,Crayon\nF3,Door,damage,Hole\n",
+      "2207,1,Ace Floors,2026-12-18,F1,replacement,1200.00,Carpet\n"
+        + "88,2,Ortiz Repairs,2027-01-05,F2,replacement,310.00,Repaint\n"
+        + "88,1,Ortiz Repairs,2027-01-05,F3,repair,145.00,Patch\n",
+      "item,kind,installed,renewed\nCarpet,carpet,2026-12-20,yes\n"
+        + "Hall paint,paint,2024-01-02,no\nDoor,door,2025-06-01,\n",
+    )
+    expect ran.exit_code == 1
+    expect words(ran.stdout).contains("SUMMARY 1. Door, repair $145.00 Total deductions $145.00")
+    expect words(ran.stderr)
+      .contains("(invoices.csv:2) The date in installed.csv isn't before the replacement was")
+    expect words(ran.stderr).ends_with("(invoices.csv:3) {unconfirmed}")
+  })
+}
+
 test "--lifespans replaces the folder's table" with scenarios {
   with_example(() => {
     write_file("unit/lifespans.csv", "unreadable")
