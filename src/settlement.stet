@@ -150,6 +150,7 @@ spec fn is_harmless(case: Records, charge: Charge) -> Bool {
     })
     and (if charge.life is some(life) {
       was_there_before_replacement(case, finding, life.installed)
+        and (life.installed <= case.tenancy.moved_in or is_confirmed_renewed(case, finding))
     })
     and every seen in case.move_in {
       if seen.item.key == finding.item.key and seen.condition is :damage {
@@ -168,6 +169,11 @@ spec fn was_there_before_replacement(case: Records, finding: Finding, installed:
       installed < date or date < case.tenancy.moved_in
     }
   }
+}
+
+// Only the manager can say that an item from after move-in is the old one, and not its replacement.
+spec fn is_confirmed_renewed(case: Records, finding: Finding) -> Bool {
+  case.installations.any(each => each.item.key == finding.item.key and each.is_renewed)
 }
 
 // No invoice line is charged twice, however the bills are entered.
