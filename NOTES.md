@@ -5,11 +5,6 @@
   damage is charged in full, however old the item is, and even if the item was then replaced too.
 - **May an item that was damaged at move-in be replaced at the tenant's cost,** if separate new damage
   ruined it? The replacement would mend the old damage too, so it isn't charged.
-- **Should an item that was installed during the tenancy be flagged?** If the new carpet's date is
-  entered by mistake, and it was laid before move-out and billed afterward, it passes for the old
-  one's. The tenant then pays for nearly all of it, against rule 3. A flag would catch that, but would
-  also hold back every item that really was renewed during the tenancy. Such an item also keeps any
-  damage that its predecessor had at move-in, so plain `damage` to it isn't charged.
 - **Should a repeat be looked for more loosely?** A line that's entered as invoice `0088` and as `88`,
   or from `Ace Inc` and from `Ace Inc.`, is charged twice, against rule 5. Flagging lines that have the
   same finding and amount would catch that, and also two honest lines of equal price.
@@ -29,6 +24,8 @@
 6. New damage that has all its evidence is charged, so the owner isn't left with the bill.
 7. My refund or balance is the deposit less the deductions that I'm shown, to the cent.
 8. No statement is printed while damage recorded at move-in matches no item of the move-out inspection.
+9. I never pay for the life of an item installed after I moved in, unless the manager confirmed that it
+   was renewed.
 
 ## Other rules
 - Wear at move-in isn't damage, so new damage to an item that was worn then is charged.

@@ -52,9 +52,15 @@ A deduction is flagged if:
 - its invoice is dated before move-in, or the same invoice line is entered twice
 - a replaced item's age or lifespan is unknown
 - a replaced item was installed on or after the day of move-out, or the day that its replacement was billed
+- a replaced item was installed after the day of move-in, and `renewed` isn't `yes`
+
+A `yes` under `renewed` confirms that the item which the tenant damaged was itself put in during the
+tenancy. The other flags come first, and it lifts none of them. It isn't printed, it doesn't clear
+damage that was recorded at move-in, and a repair doesn't need it.
 
 ## Slips that go unnoticed
 - A slip in an item's name that spells another listed item's name.
+- A wrong installation date that's on or before move-in, or is confirmed by `yes`.
 
 ## What's proved
 For any records, once they're read:
@@ -63,8 +69,8 @@ For any records, once they're read:
 - Nothing marked `good`, `wear` or `worse` is charged. On an item that was damaged at move-in, only
   a repair of what the inspector marked `separate` is.
 - A replacement costs the share above, to the cent, and nothing once its life has ended. The
-  installation date that's used is before move-out, and before that replacement was billed. Nothing
-  else shows that it's the old item's date.
+  installation date that's used is before move-out, and before that replacement was billed. It's
+  after move-in only if the item is marked as renewed. Nothing else shows that it's the old item's date.
 - Each deduction has a complete invoice line and the finding which that line cites. It's never above
   the line's amount, and no line (the same vendor, number and line) is charged twice.
 - What the table calls charged is charged if it has its evidence, and is flagged if it doesn't.

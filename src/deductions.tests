@@ -20,6 +20,15 @@ test "a carpet that's past its expected life costs nothing" {
   expect first_outcome(case) is :charged(charge) and charge.amount == 0
 }
 
+test "renewing an item doesn't clear the damage that it had at move-in" {
+  var case = burned_carpet()
+  case.move_in[0].condition = :damage
+  case.move_out[0].condition = each(:damage, :worse, :separate)
+  case.installations[0].date = date("2025-01-01")
+  case.installations[0].is_renewed = each(false, true)
+  expect first_outcome(case) is :waived(_)
+}
+
 test "ordinary wear needs no evidence, since nothing is deducted" {
   var case = burned_carpet()
   case.move_out[0].condition = :wear

@@ -21,6 +21,7 @@ pub type Gap =
   | installed_after_invoice
   | no_lifespan(kind: Name?)
   | life_past_calendar
+  | renewal_unconfirmed
 
 // An invoice line with nothing missing.
 pub data Invoice { number: Name, line: Int, vendor: Name, date: Date, amount: Amount }
@@ -91,7 +92,15 @@ pub fn life_for(case: Records, finding: Finding) -> Life {
 
   lifespan = case.lifespans.first_where(each => is_same_name(installation.kind, each.kind))
     else fail Gap.no_lifespan(installation.kind)
-  life.measure(installed, lifespan.months, case.tenancy.moved_out) else fail Gap.life_past_calendar
+  measured = life.measure(installed, lifespan.months, case.tenancy.moved_out)
+    else fail Gap.life_past_calendar
+
+  // This comes last, so that the manager isn't asked to confirm a date that's refused anyway.
+  if installed > case.tenancy.moved_in and not installation.is_renewed {
+    fail Gap.renewal_unconfirmed
+  }
+
+  measured
 }
 
 // Whether any part of the finding's replacement was billed between move-in and `day`, inclusive.
@@ -144,6 +153,7 @@ pub spec fn has_known_life(case: Records, finding: Finding) -> Bool {
     and not was_replaced_by(case, finding, installed)
     and lifespan_of(case, installation) is some(lifespan)
     and installed.plus_months(lifespan.months) is not none
+    and (installed <= case.tenancy.moved_in or installation.is_renewed)
 }
 
 pub spec fn is_recorded_life(case: Records, item: Name, found: Life) -> Bool {
@@ -183,6 +193,7 @@ spec fn is_life_gap(case: Records, finding: Finding, gap: Gap) -> Bool {
     :no_lifespan(kind) => kind == installation.kind and lifespan_of(case, installation) is none
     :life_past_calendar => lifespan_of(case, installation) is some(lifespan)
       and installed.plus_months(lifespan.months) is none
+    :renewal_unconfirmed => installed > case.tenancy.moved_in and not installation.is_renewed
     else => false
   }
 }

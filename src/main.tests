@@ -35,7 +35,7 @@ test "once the evidence is supplied, the deductions count and nothing is flagged
     write_file("unit/invoices.csv", example_text("invoices.csv") + mirror)
     write_file(
       "unit/installed.csv",
-      example_text("installed.csv").replace("blinds,\n", "blinds,2023-12-31\n"),
+      example_text("installed.csv").replace("blinds,,\n", "blinds,2023-12-31,\n"),
     )
 
     // The blinds add $95 x 731 / 1,827 = $38.01, so the total is $1,607.85.
@@ -111,6 +111,7 @@ test "the new carpet's date isn't taken for the old one's, even before move-out"
     ran = run_command("unit")
     expect ran.stdout.ends_with(" $1,355.00\n")  // Only the door is charged.
     expect ran.stderr.count("Living room carpet, finding F1") == 2
+    expect ran.stderr.count("isn't before the replacement was billed") == 2
   })
 }
 

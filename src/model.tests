@@ -149,6 +149,13 @@ fn prorated(world: World, found: Found, cents: Int) -> Verdict {
   age = age_at(world.moved_out, installed.date, span.months) else return :flag(
     "The item's expected life would end after the year 9999. " + "Check its date and its lifespan."
   )
+  if installed.date > world.moved_in and not is_same(installed.renewed, "yes") {
+    return :flag(
+      "The date in installed.csv is after move-in. Give the old item's date, or put \"yes\" "
+        + "under \"renewed\" if the damaged item was itself put in during the tenancy."
+    )
+  }
+
   :pay(cents * age.days_left / age.days, age)
 }
 
@@ -368,6 +375,7 @@ test "the worlds reach every kind of deduction, reason and advice" {
     "no kind",
     "no row for",
     "year 9999",
+    "is after move-in",
     "Correct the spelling",
   ] {
     expect printed.contains(phrase)

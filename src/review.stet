@@ -58,5 +58,7 @@ fn advice(gap: Gap) -> Text {
     :no_lifespan(some(kind)) => "The table of lifespans has no row for \"{kind.text}\"."
     :life_past_calendar => "The item's expected life would end after the year 9999. "
       + "Check its date and its lifespan."
+    :renewal_unconfirmed => "The date in installed.csv is after move-in. Give the old item's date, "
+      + `or put "yes" under "renewed" if the damaged item was itself put in during the tenancy.`
   }
 }

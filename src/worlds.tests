@@ -6,7 +6,7 @@ import server/scenarios { write_file }
 // A cell that's blank in the files is "" or none here.
 pub data Seen { item: Text, condition: Text, notes: Text }
 pub data Found { id: Text, item: Text, condition: Text, notes: Text }
-pub data Installed { item: Text, kind: Text, date: Text }
+pub data Installed { item: Text, kind: Text, date: Text, renewed: Text }
 pub data Span { kind: Text, text: Text, months: Int }
 
 pub data Line {
@@ -37,6 +37,7 @@ const items: List<Text> = ["Rug", "Wall", "Back door"]
 const kinds: List<Text> = ["Floor", "Paint", "Wood"]
 const vendors: List<Text> = ["Ace", "Bolt, Inc."]
 const move_in_words: List<Text> = ["good", "good", "wear", "damage"]
+const renewed_words: List<Text> = ["Yes", "Yes", "Yes", "No", ""]
 
 const move_out_words: List<Text> = [
   "good", "wear", "damage", "damage", "damage", "worse", "separate", "separate",
@@ -51,8 +52,8 @@ const invoice_dates: List<Text> = [
 ]
 
 const installation_dates: List<Text> = [
-  "2024-01-01", "2024-02-29", "2024-08-31", "2024-12-31", "2025-01-01", "2026-02-27", "2026-07-01",
-  "2026-12-30", "2026-12-31", "2027-01-04",
+  "2023-12-31", "2024-01-01", "2024-01-02", "2024-02-29", "2024-08-31", "2024-12-31", "2025-01-01",
+  "2026-02-27", "2026-07-01", "2026-12-30", "2026-12-31", "2027-01-04",
 ]
 
 const lifespans: List<(Text, Int)> = [
@@ -142,6 +143,7 @@ fn Dice.world(edit self) -> World {
       item: @respell(item),
       kind: @or_blank(@name(kinds)),
       date: @or_blank(@pick(installation_dates)),
+      renewed: @name(renewed_words),
     }),
     spans: kinds.filter(_ => not @is_missing()).map(kind => {
       (text, months) = @pick(lifespans)
@@ -184,8 +186,8 @@ pub fn write_world(world: World) {
   )
   write_sheet(
     "installed.csv",
-    "item,kind,installed",
-    world.installed.map(each => "{each.item},{each.kind},{each.date}"),
+    "item,kind,installed,renewed",
+    world.installed.map(each => "{each.item},{each.kind},{each.date},{each.renewed}"),
   )
   write_sheet("lifespans.csv", "kind,life", world.spans.map(span => "{span.kind},{span.text}"))
 }
