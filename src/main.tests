@@ -232,6 +232,57 @@ test "yes lifts no other flag, no doesn't confirm, and a repair needs neither" w
   })
 }
 
+const retyped = "Another row has the same finding, line number, date and amount. "
+  + "Remove the copies, or if they're different lines, give each its own line number."
+
+test "a line that's retyped under another number or vendor isn't charged twice" with scenarios {
+  source = each("0088,1,Ortiz Repairs", "88,1,Ortiz Repairs Inc.")
+  with_example(() => {
+    again = "{source},2027-01-05,F3,repair,145.00,Patch and refinish\n"
+    write_file("unit/invoices.csv", example_text("invoices.csv") + again)
+
+    ran = run_command("unit")
+    expect ran.stdout.ends_with(" $1,175.16\n")  // Neither copy is charged.
+    for row in [4, 8] {
+      expect words(ran.stderr).contains("(invoices.csv:{row}) {retyped}")
+    }
+  })
+}
+
+test "copies are found by their values, however those are written" with scenarios {
+  with_example(() => {
+    ran = run_rows(
+      "Door,good,\nMirror,good,\n",
+      "F1,Door,damage,Hole\nF2,Mirror,damage,Cracked\n",
+      door_repair
+        + "0088,,Ortiz Repairs,2027-01-05,F1,repair,$145,Patch\n"
+        + "31,1,Ace Inc,2027-01-05,F2,repair,60.00,Glass\n"
+        + "31,1,Ace Inc.,2027-01-05,F2,repair,60.00,New glass\n",
+    )
+    expect ran.exit_code == 1 and ran.stdout.ends_with(" $1,500.00\n")
+    for row in 2..=5 {
+      expect words(ran.stderr).contains("(invoices.csv:{row}) {retyped}")
+    }
+  })
+}
+
+test "lines that differ in finding, line number, date or amount are each charged" with scenarios {
+  with_example(() => {
+    ran = run_rows(
+      "Door,good,\nMirror,good,\n",
+      "F1,Door,damage,Hole\nF2,Mirror,damage,Cracked\n",
+      door_repair
+        + "88,2,Ortiz Repairs,2027-01-05,F1,repair,145.00,Refinish\n"
+        + "89,1,Ortiz Repairs,2027-01-06,F1,repair,145.00,Rehang\n"
+        + "90,1,Ortiz Repairs,2027-01-05,F2,repair,145.00,Glass\n"
+        + "91,1,Ortiz Repairs,2027-01-05,F1,repair,145.01,Lock\n",
+    )
+    expect ran.exit_code == 0 and ran.stderr == ""
+    expect words(ran.stdout)
+      .ends_with("Total deductions $725.01 Deposit held $1,500.00 REFUND DUE TO TENANT $774.99")
+  })
+}
+
 test "--lifespans replaces the folder's table" with scenarios {
   with_example(() => {
     write_file("unit/lifespans.csv", "unreadable")
