@@ -46,6 +46,9 @@ pub fn settle(case: Records) -> Settlement {
     every charge in result.charges { is_harmless(case, charge) }
   }
 
+  // No two deductions have the same finding, line number, invoice date and invoice amount.
+  claim if succeeds { are_distinct(result.charges) }
+
   // The total is the deductions and nothing else, and the deposit is accounted for to the cent.
   claim if succeeds {
     result.total.units == result.charges.sum(charge => charge.amount.units)
@@ -174,6 +177,19 @@ spec fn was_there_before_replacement(case: Records, finding: Finding, installed:
 // Only the manager can say that an item from after move-in is the old one, and not its replacement.
 spec fn is_confirmed_renewed(case: Records, finding: Finding) -> Bool {
   case.installations.any(each => each.item.key == finding.item.key and each.is_renewed)
+}
+
+spec fn are_distinct(charges: [Charge]) -> Bool {
+  every j in 0..charges.size {
+    every i in 0..j { not look_alike(charges[i], charges[j]) }
+  }
+}
+
+spec fn look_alike(a: Charge, b: Charge) -> Bool {
+  a.finding.id.key == b.finding.id.key
+    and a.invoice.line == b.invoice.line
+    and a.invoice.date == b.invoice.date
+    and a.invoice.amount == b.invoice.amount
 }
 
 // No invoice line is charged twice, however the bills are entered.
