@@ -5,9 +5,6 @@
   damage is charged in full, however old the item is, and even if the item was then replaced too.
 - **May an item that was damaged at move-in be replaced at the tenant's cost,** if separate new damage
   ruined it? The replacement would mend the old damage too, so it isn't charged.
-- **Should a repeat be looked for more loosely?** A line that's entered as invoice `0088` and as `88`,
-  or from `Ace Inc` and from `Ace Inc.`, is charged twice, against rule 5. Flagging lines that have the
-  same finding and amount would catch that, and also two honest lines of equal price.
 - **May two findings on one item each be charged a replacement?** Both are today, since the lines may
   be parts and labor. If they're two whole carpets, the tenant pays twice for the old one's life.
 - **Should an invoice from long before or after move-out be flagged?** Any date from the day of move-in
@@ -26,6 +23,7 @@
 8. No statement is printed while damage recorded at move-in matches no item of the move-out inspection.
 9. I never pay for the life of an item installed after I moved in, unless the manager confirmed that it
    was renewed.
+10. No two of my deductions have the same finding, line number, invoice date and invoice amount.
 
 ## Other rules
 - Wear at move-in isn't damage, so new damage to an item that was worn then is charged.
@@ -33,7 +31,9 @@
 - A finding may have several invoice lines, such as parts and labor. Each is its own deduction.
 - If an item's installation date isn't before one of a finding's replacement lines, all of them are
   flagged. A line that's dated before move-in doesn't count against the others.
-- Every copy of a repeated invoice line is kept out of the total, and not just the later ones.
+- Every copy of a repeated invoice line is kept out of the total, and not just the later ones. A row
+  that's flagged for something else, or that the inspections excuse, still makes a copy of its twin.
+- A row that's a copy in both ways gets the advice for the same vendor, number and line.
 - A flag names only the first thing that's missing. What the inspections excuse isn't flagged, but a
   replacement that lacks evidence is, even if it would come to $0.00.
 - The tenant's statement doesn't mention flagged items, or items in good order with no work done.

@@ -49,7 +49,11 @@ of expected life, rounded down to the cent. Enter repainting as a replacement, s
 A deduction is flagged if:
 - it has no finding, or its item isn't in the move-in inspection
 - its invoice lacks a number, vendor, date or amount. A number has to have a digit, so `pending` isn't one
-- its invoice is dated before move-in, or the same invoice line is entered twice
+- its invoice is dated before move-in
+- another row has the same vendor, invoice number and line number
+- another row has the same finding, line number, date and amount, whatever its vendor, invoice number,
+  work or description. `$145` is `145.00`, and a blank finding, date or amount matches nothing. If two
+  such rows really are different lines, give each its own line number
 - a replaced item's age or lifespan is unknown
 - a replaced item was installed on or after the day of move-out, or the day that its replacement was billed
 - a replaced item was installed after the day of move-in, and `renewed` isn't `yes`
@@ -61,6 +65,8 @@ damage that was recorded at move-in, and a repair doesn't need it.
 ## Slips that go unnoticed
 - A slip in an item's name that spells another listed item's name.
 - A wrong installation date that's on or before move-in, or is confirmed by `yes`.
+- A copy of an invoice line with its vendor or number respelled, if it also differs in its finding,
+  line number, date or amount.
 
 ## What's proved
 For any records, once they're read:
@@ -73,6 +79,7 @@ For any records, once they're read:
   after move-in only if the item is marked as renewed. Nothing else shows that it's the old item's date.
 - Each deduction has a complete invoice line and the finding which that line cites. It's never above
   the line's amount, and no line (the same vendor, number and line) is charged twice.
+- No two deductions have the same finding, line number, invoice date and invoice amount.
 - What the table calls charged is charged if it has its evidence, and is flagged if it doesn't.
 - Every other invoice line, and every finding with no invoice line, is waived or flagged, once. The
   reason picked for a waiver is true of the inspections, and what a flag finds wrong really is.
@@ -86,8 +93,7 @@ For any records, once they're read:
 
 ## What's only tested
 - Reading the files, and deciding that two spellings are the same name. A misspelled name is another
-  name, so an invoice line that's repeated under another spelling of its vendor or number goes
-  unnoticed (see [NOTES.md](NOTES.md)).
+  name.
 - What a mistake's message says, and that it lists every row of unmatched damage.
 - The words and figures inside each entry, including each reason and each piece of advice, the
   printing of amounts, and the layout. The proofs say that the entries are there, and not what they

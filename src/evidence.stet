@@ -16,6 +16,7 @@ pub type Gap =
   | no_amount
   | invoiced_before_move_in
   | line_repeated
+  | values_repeated
   | no_installation_date
   | installed_after_move_out
   | installed_after_invoice
@@ -53,6 +54,7 @@ pub fn invoice_for(case: Records, bill: Bill) -> Invoice {
 
   // Every copy is held back, since there's no telling which of them is right.
   if case.bills.count(other => is_same_line(bill, other)) > 1 { fail Gap.line_repeated }
+  if case.bills.count(other => has_same_values(bill, other)) > 1 { fail Gap.values_repeated }
 
   Invoice { number, line: bill.line, vendor, date, amount }
 }
@@ -70,6 +72,23 @@ pub fn is_same_line(a: Bill, b: Bill) -> Bool {
       and a.line == b.line)
 
   a.line == b.line and is_same_name(a.invoice, b.invoice) and is_same_name(a.vendor, b.vendor)
+}
+
+// Finds a line that was retyped with another spelling of its vendor or number.
+fn has_same_values(a: Bill, b: Bill) -> Bool {
+  // A blank finding, date or amount matches nothing.
+  claim result
+    == (a.finding is not none
+      and a.date is not none
+      and a.amount is not none
+      and (a.finding?.key, a.line, a.date, a.amount) == (b.finding?.key, b.line, b.date, b.amount))
+
+  a.line == b.line
+    and is_same_name(a.finding, b.finding)
+    and a.date is not none
+    and a.date == b.date
+    and a.amount is not none
+    and a.amount == b.amount
 }
 
 fn is_same_name(a: Name?, b: Name?) -> Bool {
@@ -128,6 +147,7 @@ pub spec fn is_invoiced(case: Records, bill: Bill) -> Bool {
     and bill.date is some(date)
     and date >= case.tenancy.moved_in
     and case.bills.count(other => is_same_line(bill, other)) <= 1
+    and case.bills.count(other => has_same_values(bill, other)) <= 1
 }
 
 pub spec fn is_invoice_of(invoice: Invoice, bill: Bill) -> Bool {
@@ -180,6 +200,7 @@ spec fn is_invoice_gap(case: Records, bill: Bill, gap: Gap) -> Bool {
     :no_amount => bill.amount is none
     :invoiced_before_move_in => bill.date is some(date) and date < case.tenancy.moved_in
     :line_repeated => case.bills.count(other => is_same_line(bill, other)) > 1
+    :values_repeated => case.bills.count(other => has_same_values(bill, other)) > 1
     else => false
   }
 }

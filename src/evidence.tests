@@ -29,12 +29,35 @@ test "an invoice line counts only if it's entered once" {
   var case = burned_carpet()
   bill = case.bills[0]
   case.bills.push(Bill { ..bill, line: 2 })
-  case.bills.push(Bill { ..bill, vendor: Name("Best Floors") })
-  case.bills.push(Bill { ..bill, invoice: Name("A-8") })
+  case.bills.push(Bill { ..bill, vendor: Name("Best Floors"), amount: 300 })
+  case.bills.push(Bill { ..bill, invoice: Name("A-8"), amount: 400 })
   expect invoice_for(case, bill) succeeds
 
   case.bills.push(Bill { ..bill, vendor: Name("ACE floors"), finding: Name("F2"), amount: 5 })
   expect invoice_for(case, bill) fails :line_repeated
+}
+
+test "a line with the same four values is a copy, whatever else it has or lacks" {
+  var case = burned_carpet()
+  bill = case.bills[0]
+  case.bills.push(Bill {
+    ..bill,
+    invoice: each<Name?>(Name("A-07"), none),
+    vendor: each<Name?>(bill.vendor, Name("Best Floors"), none),
+    finding: Name("F1"),
+    work: each(:repair, :replacement),
+    description: "Retyped",
+  })
+
+  expect invoice_for(case, bill) fails :values_repeated
+}
+
+test "a blank finding, date or amount matches nothing, even another blank" {
+  bill = burned_carpet().bills[0]
+  blank =
+    each(Bill { ..bill, finding: none }, Bill { ..bill, date: none }, Bill { ..bill, amount: none })
+  expect not has_same_values(blank, blank)
+  expect not has_same_values(bill, blank) and not has_same_values(blank, bill)
 }
 
 fn days_left(

@@ -73,7 +73,9 @@ test "a hyphen pasted from a PDF doesn't get an invoice line charged twice" with
     typed = "G-1,1,City Glass,2027-01-05,F6,repair,60.00,\n"
     pasted = typed.replace("G-1", "G\u{2011}1")
     write_file("unit/invoices.csv", example_text("invoices.csv") + typed + pasted)
-    expect run_command("unit").stdout.ends_with(" $1,030.16\n")  // Neither copy is charged.
+    ran = run_command("unit")
+    expect ran.stdout.ends_with(" $1,030.16\n")  // Neither copy is charged.
+    expect ran.stderr.count("entered more than once") == 2
   })
 }
 

@@ -113,6 +113,20 @@ fn verdict(world: World, found: Found, billed: Line?) -> Verdict {
     )
   }
 
+  is_retyped = world.lines.any(
+    other => other.row != line.row
+      and is_same(other.finding, line.finding)
+      and (other.number else 1) == (line.number else 1)
+      and other.date == line.date
+      and other.cents == cents
+  )
+  if is_retyped {
+    return :flag(
+      "Another row has the same finding, line number, date and amount. "
+        + "Remove the copies, or if they're different lines, give each its own line number."
+    )
+  }
+
   if line.work == "repair" { :pay(cents, none) } else { prorated(world, found, cents) }
 }
 
@@ -369,6 +383,7 @@ test "the worlds reach every kind of deduction, reason and advice" {
     "no amount",
     "dated before",
     "more than once",
+    "Another row has",
     "age is unknown",
     "isn't before move-out",
     "replacement was billed",

@@ -48,6 +48,8 @@ fn advice(gap: Gap) -> Text {
     :invoiced_before_move_in => "The invoice is dated before the tenant moved in."
     :line_repeated => "This invoice line is entered more than once. "
       + "Remove the copies, or if they're different lines, give each its own line number."
+    :values_repeated => "Another row has the same finding, line number, date and amount. "
+      + "Remove the copies, or if they're different lines, give each its own line number."
     :no_installation_date => "The replaced item's age is unknown. Give its date in installed.csv."
     :installed_after_move_out => "The date in installed.csv isn't before move-out. "
       + "It has to be the old item's date, and not the new one's."

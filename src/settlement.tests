@@ -21,7 +21,7 @@ test "what's flagged or waived stays out of the total" {
   case.move_out.push(Finding { ..finding, id: Name("F2") })
   case.move_out.push(Finding { ..finding, id: Name("F3"), condition: :wear })
   case.bills.push(Bill { ..bill, line: 2, finding: Name("F3") })
-  case.bills.push(Bill { ..bill, invoice: none })
+  case.bills.push(Bill { ..bill, line: 4, invoice: none })
   case.bills.push(Bill { ..bill, line: 3, work: :repair, amount: 10 })
 
   settled = settle(case)

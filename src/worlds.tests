@@ -105,6 +105,26 @@ fn Dice.line(edit self, row: Int, findings: Int) -> Line {
   }
 }
 
+// Some lines take an earlier one's finding, number, date and amount, or three of the four.
+fn Dice.lines(edit self, findings: Int) -> List<Line> {
+  var lines = List<Line>()
+  for at in 0..@below(9) {
+    var line = @line(at + 2, findings)
+    if at > 0 and @below(5) == 0 {
+      earlier = @pick(lines)
+      kept = @below(8)
+      if kept != 0 { line.finding = @respell(earlier.finding) }
+      if kept != 1 { line.number = earlier.number }
+      if kept != 2 { line.date = earlier.date }
+      if kept != 3 { line.cents = earlier.cents }
+    }
+
+    lines.push(line)
+  }
+
+  lines
+}
+
 pub fn some_worlds(seed: Int, count: Size) -> List<World> {
   var dice = Dice { rng: random.new(seed) }
   List.filled_by(count, _ => dice.world())
@@ -138,7 +158,7 @@ fn Dice.world(edit self) -> World {
       condition: @pick(move_out_words),
       notes: @notes("Found {at}"),
     }),
-    lines: List.filled_by(@below(9), at => @line(at + 2, findings)),
+    lines: @lines(findings),
     installed: items.filter(_ => not @is_missing()).map(item => Installed {
       item: @respell(item),
       kind: @or_blank(@name(kinds)),
