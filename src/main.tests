@@ -199,6 +199,20 @@ test "the new carpet's date isn't taken for the old one's, even before its invoi
   })
 }
 
+test "a file with no renewed column confirms nothing" with scenarios {
+  with_example(() => {
+    ran = run_rows(
+      "Carpet,good,\nDoor,good,\n",
+      "F1,Carpet,damage,Stains\nF2,Door,damage,Hole\n",
+      "2207,1,Ace Floors,2027-01-04,F1,replacement,1200.00,Carpet\n"
+        + "88,1,Ortiz Repairs,2027-01-05,F2,repair,145.00,Patch\n",
+      "item,kind,installed\nCarpet,carpet,2026-12-20\n",
+    )
+    expect ran.exit_code == 1 and ran.stdout.ends_with(" $1,355.00\n")
+    expect words(ran.stderr).ends_with("(invoices.csv:2) {unconfirmed}")
+  })
+}
+
 test "an item that was renewed, or put in on the day of move-in, is prorated" with scenarios {
   with_example(() => {
     ran = run_rows(

@@ -25,3 +25,11 @@ sheet lifespans.csv kind,life 'Kind #,8 years'
 # Each carpet costs $324.84.
 owed=$(tail -n 1 out | sed -n 's/^BALANCE OWED BY TENANT *\$//p' | tr -d ',.')
 [ "$owed" = "$((items * 32484))" ] || { echo "wrong balance: $(tail -n 1 out)"; exit 1; }
+
+# If all of the old damage is misspelled, every row is named, however many there are.
+sheet move-in.csv item,condition,notes 'Carpt #,damage,Burned'
+code=0
+"$PROGRAM" unit > out 2> err || code=$?
+[ "$code" = 2 ] && [ ! -s out ] || { echo "expected no statement, but exit code is $code"; exit 1; }
+named=$(grep -c '^deposit: unit/move-in.csv:[0-9]*: "Carpt [0-9]*" has damage' err)
+[ "$named" = "$items" ] || { echo "only $named rows are named"; exit 1; }
