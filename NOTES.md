@@ -1,14 +1,7 @@
 # Notes
 
 ## Open questions
-- **Is a repair of a worn-out item charged?** The spec prorates only replacements, so a repair of new
-  damage is charged in full, however old the item is, and even if the item was then replaced too.
-- **May an item that was damaged at move-in be replaced at the tenant's cost,** if separate new damage
-  ruined it? The replacement would mend the old damage too, so it isn't charged.
-- **May two findings on one item each be charged a replacement?** Both are today, since the lines may
-  be parts and labor. If they're two whole carpets, the tenant pays twice for the old one's life.
-- **Should an invoice from long before or after move-out be flagged?** Any date from the day of move-in
-  on is accepted. So a repair that was billed on that day, or in a mistyped year such as 2207, is charged.
+None.
 
 ## Rules that must always hold
 1. I never pay for damage that was recorded when I moved in.
@@ -26,6 +19,11 @@
 10. No two of my deductions have the same finding, line number, invoice date and invoice amount.
 
 ## Other rules
+The first four were open questions, and the owner has settled them.
+- A repair is charged in full, however old the item is, and even if it was replaced too.
+- An item that was damaged at move-in is never replaced at the tenant's cost.
+- Two findings on one item may each have replacement lines, since they may be parts and labor.
+- Any invoice date from the day of move-in on is accepted. The statement shows it.
 - Wear at move-in isn't damage, so new damage to an item that was worn then is charged.
 - An item counts as damaged at move-in if any of its rows says so.
 - A finding may have several invoice lines, such as parts and labor. Each is its own deduction.
