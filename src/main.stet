@@ -4,17 +4,18 @@
 import cli
 import io
 import system
+import ./jobs { Job }
 import ./liability
 import ./reading
-import ./records { Observation, Records }
+import ./records { Finding, Observation, Records }
 import ./review
 import ./settlement
 import ./sheet
 import ./statement
 
 // Prints a tenant's itemized deposit statement. FOLDER holds tenancy.csv, move-in.csv,
-// move-out.csv, invoices.csv, installed.csv and lifespans.csv. Deductions that lack evidence are
-// left out and listed on standard error, and the exit code is then 1.
+// move-out.csv, invoices.csv, installed.csv and lifespans.csv, and may hold jobs.csv. Deductions
+// that lack evidence are left out and listed on standard error, and the exit code is then 1.
 data Options {
   folder: cli.File,
   lifespans: cli.File?,  // use this table of lifespans, and not the folder's
@@ -53,6 +54,12 @@ fn load<T: Owned>(path: Path, parse: fn(Str) -> T fails sheet.Mistake) -> T {
   }
 }
 
+// A folder needn't have this file, but one that's there has to be readable.
+fn load_jobs(path: Path, findings: [Finding]) -> Map<Text, Frozen<Job>> {
+  is_there = io.exists(path) catch e { fail Failure { exit: :bad_input, messages: [e.unquoted()] } }
+  if is_there { load(path, text => reading.jobs_by_key(text, findings)) } else { Map() }
+}
+
 fn load_records(options: Options) -> Records {
   folder = options.folder.path()
   lifespans: Path = if options.lifespans is some(file) {
@@ -61,11 +68,15 @@ fn load_records(options: Options) -> Records {
     "{folder}/lifespans.csv"
   }
 
+  tenancy = load("{folder}/tenancy.csv", text => reading.tenancy(text))
+  move_in = load("{folder}/move-in.csv", text => reading.move_in(text))
+  move_out = load("{folder}/move-out.csv", text => reading.move_out(text))
+  known_jobs = load_jobs("{folder}/jobs.csv", move_out)
   Records {
-    tenancy: load("{folder}/tenancy.csv", text => reading.tenancy(text)),
-    move_in: load("{folder}/move-in.csv", text => reading.move_in(text)),
-    move_out: load("{folder}/move-out.csv", text => reading.move_out(text)),
-    bills: load("{folder}/invoices.csv", text => reading.bills(text)),
+    tenancy,
+    move_in,
+    move_out,
+    bills: load("{folder}/invoices.csv", text => reading.bills(text, known_jobs)),
     installations: load("{folder}/installed.csv", text => reading.installations(text)),
     lifespans: load(lifespans, text => reading.lifespans(text)),
   }

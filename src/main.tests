@@ -299,6 +299,27 @@ test "lines that differ in finding, line number, date or amount are each charged
   })
 }
 
+fn write_jobs(rows: Str) { write_file("unit/jobs.csv", "job,finding,size,unit\n{rows}") }
+
+test "a job that no invoice line cites does nothing" with scenarios {
+  with_example(() => {
+    without = run_command("unit")
+    write_jobs(each("", "Glass,F6,1,panes\nGlass,F99,1,panes\n"))
+    expect run_command("unit") == without
+  })
+}
+
+test "a mistake in jobs.csv prints no statement" with scenarios {
+  with_example(() => {
+    write_jobs("Carpet,F1,240,sq ft\nCarpet,F2,160,sq ft\nCarpet,F3,24,sq yd\n")
+    expect run_command("unit")
+      == refusal(`unit/jobs.csv:4: job "Carpet" has two units, "sq ft" and "sq yd"`)
+
+    write_file("unit/jobs.csv", [u8(0xe9)])
+    expect run_command("unit").stderr.ends_with(" (save it as CSV UTF-8)\n")
+  })
+}
+
 test "--lifespans replaces the folder's table" with scenarios {
   with_example(() => {
     write_file("unit/lifespans.csv", "unreadable")

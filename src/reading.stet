@@ -1,4 +1,5 @@
-// The formats of the six input files.
+// The formats of the input files.
+import ./jobs { Job, Part, PartSize }
 import ./life { Months }
 import ./records {
   Bill, Finding, Installation, Lifespan, MoveInCondition, MoveOutCondition, Observation, Tenancy,
@@ -53,8 +54,38 @@ pub fn move_out(text: Str) -> List<Finding> {
   })
 }
 
+// Returns each job under the key of its name. A job's rows needn't be together.
+pub fn jobs_by_key(text: Str, findings: [Finding]) -> Map<Text, Frozen<Job>> {
+  finding_ids = Set.of(findings.map(finding => finding.id.key))
+  var found = Map<Text, Job>()
+  for row in sheet.rows(text, ["job", "finding", "size", "unit"]) {
+    name = row.name("job")
+    finding = row.name("finding")
+    size = row.required("size", "a whole number from 1 to 999999", cell => parse_size(cell))
+    unit = row.name("unit")
+    if finding_ids.has(name.key) {
+      fail row.mistake("job \"{name.text}\" is also the id of a finding in move-out.csv")
+    }
+
+    edit job = found.get_or_insert(name.key, Job(name, unit))
+    if job.has(finding) {
+      fail row.mistake("finding \"{finding.text}\" is already in job \"{job.name.text}\"")
+    }
+
+    if unit.key != job.unit.key {
+      fail row.mistake(
+        "job \"{job.name.text}\" has two units, \"{job.unit.text}\" and \"{unit.text}\""
+      )
+    }
+
+    job.add(Part { finding, size })
+  }
+
+  Map.of_pairs(found.map((key, job) => (key, Frozen.of(job))))
+}
+
 // A blank cell here is missing evidence, which is flagged later, and not a mistake in the file.
-pub fn bills(text: Str) -> List<Bill> {
+pub fn bills(text: Str, known_jobs: Map<Text, Frozen<Job>> = Map()) -> List<Bill> {
   columns = ["invoice", "line", "vendor", "date", "finding", "work", "amount", "description"]
   sheet.rows(text, columns).map(row => Bill {
     row: row.line,
@@ -63,6 +94,7 @@ pub fn bills(text: Str) -> List<Bill> {
     vendor: row.optional_name("vendor"),
     date: row.optional_date("date"),
     finding: row.optional_name("finding"),
+    job: if row.optional_name("finding") is some(name) { known_jobs.get(name.key) } else { none },
     work: row.required("work", "repair or replacement", cell => Work.from_name(cell.lower_ascii())),
     amount: row.optional_amount("amount"),
     description: row.text("description"),
@@ -106,6 +138,8 @@ fn parse_count(text: Str) -> Int? {
   count = try text.to_int()
   if count >= 1 { count } else { none }
 }
+
+fn parse_size(text: Str) -> PartSize? { PartSize.of(try parse_count(text)) }
 
 fn parse_yes_or_no(text: Str) -> Bool? {
   match text.lower_ascii() {

@@ -102,6 +102,51 @@ test "a name that's looked up can't be on two rows" {
   expect lifespans("kind,life\nrug,1 year\nRug,2 years\n") fails Mistake { line: 3, .. }
 }
 
+fn read_jobs(rows: Str) -> Map<Text, Frozen<Job>> {
+  jobs_by_key("job,finding,size,unit\n{rows}", burned_carpet().move_out)
+}
+
+test "a job gathers its rows in order, and a finding may be in several jobs" {
+  found = read_jobs("Carpet,F2,999999,sq ft\nPaint,F1,4,walls\nCARPET,F1,1,Sq  Ft\n")
+  expect found.keys() == ["carpet", "paint"]
+  expect found.get("carpet") is some(job)
+    and (job.name.text, job.unit.text) == ("Carpet", "sq ft")
+    and job.parts
+      == [Part { finding: Name("F2"), size: 999_999 }, Part { finding: Name("F1"), size: 1 }]
+  expect read_jobs("").is_empty()
+}
+
+test "an invoice line has the job that it cites, however that's spelled" {
+  rows = ["CARPET", "F1", ""].map(cited => "1,1,Ace,2027-01-04,{cited},repair,5,\n").join("")
+  found = bills(bills_header + rows, read_jobs("Carpet,F1,5,m"))
+  expect found.map(bill => bill.job?.name.text else "none") == ["Carpet", "none", "none"]
+}
+
+test "a job's row has no blank cell, and a size from 1 to 999999" {
+  row = each(",F1,5,m", "Carpet,,5,m", "Carpet,F1,,m", "Carpet,F1,5,", "Carpet,F1,5,\u{200b}")
+  expect read_jobs(row) fails Mistake { line: 2, .. }
+
+  size = each("0", "-1", "1000000", "2.5", "ten", "1,000", "99999999999999999999")
+  expect read_jobs("Carpet,F1,\"{size}\",m") fails Mistake { line: 2, .. }
+}
+
+test "a job can't have a finding's id, the same finding twice, or two units" {
+  expect read_jobs("f1,F2,5,m") fails Mistake {
+    line: 2,
+    message: `job "f1" is also the id of a finding in move-out.csv`,
+  }
+
+  expect read_jobs("Carpet,F9,5,m\ncarpet,f9,6,m") fails Mistake {
+    line: 3,
+    message: `finding "f9" is already in job "Carpet"`,
+  }
+
+  expect read_jobs("Carpet,F1,5,sq ft\nCarpet,F2,6,sq yd") fails Mistake {
+    line: 3,
+    message: `job "Carpet" has two units, "sq ft" and "sq yd"`,
+  }
+}
+
 test parse_span {
   "1 year"                    => 12
   "30 Months"                 => 30

@@ -1,6 +1,7 @@
 // What the property manager knows about one tenancy.
 import time { Date }
 import unicode
+import ./jobs { Job }
 import ./life { Months }
 import ./money { Amount }
 
@@ -67,6 +68,7 @@ pub data Bill {
   vendor: Name?,
   date: Date?,
   finding: Name?,
+  job: Frozen<Job>? = none,  // This is the job that `finding` names, if it names one.
   work: Work,
   amount: Amount?,
   description: Text,
