@@ -1,58 +1,69 @@
-// Decides what becomes of one invoice line, or of a finding that has none.
+// Decides what becomes of one invoice line and its shares, or of a finding that has no line.
 import ./evidence { Gap, Invoice }
+import ./jobs { Share }
 import ./liability { Excuse }
 import ./life { Life }
 import ./money { Amount }
 import ./records { Bill, Finding, Records }
 
-// `life` is none for a repair.
+// `share` is none unless the line cites a job, and `life` is none for a repair.
 pub data Charge {
   finding: Finding,
   invoice: Invoice,
   description: Text,
+  share: Share?,
   life: Life?,
   amount: Amount,
 }
 
-pub data Waiver { finding: Finding, bill: Bill?, excuse: Excuse }
-pub data Flag { finding: Finding?, bill: Bill?, gap: Gap }
+pub data Waiver { finding: Finding, bill: Bill?, share: Share? = none, excuse: Excuse }
+pub data Flag { finding: Finding?, bill: Bill?, share: Share? = none, gap: Gap }
 
 pub type Outcome = charged(Charge) | waived(Waiver) | flagged(Flag)
 
-pub fn for_bill(case: Records, bill: Bill) -> Outcome {
-  claim is_right_for_bill(case, bill, result)
-  claim if result is :charged(charge) {
-    bill.finding is some(id) and id.key == charge.finding.id.key
-  }
+// A line that cites a job has an outcome for each of its shares, and any other line has one.
+pub fn for_bill(case: Records, bill: Bill) -> List<Outcome> {
+  job = bill.job else return [for_share(case, bill, none)]
+  job.shares().map(share => for_share(case, bill, share))
+}
 
-  finding = evidence.finding_for(case, bill)
-    else return :flagged(Flag { finding: none, bill, gap: :no_finding })
+// `share` is none for a line that isn't split.
+pub fn for_share(case: Records, bill: Bill, share: Share?) -> Outcome {
+  claim is_right_for_share(case, bill, share, result)
+
+  finding = evidence.finding_for(case, bill, share)
+    else return :flagged(Flag { finding: none, bill, share, gap: :no_finding })
 
   match liability.judge(case.move_in, finding, bill.work) {
-    :excused(excuse) => :waived(Waiver { finding, bill, excuse })
-    :unclear(doubt) => :flagged(Flag { finding, bill, gap: :inspections(doubt) })
+    :excused(excuse) => :waived(Waiver { finding, bill, share, excuse })
+    :unclear(doubt) => :flagged(Flag { finding, bill, share, gap: :inspections(doubt) })
     :liable => {
-      charge = price(case, finding, bill) catch gap { return :flagged(Flag { finding, bill, gap }) }
+      charge = price(case, finding, bill, share) catch gap {
+        return :flagged(Flag { finding, bill, share, gap })
+      }
+
       :charged(charge)
     }
   }
 }
 
-fn price(case: Records, finding: Finding, bill: Bill) -> Charge {
+fn price(case: Records, finding: Finding, bill: Bill, share: Share?) -> Charge {
   invoice = evidence.invoice_for(case, bill)
+  cost = jobs.cost_of(share, invoice.amount)
   charge = Charge {
     finding,
     invoice,
     description: bill.description,
+    share,
     life: none,
-    amount: invoice.amount,
+    amount: cost,
   }
 
   match bill.work {
     :repair => charge
     :replacement => {
       old_life = evidence.life_for(case, finding)
-      Charge { ..charge, life: old_life, amount: old_life.share_of(invoice.amount) }
+      Charge { ..charge, life: old_life, amount: old_life.share_of(cost) }
     }
   }
 }
@@ -67,27 +78,33 @@ pub fn for_unbilled(case: Records, finding: Finding) -> Outcome {
   }
 }
 
-// A bill is charged exactly when it mends new damage and has its evidence. A bill that may be
-// for new damage, or is for no finding at all, is never dropped without a flag.
-pub spec fn is_right_for_bill(case: Records, bill: Bill, outcome: Outcome) -> Bool {
-  finding = case.move_out.first_where(each => evidence.cites(bill, each))
-    else return outcome is :flagged(Flag { finding: none, bill: some(flagged), gap: :no_finding })
-      and flagged == bill
+// A bill, or a share of one, is charged exactly when it mends new damage and has its evidence. One
+// that may be for new damage, or is for no finding at all, is never dropped without a flag.
+pub spec fn is_right_for_share(case: Records, bill: Bill, share: Share?, outcome: Outcome) -> Bool {
+  finding = evidence.cited_finding(case, bill, share)
+    else return outcome is :flagged(flag)
+      and flag.finding is none
+      and flag.bill == bill
+      and flag.share == share
+      and flag.gap is :no_finding
 
   if not liability.may_be_new_damage(case.move_in, finding, bill.work) {
     outcome is :waived(waiver)
       and waiver.finding == finding
       and waiver.bill == bill
+      and waiver.share == share
       and liability.is_true_excuse(case.move_in, finding, bill.work, waiver.excuse)
   } else if liability.mends_new_damage(case.move_in, finding, bill.work)
       and has_evidence(case, finding, bill) {
     outcome is :charged(charge)
       and charge.finding == finding
       and charge.description == bill.description
+      and charge.share == share
       and is_priced_right(case, bill, charge)
   } else {
     outcome is :flagged(flag)
       and flag.bill == bill
+      and flag.share == share
       and flag.finding == finding
       and evidence.is_true_gap(case, finding, bill, flag.gap)
   }
@@ -115,10 +132,11 @@ spec fn has_evidence(case: Records, finding: Finding, bill: Bill) -> Bool {
 }
 
 spec fn is_priced_right(case: Records, bill: Bill, charge: Charge) -> Bool {
+  cost = jobs.cost_of(charge.share, charge.invoice.amount)
   evidence.is_invoice_of(charge.invoice, bill) and match bill.work {
-    :repair => charge.life is none and charge.amount == charge.invoice.amount
+    :repair => charge.life is none and charge.amount == cost
     :replacement => charge.life is some(old_life)
       and evidence.is_recorded_life(case, charge.finding.item, old_life)
-      and life.is_share(charge.amount, charge.invoice.amount, old_life)
+      and life.is_share(charge.amount, cost, old_life)
   }
 }

@@ -1,7 +1,7 @@
 import ./records { Name }
-import ./samples { burned_carpet, date }
+import ./samples { burned_carpet, date, for_job }
 
-fn first_outcome(case: Records) -> Outcome { for_bill(case, case.bills[0]) }
+fn first_outcome(case: Records) -> Outcome { for_bill(case, case.bills[0])[0] }
 
 test "a replacement is prorated, and a repair is charged in full with no need of an age" {
   var case = burned_carpet()
@@ -49,4 +49,34 @@ test "a misspelled item doesn't turn old damage into new" {
   case.move_in[0].condition = :damage
   case.move_out[0].item = Name("Hall carpt")
   expect first_outcome(case) is :flagged(Flag { gap: :inspections(:not_inspected_at_move_in), .. })
+}
+
+test "a replacement prorates the rounded share, and an unknown finding's size counts" {
+  var case = burned_carpet()
+  case.installations[0].date = date("2023-12-31")
+  case.lifespans[1].months = 144
+  case.bills[0] = for_job(Bill { ..case.bills[0], amount: 0.11 }, "Carpet", [("F9", 3), ("f1", 1)])
+
+  // The share is 2.75 cents, and about 3/4 of the life is left. Rounding once would give 2 cents.
+  expect for_bill(case, case.bills[0])
+    is [:flagged(Flag { gap: :no_finding, .. }), :charged(Charge { amount: 0.01, .. })]
+}
+
+test "the largest amount is split without overflow" {
+  var case = burned_carpet()
+  bill = Bill { ..case.bills[0], work: :repair, amount: 92233720368547758.07 }
+  case.bills[0] = for_job(bill, "Carpet", [("F1", 999_999), ("F2", 999_999)])
+  expect first_outcome(case) is :charged(charge) and charge.amount == 46116860184273879.03
+}
+
+test "a job's line shows when a replacement was billed, as a finding's own line does" {
+  var case = burned_carpet()
+  case.installations[0].date = date("2026-06-15")
+  case.installations[0].is_renewed = true
+  earlier = Bill { ..case.bills[0], line: 2, date: date("2026-06-15") }
+  case.bills.push(for_job(earlier, "Carpet", [("F2", 1)]))
+  expect first_outcome(case) is :charged(_)
+
+  case.bills[1] = for_job(earlier, "Carpet", [("F2", 1), ("F1", 1)])
+  expect first_outcome(case) is :flagged(Flag { gap: :installed_after_invoice, .. })
 }

@@ -1,6 +1,7 @@
 // Finds the evidence that a deduction needs, or fails with the gap in it.
 import time { Date }
 import unicode
+import ./jobs { Share }
 import ./liability { Doubt }
 import ./life { Life }
 import ./money { Amount }
@@ -27,17 +28,30 @@ pub type Gap =
 // An invoice line with nothing missing.
 pub data Invoice { number: Name, line: Int, vendor: Name, date: Date, amount: Amount }
 
-pub fn finding_for(case: Records, bill: Bill) -> Finding? {
-  claim (result is none) == not case.move_out.any(finding => cites(bill, finding))
-  claim if result is some(finding) { case.move_out.has(finding) and cites(bill, finding) }
+// The finding that a share is for, or the one that the bill cites if it isn't split.
+pub fn finding_for(case: Records, bill: Bill, share: Share? = none) -> Finding? {
+  claim result == cited_finding(case, bill, share)
 
-  case.move_out.first_where(finding => cites(bill, finding))
+  id = if share is some(part) { part.finding } else { try bill.finding }
+  case.move_out.first_where(finding => finding.id.key == id.key)
 }
 
-pub fn cites(bill: Bill, finding: Finding) -> Bool {
-  claim result == (bill.finding?.key == finding.id.key)
+pub spec fn cited_finding(case: Records, bill: Bill, share: Share?) -> Finding? {
+  case.move_out.first_where(
+    finding => (share?.finding.key else bill.finding?.key) == finding.id.key
+  )
+}
 
-  bill.finding is some(id) and id.key == finding.id.key
+// Whether the bill is for the finding with this id, directly or through a job.
+pub fn cites(bill: Bill, id: Name) -> Bool {
+  claim result == is_for(bill, id)
+
+  if bill.job is some(job) { job.has(id) } else { bill.finding is some(own) and own.key == id.key }
+}
+
+pub spec fn is_for(bill: Bill, id: Name) -> Bool {
+  job = bill.job else return bill.finding?.key == id.key
+  any part in job.parts { part.finding.key == id.key }
 }
 
 pub fn invoice_for(case: Records, bill: Bill) -> Invoice {
@@ -125,17 +139,17 @@ pub fn life_for(case: Records, finding: Finding) -> Life {
 // Whether any part of the finding's replacement was billed between move-in and `day`, inclusive.
 fn was_replaced_by(case: Records, finding: Finding, day: Date) -> Bool {
   claim result == any bill in case.bills {
-    bill.finding?.key == finding.id.key
+    is_for(bill, finding.id)
       and bill.work is :replacement
       and bill.date is some(date)
       and case.tenancy.moved_in <= date <= day
   }
 
   case.bills.any(
-    bill => cites(bill, finding)
-      and bill.work is :replacement
+    bill => bill.work is :replacement
       and bill.date is some(date)
       and case.tenancy.moved_in <= date <= day
+      and cites(bill, finding.id)
   )
 }
 

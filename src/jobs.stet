@@ -1,4 +1,5 @@
 // Work that's billed as a whole but covers several findings, such as one carpet for three rooms.
+import ./money { Amount }
 import ./records { Name }
 
 pub type PartSize = Int where 1 <= it <= 999_999
@@ -33,4 +34,40 @@ pub fn Job.add(edit self, part: Part) {
 
   @keys.add(part.finding.key)
   @parts.push(part)
+}
+
+// One finding's part of a job, beside the size of the whole.
+pub data Share { finding: Name, size: PartSize, total_size: Int, unit: Name }
+  where size <= total_size
+
+// Every part counts toward the total, whatever becomes of its share.
+pub fn Job.shares(self) -> List<Share> {
+  claim result.size == @parts.size
+  claim every at, share in result { is_share_for(share, self, @parts[at]) }
+
+  total_size = @parts.sum(part => Int(part.size))
+  @parts.map(part => Share { finding: part.finding, size: part.size, total_size, unit: @unit })
+}
+
+pub spec fn is_share_for(share: Share, job: Job, part: Part) -> Bool {
+  share.finding == part.finding
+    and share.size == part.size
+    and share.total_size == job.parts.sum(each => each.size)
+    and share.unit == job.unit
+}
+
+// What a share of a line costs, or all of the line if it isn't split. A part of a cent is the
+// owner's.
+pub fn cost_of(share: Share?, amount: Amount) -> Amount {
+  claim result <= amount
+  claim if share is some(part) {
+    result.units * part.total_size
+      <= amount.units * part.size
+      < (result.units + 1) * part.total_size
+  } else {
+    result == amount
+  }
+
+  part = share else return amount
+  amount.mul_div(part.size, part.total_size, :down) else never
 }

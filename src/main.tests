@@ -309,6 +309,36 @@ test "a job that no invoice line cites does nothing" with scenarios {
   })
 }
 
+test "a line that cites a job is split, and each share is charged, waived or flagged"
+    with scenarios {
+  with_example(() => {
+    write_jobs(
+      "Carpet,F1,1000,sq ft\nCarpet,F2,400,sq ft\nCarpet,F9,50,sq ft\nCarpet,F3,150,sq ft\n"
+    )
+    ran = run_rows(
+      "Den,good,\nBedroom,good,\nHall,good,\n",
+      "F1,Den,damage,\nF2,Bedroom,damage,\nF3,Hall,wear,\n",
+      "2207,1,Ace,2027-01-04,carpet,replacement,4800.00,Pad\n",
+      "item,kind,installed\nDen,carpet,2021-03-01\n",
+    )
+    expect ran.exit_code == 1 and ran.stdout.ends_with(" $687.89\n")
+    expect words(ran.stdout).contains(
+      "for $4,800.00: Pad Share: 1,000 of 1,600 sq ft: $4,800.00 x 1,000 / 1,600 = $3,000.00 Life:"
+    )
+    expect words(ran.stdout).contains("Charge: $3,000.00 x 791 / 2,922 days = $812.11")
+    expect words(ran.stdout).contains(
+      "Work: replacement for $4,800.00: Pad "
+        + "Share: 150 of 1,600 sq ft: $4,800.00 x 150 / 1,600 = $450.00 Reason:"
+    )
+    expect words(ran.stderr)
+      == "FOR THE MANAGER: 2 items are left out of the statement and its total. "
+        + "! Bedroom, finding F2; F2's share of job Carpet; replacement for $4,800.00 "
+        + "(invoices.csv:2) The replaced item's age is unknown. Give its date in installed.csv. "
+        + "! F9's share of job Carpet; replacement for $4,800.00 (invoices.csv:2) "
+        + "It doesn't cite any finding that's in move-out.csv."
+  })
+}
+
 test "a mistake in jobs.csv prints no statement" with scenarios {
   with_example(() => {
     write_jobs("Carpet,F1,240,sq ft\nCarpet,F2,160,sq ft\nCarpet,F3,24,sq yd\n")

@@ -23,6 +23,10 @@ fn entry(flag: Flag) -> Text {
 fn subject(flag: Flag) -> Text {
   var parts = List<Text>()
   if flag.finding is some(finding) { parts.push("{finding.item.text}, finding {finding.id.text}") }
+  if flag.share is some(share) and flag.bill?.job is some(job) {
+    parts.push("{share.finding.text}'s share of job {job.name.text}")
+  }
+
   if flag.bill is some(bill) { parts.push(bill_summary(bill)) }
   parts.join("; ")
 }

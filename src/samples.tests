@@ -1,5 +1,6 @@
 // Records for tests to start from.
 import time { Date }
+import ./jobs { Job, Part, PartSize }
 import ./records { Bill, Finding, Installation, Lifespan, Name, Observation, Records, Tenancy }
 
 pub fn date(text: Str) -> Date { Date.read(text) else panic("a test's date is valid") }
@@ -36,4 +37,11 @@ pub fn burned_carpet() -> Records {
       Lifespan { kind: Name("carpet"), months: 96 },
     ],
   }
+}
+
+// The same line, but for a job that has these findings and sizes.
+pub fn for_job(bill: Bill, name: Str, parts: [(Str, PartSize)]) -> Bill {
+  var job = Job(Name(name), Name("sq ft"))
+  for (finding, size) in parts { job.add(Part { finding: Name(finding), size }) }
+  Bill { ..bill, finding: Name(name), job: Frozen.of(job) }
 }

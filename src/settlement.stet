@@ -3,6 +3,7 @@ import time { Date }
 import unicode
 import ./deductions { Charge, Flag, Outcome, Waiver }
 import ./evidence
+import ./jobs { Share }
 import ./liability
 import ./money { Amount }
 import ./records { Finding, Records }
@@ -64,7 +65,9 @@ pub fn settle(case: Records) -> Settlement {
   // Nothing that lacks evidence goes unmentioned.
   claim if succeeds {
     every bill in case.bills {
-      if deductions.for_bill(case, bill) is :flagged(flag) { result.flags.has(flag) }
+      every outcome in deductions.for_bill(case, bill) {
+        if outcome is :flagged(flag) { result.flags.has(flag) }
+      }
     }
   }
 
@@ -76,7 +79,7 @@ pub fn settle(case: Records) -> Settlement {
     }
   }
 
-  billed = case.bills.map(bill => deductions.for_bill(case, bill))
+  billed = case.bills.flat_map(bill => deductions.for_bill(case, bill))
   unbilled = case.move_out
     .filter(finding => not is_billed(case, finding))
     .map(finding => deductions.for_unbilled(case, finding))
@@ -96,15 +99,15 @@ pub fn settle(case: Records) -> Settlement {
   }
 }
 
-// Each bill gives at most one deduction, and none is left out.
+// Each bill, or share of one, gives at most one deduction, and none is left out.
 spec fn charges_for(case: Records) -> [Charge] {
   claim every charge in result { is_harmless(case, charge) }
 
-  case.bills.filter_map(bill => charge_in(deductions.for_bill(case, bill)))
+  case.bills.flat_map(bill => deductions.for_bill(case, bill)).filter_map(each => charge_in(each))
 }
 
 spec fn outcomes_for(case: Records) -> [Outcome] {
-  case.bills.map(bill => deductions.for_bill(case, bill))
+  case.bills.flat_map(bill => deductions.for_bill(case, bill))
     + case.move_out
       .filter(finding => not is_billed(case, finding))
       .map(finding => deductions.for_unbilled(case, finding))
@@ -117,9 +120,9 @@ spec fn is_accounted_for(finding: Finding, settled: Settlement) -> Bool {
 }
 
 fn is_billed(case: Records, finding: Finding) -> Bool {
-  claim result == any bill in case.bills { bill.finding?.key == finding.id.key }
+  claim result == any bill in case.bills { evidence.is_for(bill, finding.id) }
 
-  case.bills.any(bill => evidence.cites(bill, finding))
+  case.bills.any(bill => evidence.cites(bill, finding.id))
 }
 
 fn charge_in(outcome: Outcome) -> Charge? {
@@ -166,9 +169,7 @@ spec fn is_harmless(case: Records, charge: Charge) -> Bool {
 // before any part of its replacement was billed.
 spec fn was_there_before_replacement(case: Records, finding: Finding, installed: Date) -> Bool {
   installed < case.tenancy.moved_out and every bill in case.bills {
-    if bill.finding?.key == finding.id.key
-        and bill.work is :replacement
-        and bill.date is some(date) {
+    if evidence.is_for(bill, finding.id) and bill.work is :replacement and bill.date is some(date) {
       installed < date or date < case.tenancy.moved_in
     }
   }
@@ -193,10 +194,16 @@ spec fn look_alike(a: Charge, b: Charge) -> Bool {
 }
 
 // No invoice line is charged twice, however the bills are entered.
-pub proof fn no_line_is_charged_twice(case: Records, i: Size, j: Size) {
+pub proof fn no_line_is_charged_twice(
+  case: Records,
+  i: Size,
+  j: Size,
+  first: Share?,
+  second: Share?,
+) {
   require i < j < case.bills.size
-  claim if deductions.for_bill(case, case.bills[i]) is :charged(a)
-      and deductions.for_bill(case, case.bills[j]) is :charged(b) {
+  claim if deductions.for_share(case, case.bills[i], first) is :charged(a)
+      and deductions.for_share(case, case.bills[j], second) is :charged(b) {
     a.invoice.vendor.key != b.invoice.vendor.key
       or a.invoice.number.key != b.invoice.number.key
       or a.invoice.line != b.invoice.line

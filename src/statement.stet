@@ -1,9 +1,10 @@
 // Writes the tenant's statement. It leaves out what's flagged, which is for the manager.
 import ./deductions { Charge, Waiver }
+import ./jobs { Share }
 import ./layout { field, with_figure }
 import ./liability { Excuse }
 import ./life { Life, Months }
-import ./money { dollars }
+import ./money { Amount, dollars }
 import ./records { Finding, Observation, Records, Tenancy }
 import ./settlement { Settlement }
 
@@ -60,16 +61,20 @@ fn deduction(case: Records, number: Int, charge: Charge) -> Text {
 
   invoice = charge.invoice
   source = "{invoice.vendor.text} invoice {invoice.number.text}, line {invoice.line}"
-  cost = dollars(invoice.amount)
   var block = deduction_title(number, charge)
     + inspections(case, charge.finding)
     + field(
       3,
       "Invoice",
-      with_notes("{source}, dated {invoice.date}, for {cost}", charge.description),
+      with_notes(
+        "{source}, dated {invoice.date}, for {dollars(invoice.amount)}",
+        charge.description,
+      ),
     )
+    + share_row(charge.share, invoice.amount)
 
   if charge.life is some(life) {
+    cost = dollars(jobs.cost_of(charge.share, invoice.amount))
     share = "{life.days_left.with_commas()} / {life.days.with_commas()}"
     block += field(3, "Life", life_story(life))
     block += field(3, "Charge", "{cost} x {share} days = {dollars(charge.amount)}")
@@ -78,6 +83,14 @@ fn deduction(case: Records, number: Int, charge: Charge) -> Text {
   }
 
   block
+}
+
+// This is empty for a line that isn't split.
+fn share_row(share: Share?, amount: Amount) -> Text {
+  part = share else return ""
+  (size, total) = (part.size.with_commas(), part.total_size.with_commas())
+  arithmetic = "{dollars(amount)} x {size} / {total} = {dollars(jobs.cost_of(part, amount))}"
+  field(3, "Share", "{size} of {total} {part.unit.text}: {arithmetic}")
 }
 
 fn deduction_title(number: Int, charge: Charge) -> Text {
@@ -148,6 +161,7 @@ fn not_charged(case: Records, waiver: Waiver) -> Text {
       "Work",
       with_notes("{bill.work.name} for {dollars(amount)}", bill.description),
     )
+    block += share_row(waiver.share, amount)
   }
 
   block + field(3, "Reason", reason(waiver.excuse))
