@@ -92,17 +92,22 @@ pub fn is_same_line(a: Bill, b: Bill) -> Bool {
 fn has_same_values(a: Bill, b: Bill) -> Bool {
   // A blank finding, date or amount matches nothing.
   claim result
-    == (a.finding is not none
-      and a.date is not none
+    == (a.date is not none
       and a.amount is not none
-      and (a.finding?.key, a.line, a.date, a.amount) == (b.finding?.key, b.line, b.date, b.amount))
+      and (a.line, a.date, a.amount) == (b.line, b.date, b.amount)
+      and any id: Name { is_for(a, id) and is_for(b, id) })
 
   a.line == b.line
-    and is_same_name(a.finding, b.finding)
     and a.date is not none
     and a.date == b.date
     and a.amount is not none
     and a.amount == b.amount
+    and have_finding_in_common(a, b)
+}
+
+fn have_finding_in_common(a: Bill, b: Bill) -> Bool {
+  job = b.job else return b.finding is some(id) and cites(a, id)
+  job.parts.any(part => cites(a, part.finding))
 }
 
 fn is_same_name(a: Name?, b: Name?) -> Bool {

@@ -1,4 +1,4 @@
-import ./samples { burned_carpet, date }
+import ./samples { burned_carpet, date, for_job }
 
 test "a bill's finding is the one that it cites" {
   case = burned_carpet()
@@ -58,6 +58,22 @@ test "a blank finding, date or amount matches nothing, even another blank" {
     each(Bill { ..bill, finding: none }, Bill { ..bill, date: none }, Bill { ..bill, amount: none })
   expect not has_same_values(blank, blank)
   expect not has_same_values(bill, blank) and not has_same_values(blank, bill)
+}
+
+test "rows with any finding in common are copies, whether they cite it or a job" {
+  direct = burned_carpet().bills[0]
+  carpet = for_job(direct, "Carpet", [("F2", 1), ("F1", 1)])
+  padding = for_job(direct, "Padding", [("F3", 5), ("f2", 5)])
+  expect has_same_values(direct, carpet) and has_same_values(carpet, direct)
+  expect has_same_values(carpet, padding) and has_same_values(padding, carpet)
+  expect not has_same_values(direct, padding) and not has_same_values(padding, direct)
+}
+
+test "copies are whole rows, so a row's shares aren't copies of each other or of a share's cost" {
+  var case = burned_carpet()
+  half = Bill { ..case.bills[0], invoice: Name("A-8"), amount: 600 }
+  case.bills = [for_job(case.bills[0], "Carpet", [("F1", 1), ("F2", 1)]), half]
+  expect invoice_for(case, case.bills[each(0, 1)]) succeeds
 }
 
 fn days_left(

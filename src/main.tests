@@ -339,6 +339,20 @@ test "a line that cites a job is split, and each share is charged, waived or fla
   })
 }
 
+test "a job's line that's retyped for one finding is held back for all of them" with scenarios {
+  with_example(() => {
+    write_jobs("Doors,F1,1,doors\nDoors,F2,1,doors\n")
+    ran = run_rows(
+      "Door,good,\nGate,good,\n",
+      "F1,Door,damage,\nF2,Gate,damage,\n",
+      door_repair.replace("F1", "Doors") + "00{door_repair}",
+    )
+    expect ran.exit_code == 1 and ran.stdout.ends_with(" $1,500.00\n")
+    expect words(ran.stderr).count("(invoices.csv:2) {retyped}") == 2
+    expect words(ran.stderr).count("(invoices.csv:3) {retyped}") == 1
+  })
+}
+
 test "a mistake in jobs.csv prints no statement" with scenarios {
   with_example(() => {
     write_jobs("Carpet,F1,240,sq ft\nCarpet,F2,160,sq ft\nCarpet,F3,24,sq yd\n")
