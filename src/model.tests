@@ -2,7 +2,7 @@
 // of the program's code, or its calendar: it reads what's printed for the files of a made-up world.
 import server/scenarios { CommandResult, run_command }
 import ./main
-import ./worlds { Found, Line, World, plain, some_worlds, write_world }
+import ./worlds { Found, JobRow, Line, World, plain, some_worlds, write_world }
 
 fn month_length(year: Int, month: Int) -> Int {
   is_leap = year % 4 == 0 and (year % 100 != 0 or year % 400 == 0)
@@ -60,7 +60,25 @@ const no_invoice =
 
 fn is_same(a: Str, b: Str) -> Bool { a.lower_ascii() == b.lower_ascii() }
 
-fn verdict(world: World, found: Found, billed: Line?) -> Verdict {
+// The rows of the job that a line cites, if it cites one.
+fn job_rows(world: World, line: Line) -> List<JobRow> {
+  world.jobs.filter(row => is_same(row.job, line.finding))
+}
+
+fn is_line_for(world: World, line: Line, finding: Str) -> Bool {
+  rows = job_rows(world, line)
+  if rows.is_empty() { return finding != "" and is_same(line.finding, finding) }
+  rows.any(row => is_same(row.finding, finding))
+}
+
+// A row of a job, with the job's name and unit as its first row has them.
+data Split { row: JobRow, total: Int }
+
+fn split_cents(split: Split?, cents: Int) -> Int {
+  split.map(each => cents * each.row.size / each.total) else cents
+}
+
+fn verdict(world: World, found: Found, billed: Line?, split: Split? = none) -> Verdict {
   if found.condition == "good" { return :free(no_damage) }
   if found.condition == "wear" { return :free("Ordinary wear is never charged.") }
 
@@ -113,9 +131,10 @@ fn verdict(world: World, found: Found, billed: Line?) -> Verdict {
     )
   }
 
+  findings = job_rows(world, line).map(row => row.finding) + [found.id]
   is_retyped = world.lines.any(
     other => other.row != line.row
-      and is_same(other.finding, line.finding)
+      and findings.any(finding => is_line_for(world, other, finding))
       and (other.number else 1) == (line.number else 1)
       and other.date == line.date
       and other.cents == cents
@@ -127,7 +146,8 @@ fn verdict(world: World, found: Found, billed: Line?) -> Verdict {
     )
   }
 
-  if line.work == "repair" { :pay(cents, none) } else { prorated(world, found, cents) }
+  cost = split_cents(split, cents)
+  if line.work == "repair" { :pay(cost, none) } else { prorated(world, found, cost) }
 }
 
 fn prorated(world: World, found: Found, cents: Int) -> Verdict {
@@ -142,7 +162,7 @@ fn prorated(world: World, found: Found, cents: Int) -> Verdict {
   }
 
   first_billed = world.lines
-      .filter(line => is_same(line.finding, found.id) and line.work == "replacement")
+      .filter(line => is_line_for(world, line, found.id) and line.work == "replacement")
       .map(line => line.date)
       .filter(date => date >= world.moved_in)
       .min()
@@ -173,22 +193,35 @@ fn prorated(world: World, found: Found, cents: Int) -> Verdict {
   :pay(cents * age.days_left / age.days, age)
 }
 
-data Ruling { found: Found?, line: Line?, verdict: Verdict }
+data Ruling { found: Found?, line: Line?, split: Split? = none, verdict: Verdict }
 
-// There's one for each invoice line, and then one for each finding that no line cites.
+fn line_ruling(world: World, line: Line, finding: Str, split: Split?) -> Ruling {
+  if world.move_out.first_where(each => is_same(each.id, finding)) is some(found) {
+    return Ruling { found, line, split, verdict: verdict(world, found, line, split) }
+  }
+
+  uncited: Verdict = :flag("It doesn't cite any finding that's in move-out.csv.")
+  Ruling { found: none, line, split, verdict: uncited }
+}
+
+// There's one for each invoice line or share, and then one for each finding that no line cites.
 fn rulings(world: World) -> List<Ruling> {
   var all = List<Ruling>()
   for line in world.lines {
-    if world.move_out.first_where(each => is_same(each.id, line.finding)) is some(found) {
-      all.push(Ruling { found, line, verdict: verdict(world, found, line) })
-    } else {
-      uncited: Verdict = :flag("It doesn't cite any finding that's in move-out.csv.")
-      all.push(Ruling { found: none, line, verdict: uncited })
+    rows = job_rows(world, line)
+    if rows.is_empty() { all.push(line_ruling(world, line, line.finding, none)) }
+    for row in rows {
+      split = Split {
+        row: JobRow { ..row, job: rows[0].job, unit: rows[0].unit },
+        total: rows.sum(each => each.size),
+      }
+
+      all.push(line_ruling(world, line, row.finding, split))
     }
   }
 
   for found in world.move_out {
-    if world.lines.any(line => is_same(line.finding, found.id)) { continue }
+    if world.lines.any(line => is_line_for(world, line, found.id)) { continue }
     all.push(Ruling { found, line: none, verdict: verdict(world, found, none) })
   }
 
@@ -215,11 +248,23 @@ fn inspections(world: World, found: Found) -> Text {
     + "Move-out: {label(found.condition)} (finding {found.id}){noted(found.notes)} "
 }
 
-fn invoice_and_arithmetic(line: Line, cents: Int, known_age: Age?) -> Text {
-  cost = dollars(line.cents else panic("a line that's paid has an amount"))
-  invoice = "Invoice: {line.vendor} invoice {line.invoice}, line {line.number else 1}, "
-    + "dated {line.date}, for {cost}{noted(line.description)}"
-  age = known_age else return "{invoice} Charge: The cost of the repair = {dollars(cents)} "
+fn share_words(known_split: Split?, cents: Int) -> Text {
+  split = known_split else return ""
+  (size, total) = (split.row.size.with_commas(), split.total.with_commas())
+  "Share: {size} of {total} {split.row.unit}: "
+    + "{dollars(cents)} x {size} / {total} = {dollars(split_cents(split, cents))} "
+}
+
+fn invoice_words(line: Line, billed: Int) -> Text {
+  "Invoice: {line.vendor} invoice {line.invoice}, line {line.number else 1}, "
+    + "dated {line.date}, for {dollars(billed)}{noted(line.description)} "
+}
+
+fn invoice_and_arithmetic(line: Line, split: Split?, cents: Int, known_age: Age?) -> Text {
+  billed = line.cents else panic("a line that's paid has an amount")
+  cost = dollars(split_cents(split, billed))
+  invoice = invoice_words(line, billed) + share_words(split, billed)
+  age = known_age else return "{invoice}Charge: The cost of the repair = {dollars(cents)} "
 
   (count, unit) = if age.months % 12 == 0 {
     (age.months / 12, "year")
@@ -236,7 +281,7 @@ fn invoice_and_arithmetic(line: Line, cents: Int, known_age: Age?) -> Text {
       + "You pay that share, rounded down to the cent."
   }
 
-  "{invoice} Life: The old one was installed on {age.installed} and expected to last {span}, "
+  "{invoice}Life: The old one was installed on {age.installed} and expected to last {span}, "
     + "until {age.ends}. {share} Charge: {cost} x {days_left} / {days} days = {dollars(cents)} "
 }
 
@@ -246,6 +291,7 @@ fn not_charged(world: World, ruling: Ruling) -> Text {
 
   work = if ruling.line is some(line) and line.cents is some(cents) {
     "Work: {line.work} for {dollars(cents)}{noted(line.description)} "
+      + share_words(ruling.split, cents)
   } else {
     ""
   }
@@ -256,10 +302,12 @@ fn not_charged(world: World, ruling: Ruling) -> Text {
 fn statement(world: World) -> Text {
   var titles = List<Text>(), deductions = "", total = 0
   for ruling in rulings(world) {
-    Ruling { found: some(found), line: some(line), verdict: :pay(cents, age) } =
+    Ruling { found: some(found), line: some(line), split, verdict: :pay(cents, age) } =
       ruling else continue
     title = "{titles.size + 1}. {found.item}, {line.work} {dollars(cents)} "
-    deductions += title + inspections(world, found) + invoice_and_arithmetic(line, cents, age)
+    deductions += title
+      + inspections(world, found)
+      + invoice_and_arithmetic(line, split, cents, age)
     titles.push(title)
     total += cents
   }
@@ -282,6 +330,10 @@ fn flag_entry(ruling: Ruling) -> Text? {
   :flag(advice) = ruling.verdict else return none
   var subjects = List<Text>()
   if ruling.found is some(found) { subjects.push("{found.item}, finding {found.id}") }
+  if ruling.split is some(split) {
+    subjects.push("{split.row.finding}'s share of job {split.row.job}")
+  }
+
   if ruling.line is some(line) {
     cost = line.cents.map(cents => " for {dollars(cents)}") else ""
     subjects.push("{line.work}{cost} (invoices.csv:{line.row})")
@@ -392,6 +444,8 @@ test "the worlds reach every kind of deduction, reason and advice" {
     "year 9999",
     "is after move-in",
     "Correct the spelling",
+    "sq ft: $",
+    "share of job",
   ] {
     expect printed.contains(phrase)
   }

@@ -1,4 +1,4 @@
-// Makes up tenancies for the model, and writes their six files. It calls none of the program's
+// Makes up tenancies for the model, and writes their files. It calls none of the program's
 // code.
 import random
 import server/scenarios { write_file }
@@ -8,6 +8,7 @@ pub data Seen { item: Text, condition: Text, notes: Text }
 pub data Found { id: Text, item: Text, condition: Text, notes: Text }
 pub data Installed { item: Text, kind: Text, date: Text, renewed: Text }
 pub data Span { kind: Text, text: Text, months: Int }
+pub data JobRow { job: Text, finding: Text, size: Int, unit: Text }
 
 pub data Line {
   row: Int,
@@ -30,12 +31,14 @@ pub data World {
   lines: List<Line>,
   installed: List<Installed>,
   spans: List<Span>,
+  jobs: List<JobRow>,
 }
 
 // There are few of each, so that rows often refer to the same thing.
 const items: List<Text> = ["Rug", "Wall", "Back door"]
 const kinds: List<Text> = ["Floor", "Paint", "Wood"]
 const vendors: List<Text> = ["Ace", "Bolt, Inc."]
+const job_names: List<Text> = ["Floors", "Whole flat"]
 const move_in_words: List<Text> = ["good", "good", "wear", "damage"]
 const renewed_words: List<Text> = ["Yes", "Yes", "Yes", "No", ""]
 
@@ -88,8 +91,31 @@ fn Dice.notes(edit self, notes: Str) -> Text {
   if @below(3) == 0 { "" } else { notes }
 }
 
-fn Dice.line(edit self, row: Int, findings: Int) -> Line {
+// The jobs' rows are mixed together, and the last finding is unknown.
+fn Dice.jobs(edit self, findings: Int) -> List<JobRow> {
+  var rows = List<JobRow>()
+  if @below(3) == 0 { return rows }
+
+  for job in job_names {
+    for finding in 0..=findings {
+      if @below(2) == 0 { continue }
+      row = JobRow {
+        job: @respell(job),
+        finding: @respell("F{finding}"),
+        size: @pick([1, 1 + @below(9), 1 + @below(2000), 999_999]),
+        unit: @respell("Sq ft"),
+      }
+
+      rows.insert(@below(rows.size + 1), row)
+    }
+  }
+
+  rows
+}
+
+fn Dice.line(edit self, row: Int, findings: Int, jobs: [JobRow]) -> Line {
   finding = if findings == 0 or @is_missing() { findings } else { @below(findings) }
+  cited = if not jobs.is_empty() and @below(3) == 0 { @pick(jobs).job } else { "F{finding}" }
   cents = @pick([0, 1, @below(1000), @below(150_000), @below(150_000), @below(1_000_000_000)])
   Line {
     row,
@@ -98,7 +124,7 @@ fn Dice.line(edit self, row: Int, findings: Int) -> Line {
     vendor: @or_blank(@name(vendors)),
     // Most are after move-out, or few replacements would get as far as being prorated.
     date: @or_blank(if @below(3) == 0 { @pick(invoice_dates) } else { "2027-01-05" }),
-    finding: @or_blank(@respell("F{finding}")),
+    finding: @or_blank(@respell(cited)),
     work: if @below(3) == 0 { "repair" } else { "replacement" },
     cents: if @is_missing() { none } else { cents },
     description: @notes("Job {row}"),
@@ -106,10 +132,10 @@ fn Dice.line(edit self, row: Int, findings: Int) -> Line {
 }
 
 // Some lines take an earlier one's finding, number, date and amount, or three of the four.
-fn Dice.lines(edit self, findings: Int) -> List<Line> {
+fn Dice.lines(edit self, findings: Int, jobs: [JobRow]) -> List<Line> {
   var lines = List<Line>()
   for at in 0..@below(9) {
-    var line = @line(at + 2, findings)
+    var line = @line(at + 2, findings, jobs)
     if at > 0 and @below(5) == 0 {
       earlier = @pick(lines)
       kept = @below(8)
@@ -147,6 +173,7 @@ fn Dice.world(edit self) -> World {
   }
 
   findings = inspected.size
+  jobs = @jobs(findings)
   World {
     moved_in: @pick(move_in_dates),
     moved_out: @pick(move_out_dates),
@@ -158,7 +185,7 @@ fn Dice.world(edit self) -> World {
       condition: @pick(move_out_words),
       notes: @notes("Found {at}"),
     }),
-    lines: @lines(findings),
+    lines: @lines(findings, jobs),
     installed: items.filter(_ => not @is_missing()).map(item => Installed {
       item: @respell(item),
       kind: @or_blank(@name(kinds)),
@@ -169,6 +196,7 @@ fn Dice.world(edit self) -> World {
       (text, months) = @pick(lifespans)
       Span { kind: @respell(kind), text, months }
     }),
+    jobs,
   }
 }
 
@@ -210,4 +238,9 @@ pub fn write_world(world: World) {
     world.installed.map(each => "{each.item},{each.kind},{each.date},{each.renewed}"),
   )
   write_sheet("lifespans.csv", "kind,life", world.spans.map(span => "{span.kind},{span.text}"))
+  write_sheet(
+    "jobs.csv",
+    "job,finding,size,unit",
+    world.jobs.map(row => "{row.job},{row.finding},{row.size},{row.unit}"),
+  )
 }
