@@ -21,14 +21,17 @@ pub data Flag { finding: Finding?, bill: Bill?, share: Share? = none, gap: Gap }
 
 pub type Outcome = charged(Charge) | waived(Waiver) | flagged(Flag)
 
-// A line that cites a job has an outcome for each of its shares, and any other line has one.
+// A line that cites a job has an outcome for each of its shares, and other work has one. A tax or a
+// fee has none here, since it depends on all of these.
 pub fn for_bill(case: Records, bill: Bill) -> List<Outcome> {
+  if bill.work.is_surcharge { return [] }
   job = bill.job else return [for_share(case, bill, none)]
   job.shares().map(share => for_share(case, bill, share))
 }
 
 // `share` is none for a line that isn't split.
 pub fn for_share(case: Records, bill: Bill, share: Share?) -> Outcome {
+  require not bill.work.is_surcharge
   claim is_right_for_share(case, bill, share, result)
 
   finding = evidence.finding_for(case, bill, share)
@@ -65,6 +68,7 @@ fn price(case: Records, finding: Finding, bill: Bill, share: Share?) -> Charge {
       old_life = evidence.life_for(case, finding)
       Charge { ..charge, life: old_life, amount: old_life.share_of(cost) }
     }
+    :tax | :fee => never
   }
 }
 
@@ -138,5 +142,6 @@ spec fn is_priced_right(case: Records, bill: Bill, charge: Charge) -> Bool {
     :replacement => charge.life is some(old_life)
       and evidence.is_recorded_life(case, charge.finding.item, old_life)
       and life.is_share(charge.amount, cost, old_life)
+    :tax | :fee => false
   }
 }

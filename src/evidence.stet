@@ -24,6 +24,8 @@ pub type Gap =
   | no_lifespan(kind: Name?)
   | life_past_calendar
   | renewal_unconfirmed
+  | no_work
+  | work_without_amount
 
 // An invoice line with nothing missing.
 pub data Invoice { number: Name, line: Int, vendor: Name, date: Date, amount: Amount }

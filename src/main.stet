@@ -12,6 +12,7 @@ import ./review
 import ./settlement
 import ./sheet
 import ./statement
+import ./surcharges
 
 // Prints a tenant's itemized deposit statement. FOLDER holds tenancy.csv, move-in.csv,
 // move-out.csv, invoices.csv, installed.csv and lifespans.csv, and may hold jobs.csv. Deductions
@@ -128,8 +129,14 @@ fn run(options: Options) -> Exit {
 
   case = load_records(options)
   check_old_damage(options.folder.path(), case)
-  settled = settlement.settle(case) catch settlement.TotalTooLarge(_) {
-    fail Failure { exit: :bad_input, messages: ["the deductions are too large to add up"] }
+  settled = settlement.settle(case) catch e {
+    message: Text = match e {
+      settlement.TotalTooLarge(_) => "the deductions are too large to add up"
+      surcharges.WorkTooLarge(sum) =>
+        "{options.folder.path()}/invoices.csv:{sum.row}: this invoice's work is too large to add up"
+    }
+
+    fail Failure { exit: :bad_input, messages: [message] }
   }
 
   io.write_stdout(statement.text(case, settled)) catch e {

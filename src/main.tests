@@ -381,6 +381,11 @@ test "bad input prints no statement" with scenarios {
     write_file("unit/invoices.csv", example_text("invoices.csv") + huge)
     expect run_command("unit") == refusal("the deductions are too large to add up")
 
+    tax = "9,2,Ace,2027-01-05,F3,repair,0.01,\n9,3,Ace,2027-01-05,,tax,1,\n"
+    write_file("unit/invoices.csv", example_text("invoices.csv") + huge.replace("F3", "F4") + tax)
+    expect run_command("unit")
+      == refusal("unit/invoices.csv:10: this invoice's work is too large to add up")
+
     write_file(
       "unit/installed.csv",
       "item,kind,installed,renewed\nCarpet,carpet,2025-01-01,maybe\n",

@@ -18,4 +18,14 @@ fn is_digits(text: Str) -> Bool {
   not text.is_empty() and text.bytes.all(byte => byte.is_digit())
 }
 
+// Returns none if the sum doesn't fit.
+pub fn total(amounts: [Amount]) -> Amount? {
+  claim (result is none) == (amounts.sum(amount => amount.units) > Int.max_value())
+  claim if result is some(sum) { sum.units == amounts.sum(amount => amount.units) }
+
+  var sum: Amount = 0
+  for amount in amounts { sum = try sum.checked_add(amount) }
+  sum
+}
+
 pub fn dollars(amount: Amount) -> Text { "${amount.text().with_commas()}" }

@@ -87,18 +87,31 @@ pub fn jobs_by_key(text: Str, findings: [Finding]) -> Map<Text, Frozen<Job>> {
 // A blank cell here is missing evidence, which is flagged later, and not a mistake in the file.
 pub fn bills(text: Str, known_jobs: Map<Text, Frozen<Job>> = Map()) -> List<Bill> {
   columns = ["invoice", "line", "vendor", "date", "finding", "work", "amount", "description"]
-  sheet.rows(text, columns).map(row => Bill {
+  sheet.rows(text, columns).map(row => bill(row, known_jobs))
+}
+
+fn bill(row: Row, known_jobs: Map<Text, Frozen<Job>>) -> Bill {
+  line = row.optional("line", "a whole number from 1", cell => parse_count(cell)) else 1
+  date = row.optional_date("date")
+  finding = row.optional_name("finding")
+  kinds = "repair, replacement, tax or fee"
+  work = row.required("work", kinds, cell => Work.from_name(cell.lower_ascii()))
+  if work.is_surcharge and finding is some(cited) {
+    fail row.mistake("finding must be blank for a {work.name}, but is \"{cited.text}\"")
+  }
+
+  Bill {
     row: row.line,
     invoice: row.optional_name("invoice"),
-    line: row.optional("line", "a whole number from 1", cell => parse_count(cell)) else 1,
+    line,
     vendor: row.optional_name("vendor"),
-    date: row.optional_date("date"),
-    finding: row.optional_name("finding"),
-    job: if row.optional_name("finding") is some(name) { known_jobs.get(name.key) } else { none },
-    work: row.required("work", "repair or replacement", cell => Work.from_name(cell.lower_ascii())),
+    date,
+    finding,
+    job: if finding is some(name) { known_jobs.get(name.key) } else { none },
+    work,
     amount: row.optional_amount("amount"),
     description: row.text("description"),
-  })
+  }
 }
 
 pub fn installations(text: Str) -> List<Installation> {

@@ -45,6 +45,12 @@ test "a condition or a kind of work is never guessed" {
   expect bills(bills_header + "1,1,Ace,2027-01-04,F1,{word},5,\n") fails Mistake { line: 2, .. }
 }
 
+test "a tax or a fee cites no finding" {
+  work = each("Tax", "fee")
+  expect bills(bills_header + "1,2,Ace,2027-01-04,,{work},5,\n")[0].work.name == work.lower_ascii()
+  expect bills(bills_header + "1,2,Ace,2027-01-04,F1,{work},5,\n") fails Mistake { line: 2, .. }
+}
+
 test "missing evidence isn't a mistake in the file" {
   expect bills(bills_header + ",,,,,repair,,\n")[0]
     is Bill { invoice: none, line: 1, vendor: none, date: none, finding: none, amount: none, .. }

@@ -58,7 +58,13 @@ pub data Observation { row: Int, item: Name, condition: MoveInCondition, notes: 
 // A line of the move-out inspection. An item may have several, each with its own id.
 pub data Finding { id: Name, item: Name, condition: MoveOutCondition, notes: Text }
 
-pub type Work = repair | replacement
+// A surcharge is on its invoice's work as a whole, and not for any one finding.
+pub table Work | is_surcharge: Bool {
+  repair       | false
+  replacement  | false
+  tax          | true
+  fee          | true
+}
 
 // One line of an invoice, as the manager entered it, so some of its evidence may be missing.
 pub data Bill {
@@ -72,7 +78,7 @@ pub data Bill {
   work: Work,
   amount: Amount?,
   description: Text,
-}
+} where not work.is_surcharge or (finding is none and job is none)
 
 // `is_renewed` is the manager's word that the damaged item was itself put in during the tenancy.
 pub data Installation { item: Name, kind: Name?, date: Date?, is_renewed: Bool = false }

@@ -66,5 +66,9 @@ fn advice(gap: Gap) -> Text {
       + "Check its date and its lifespan."
     :renewal_unconfirmed => "The date in installed.csv is after move-in. Give the old item's date, "
       + `or put "yes" under "renewed" if the damaged item was itself put in during the tenancy.`
+    :no_work => "No repair or replacement has this vendor and invoice number, "
+      + "so the tenant's share of it is unknown. Check both, or add the invoice's work."
+    :work_without_amount => "A repair or replacement on this invoice has no amount, "
+      + "so the tenant's share of it is unknown. Give every row its amount."
   }
 }

@@ -7,11 +7,13 @@ import ./jobs { Share }
 import ./liability
 import ./money { Amount }
 import ./records { Finding, Records }
+import ./surcharges { Surcharge }
 
 pub type Balance = refund(Amount) | owed(Amount)
 
 pub data Settlement {
   charges: List<Charge>,
+  surcharges: List<Surcharge>,
   waivers: List<Waiver>,
   flags: List<Flag>,
   total: Amount,
@@ -52,7 +54,9 @@ pub fn settle(case: Records) -> Settlement {
 
   // The total is the deductions and nothing else, and the deposit is accounted for to the cent.
   claim if succeeds {
-    result.total.units == result.charges.sum(charge => charge.amount.units)
+    result.total.units
+      == result.charges.sum(charge => charge.amount.units)
+        + result.surcharges.sum(surcharge => surcharge.amount.units)
   }
 
   claim if succeeds {
@@ -88,12 +92,20 @@ pub fn settle(case: Records) -> Settlement {
 
   charges = billed.filter_map(outcome => charge_in(outcome))
   prove charges == charges_for(case)
-  total = total_of(charges)
+
+  on_top = case.bills
+    .filter(bill => bill.work.is_surcharge)
+    .map(bill => surcharges.for_bill(case, bill, charges))
+  added = on_top.filter_map(outcome => if outcome is :charged(each) { each } else { none })
+  total = money.total(charges.map(charge => charge.amount) + added.map(each => each.amount))
+    else fail TotalTooLarge {}
   deposit = case.tenancy.deposit
   Settlement {
     charges,
+    surcharges: added,
     waivers: outcomes.filter_map(outcome => if outcome is :waived(waiver) { waiver } else { none }),
-    flags: outcomes.filter_map(outcome => if outcome is :flagged(flag) { flag } else { none }),
+    flags: outcomes.filter_map(outcome => if outcome is :flagged(flag) { flag } else { none })
+      + on_top.filter_map(outcome => if outcome is :flagged(flag) { flag } else { none }),
     total,
     balance: if total <= deposit { :refund(deposit - total) } else { :owed(total - deposit) },
   }
@@ -130,18 +142,6 @@ fn charge_in(outcome: Outcome) -> Charge? {
   claim if result is some(charge) { outcome == :charged(charge) }
 
   if outcome is :charged(charge) { charge } else { none }
-}
-
-fn total_of(charges: [Charge]) -> Amount {
-  claim fails == (charges.sum(charge => charge.amount.units) > Int.max_value())
-  claim if succeeds { result.units == charges.sum(charge => charge.amount.units) }
-
-  var total: Amount = 0
-  for charge in charges {
-    total = total.checked_add(charge.amount) else fail TotalTooLarge {}
-  }
-
-  total
 }
 
 // What a tenant would check of a deduction. It's worded apart from the rules that decide one.

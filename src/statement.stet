@@ -1,5 +1,6 @@
 // Writes the tenant's statement. It leaves out what's flagged, which is for the manager.
 import ./deductions { Charge, Waiver }
+import ./evidence { Invoice }
 import ./jobs { Share }
 import ./layout { field, with_figure }
 import ./liability { Excuse }
@@ -7,12 +8,17 @@ import ./life { Life, Months }
 import ./money { Amount, dollars }
 import ./records { Finding, Observation, Records, Tenancy }
 import ./settlement { Settlement }
+import ./surcharges { Surcharge }
 
 pub fn text(case: Records, settled: Settlement) -> Text {
   // The tenant is shown every deduction, and every waiver but that of a good item with no work
   // done.
   claim every index, charge in settled.charges {
     result.contains(deduction(case, index + 1, charge))
+  }
+
+  claim every index, surcharge in settled.surcharges {
+    result.contains(tax_or_fee(settled.charges.size + index + 1, surcharge))
   }
 
   claim every waiver in settled.waivers {
@@ -31,6 +37,10 @@ pub fn text(case: Records, settled: Settlement) -> Text {
     }
 
     blocks.push(deduction(case, index + 1, charge))
+  }
+
+  for index, surcharge in settled.surcharges {
+    blocks.push(tax_or_fee(settled.charges.size + index + 1, surcharge))
   }
 
   waivers = settled.waivers.filter(waiver => is_worth_listing(waiver))
@@ -60,17 +70,9 @@ fn deduction(case: Records, number: Int, charge: Charge) -> Text {
   claim result.contains(inspections(case, charge.finding))
 
   invoice = charge.invoice
-  source = "{invoice.vendor.text} invoice {invoice.number.text}, line {invoice.line}"
   var block = deduction_title(number, charge)
     + inspections(case, charge.finding)
-    + field(
-      3,
-      "Invoice",
-      with_notes(
-        "{source}, dated {invoice.date}, for {dollars(invoice.amount)}",
-        charge.description,
-      ),
-    )
+    + invoice_row(invoice, charge.description)
     + share_row(charge.share, invoice.amount)
 
   if charge.life is some(life) {
@@ -85,6 +87,12 @@ fn deduction(case: Records, number: Int, charge: Charge) -> Text {
   block
 }
 
+fn invoice_row(invoice: Invoice, description: Str) -> Text {
+  source = "{invoice.vendor.text} invoice {invoice.number.text}, line {invoice.line}"
+  billed = "{source}, dated {invoice.date}, for {dollars(invoice.amount)}"
+  field(3, "Invoice", with_notes(billed, description))
+}
+
 // This is empty for a line that isn't split.
 fn share_row(share: Share?, amount: Amount) -> Text {
   part = share else return ""
@@ -96,6 +104,23 @@ fn share_row(share: Share?, amount: Amount) -> Text {
 fn deduction_title(number: Int, charge: Charge) -> Text {
   work = if charge.life is none { "repair" } else { "replacement" }
   with_figure("{number}. ", "{charge.finding.item.text}, {work}", dollars(charge.amount))
+}
+
+fn tax_or_fee(number: Int, surcharge: Surcharge) -> Text {
+  (paid, billed) = (dollars(surcharge.work_paid), dollars(surcharge.work_billed))
+  noun = if surcharge.deduction_numbers.size == 1 { "deduction" } else { "deductions" }
+  numbers = surcharge.deduction_numbers.map(each => "{each}").join(", ")
+  arithmetic = "{dollars(surcharge.invoice.amount)} x {paid} / {billed}"
+  surcharge_title(number, surcharge)
+    + invoice_row(surcharge.invoice, surcharge.description)
+    + field(3, "Share", "You pay {paid} of this invoice's {billed} of work ({noun} {numbers}).")
+    + field(3, "Charge", "{arithmetic} = {dollars(surcharge.amount)}")
+}
+
+fn surcharge_title(number: Int, surcharge: Surcharge) -> Text {
+  invoice = surcharge.invoice
+  title = "{invoice.vendor.text} invoice {invoice.number.text}, {surcharge.kind.name}"
+  with_figure("{number}. ", title, dollars(surcharge.amount))
 }
 
 // Quotes both inspections, so that the tenant can see what's new.
@@ -184,6 +209,10 @@ fn summary(tenancy: Tenancy, settled: Settlement) -> Text {
 
   var block = ""
   for index, charge in settled.charges { block += deduction_title(index + 1, charge) }
+  for index, surcharge in settled.surcharges {
+    block += surcharge_title(settled.charges.size + index + 1, surcharge)
+  }
+
   if not settled.charges.is_empty() { block += layout.rule() }
 
   block

@@ -1,5 +1,5 @@
 import unicode
-import ./records { MoveInCondition, MoveOutCondition, Name, Observation }
+import ./records { Bill, MoveInCondition, MoveOutCondition, Name, Observation }
 import ./samples { burned_carpet }
 
 // The statement's words, with its layout taken out.
@@ -21,6 +21,27 @@ test "a deduction cites its finding and invoice, and shows its arithmetic" {
       + "down to the cent. Charge: $1,200.00 x 791 / 2,922 days = $324.84 "
       + "SUMMARY 1. Hall carpet, replacement $324.84 Total deductions $324.84 "
       + "Deposit held $1,000.00 REFUND DUE TO TENANT $675.16"
+}
+
+test "tax comes after the other deductions, and shows which of them it's on" {
+  var case = burned_carpet()
+  case.bills.insert(0, Bill {
+    ..case.bills[0],
+    line: 2,
+    finding: none,
+    work: :tax,
+    amount: 99,
+    description: "",
+  })
+
+  expect words(case).contains(
+    "days = $324.84 2. Ace Floors invoice A-7, tax $26.79 "
+      + "Invoice: Ace Floors invoice A-7, line 2, dated 2027-01-04, for $99.00 "
+      + "Share: You pay $324.84 of this invoice's $1,200.00 of work (deduction 1). "
+      + "Charge: $99.00 x $324.84 / $1,200.00 = $26.79 "
+      + "SUMMARY 1. Hall carpet, replacement $324.84 2. Ace Floors invoice A-7, tax $26.79 "
+      + "Total deductions $351.63 "
+  )
 }
 
 test "it ends with the balance owed if the deposit falls short" {
