@@ -78,6 +78,35 @@ fn split_cents(split: Split?, cents: Int) -> Int {
   split.map(each => cents * each.row.size / each.total) else cents
 }
 
+// The whole amount of a line, if it passes the checks that any line has to.
+fn in_full(world: World, line: Line) -> Verdict {
+  if line.invoice == "" { return :flag(no_invoice) }
+  if not line.invoice.bytes.any(byte => byte.is_digit()) {
+    return :flag("The invoice number has no digit, so it's taken for a note.")
+  }
+
+  if line.vendor == "" { return :flag("The invoice has no vendor.") }
+  if line.date == "" { return :flag("The invoice has no date.") }
+  cents = line.cents else return :flag("The invoice has no amount.")
+  if line.date < world.moved_in {
+    return :flag("The invoice is dated before the tenant moved in.")
+  }
+
+  copies = world.lines.count(
+    other => is_same(other.vendor, line.vendor)
+      and is_same(other.invoice, line.invoice)
+      and (other.number else 1) == (line.number else 1)
+  )
+  if copies > 1 {
+    return :flag(
+      "This invoice line is entered more than once. "
+        + "Remove the copies, or if they're different lines, give each its own line number."
+    )
+  }
+
+  :pay(cents, none)
+}
+
 fn verdict(world: World, found: Found, billed: Line?, split: Split? = none) -> Verdict {
   if found.condition == "good" { return :free(no_damage) }
   if found.condition == "wear" { return :free("Ordinary wear is never charged.") }
@@ -107,29 +136,8 @@ fn verdict(world: World, found: Found, billed: Line?, split: Split? = none) -> V
   }
 
   line = billed else return :flag(no_invoice)
-  if line.invoice == "" { return :flag(no_invoice) }
-  if not line.invoice.bytes.any(byte => byte.is_digit()) {
-    return :flag("The invoice number has no digit, so it's taken for a note.")
-  }
-
-  if line.vendor == "" { return :flag("The invoice has no vendor.") }
-  if line.date == "" { return :flag("The invoice has no date.") }
-  cents = line.cents else return :flag("The invoice has no amount.")
-  if line.date < world.moved_in {
-    return :flag("The invoice is dated before the tenant moved in.")
-  }
-
-  copies = world.lines.count(
-    other => is_same(other.vendor, line.vendor)
-      and is_same(other.invoice, line.invoice)
-      and (other.number else 1) == (line.number else 1)
-  )
-  if copies > 1 {
-    return :flag(
-      "This invoice line is entered more than once. "
-        + "Remove the copies, or if they're different lines, give each its own line number."
-    )
-  }
+  checked = in_full(world, line)
+  :pay(cents, _) = checked else return checked
 
   findings = job_rows(world, line).map(row => row.finding) + [found.id]
   is_retyped = world.lines.any(
@@ -204,10 +212,14 @@ fn line_ruling(world: World, line: Line, finding: Str, split: Split?) -> Ruling 
   Ruling { found: none, line, split, verdict: uncited }
 }
 
-// There's one for each invoice line or share, and then one for each finding that no line cites.
+fn is_tax_or_fee(line: Line) -> Bool { line.work == "tax" or line.work == "fee" }
+
+// There's one for each line of work or share of one, and then one for each finding that no line
+// cites.
 fn rulings(world: World) -> List<Ruling> {
   var all = List<Ruling>()
   for line in world.lines {
+    if is_tax_or_fee(line) { continue }
     rows = job_rows(world, line)
     if rows.is_empty() { all.push(line_ruling(world, line, line.finding, none)) }
     for row in rows {
@@ -226,6 +238,60 @@ fn rulings(world: World) -> List<Ruling> {
   }
 
   all
+}
+
+fn is_same_invoice(a: Line, b: Line) -> Bool {
+  is_same(a.vendor, b.vendor) and is_same(a.invoice, b.invoice)
+}
+
+// `arithmetic` is the words that follow the invoice line, if the tenant pays.
+data TaxRuling { line: Line, verdict: Verdict, arithmetic: Text = "" }
+
+fn tax_ruling(world: World, line: Line) -> TaxRuling {
+  checked = in_full(world, line)
+  :pay(tax, _) = checked else return TaxRuling { line, verdict: checked }
+
+  unknown = "so the tenant's share of it is unknown."
+  work = world.lines.filter(other => not is_tax_or_fee(other) and is_same_invoice(other, line))
+  if work.is_empty() {
+    advice = "No repair or replacement has this vendor and invoice number, {unknown} "
+      + "Check both, or add the invoice's work."
+    return TaxRuling { line, verdict: :flag(advice) }
+  }
+
+  if work.any(other => other.cents is none) {
+    advice = "A repair or replacement on this invoice has no amount, {unknown} "
+      + "Give every row its amount."
+    return TaxRuling { line, verdict: :flag(advice) }
+  }
+
+  var number = 0, numbers = List<Text>(), paid = 0
+  for ruling in rulings(world) {
+    (some(source), :pay(cents, _)) = (ruling.line, ruling.verdict) else continue
+    number += 1
+    if not work.has(source) { continue }
+    numbers.push("{number}")
+    paid += cents
+  }
+
+  if paid == 0 { return TaxRuling { line, verdict: :free("") } }
+
+  billed = work.filter_map(other => other.cents).sum()
+  share = tax * paid / billed
+  plural = if numbers.size > 1 { "s" } else { "" }
+  arithmetic = "Share: You pay {dollars(paid)} of this invoice's {dollars(billed)} of work "
+    + "(deduction{plural} {numbers.join(", ")}). "
+    + "Charge: {dollars(tax)} x {dollars(paid)} / {dollars(billed)} = {dollars(share)} "
+  TaxRuling { line, verdict: :pay(share, none), arithmetic }
+}
+
+fn tax_rulings(world: World) -> List<TaxRuling> {
+  world.lines.filter(line => is_tax_or_fee(line)).map(line => tax_ruling(world, line))
+}
+
+fn all_rulings(world: World) -> List<Ruling> {
+  rulings(world)
+    + tax_rulings(world).map(tax => Ruling { found: none, line: tax.line, verdict: tax.verdict })
 }
 
 fn dollars(cents: Int) -> Text { "${(cents / 100).with_commas()}.{(cents % 100).zero_pad(2)}" }
@@ -312,6 +378,15 @@ fn statement(world: World) -> Text {
     total += cents
   }
 
+  for tax in tax_rulings(world) {
+    (:pay(cents, _), some(billed)) = (tax.verdict, tax.line.cents) else continue
+    title = "{titles.size + 1}. {tax.line.vendor} invoice {tax.line.invoice}, {tax.line.work} "
+      + "{dollars(cents)} "
+    deductions += title + invoice_words(tax.line, billed) + tax.arithmetic
+    titles.push(title)
+    total += cents
+  }
+
   waivers = rulings(world).map(ruling => not_charged(world, ruling)).join("")
   "SECURITY DEPOSIT STATEMENT Tenant: Ann Address: Elm St "
     + "Tenancy: {world.moved_in} to {world.moved_out} "
@@ -343,7 +418,7 @@ fn flag_entry(ruling: Ruling) -> Text? {
 }
 
 fn manager_report(world: World) -> Text {
-  entries = rulings(world).filter_map(ruling => flag_entry(ruling))
+  entries = all_rulings(world).filter_map(ruling => flag_entry(ruling))
   if entries.is_empty() { return "" }
 
   count = if entries.size == 1 { "1 item is" } else { "{entries.size} items are" }
@@ -378,7 +453,7 @@ fn figures(text: Str) -> List<Text> {
 }
 
 fn check(world: World) {
-  expected = rulings(world)
+  expected = all_rulings(world)
   payments = expected.filter_map(each => if each.verdict is :pay(cents, _) { cents } else { none })
   flags = expected.count(each => each.verdict is :flag(_))
   total = payments.sum()
@@ -446,6 +521,12 @@ test "the worlds reach every kind of deduction, reason and advice" {
     "Correct the spelling",
     "sq ft: $",
     "share of job",
+    ", tax $",
+    ", fee $",
+    "(deduction ",
+    "(deductions ",
+    "No repair or replacement",
+    "on this invoice has no amount",
   ] {
     expect printed.contains(phrase)
   }

@@ -131,7 +131,27 @@ fn Dice.line(edit self, row: Int, findings: Int, jobs: [JobRow]) -> Line {
   }
 }
 
-// Some lines take an earlier one's finding, number, date and amount, or three of the four.
+// Most are on the invoice of one of these lines, and have a line number of their own.
+fn Dice.tax_or_fee(edit self, lines: [Line]) -> Line {
+  line = Line {
+    ..@line(lines.size + 2, 0, []),
+    finding: "",
+    work: if @below(2) == 0 { "tax" } else { "fee" },
+  }
+
+  if @below(6) == 0 { return line }
+
+  other = @pick(lines)
+  Line {
+    ..line,
+    vendor: @respell(other.vendor),
+    invoice: @respell(other.invoice),
+    number: 3 + @below(9),
+  }
+}
+
+// Some lines take an earlier one's finding, number, date and amount, or three of the four. Some are
+// on an earlier one's invoice.
 fn Dice.lines(edit self, findings: Int, jobs: [JobRow]) -> List<Line> {
   var lines = List<Line>()
   for at in 0..@below(9) {
@@ -145,8 +165,20 @@ fn Dice.lines(edit self, findings: Int, jobs: [JobRow]) -> List<Line> {
       if kept != 3 { line.cents = earlier.cents }
     }
 
+    if at > 0 and @below(4) == 0 {
+      earlier = @pick(lines)
+      line.vendor = @respell(earlier.vendor)
+      line.invoice = @respell(earlier.invoice)
+    }
+
     lines.push(line)
   }
+
+  for _ in 0..@below(4) {
+    if not lines.is_empty() { lines.insert(@below(lines.size + 1), @tax_or_fee(lines)) }
+  }
+
+  for at, edit line in lines { line.row = at + 2 }
 
   lines
 }
