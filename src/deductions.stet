@@ -24,6 +24,8 @@ pub type Outcome = charged(Charge) | waived(Waiver) | flagged(Flag)
 // A line that cites a job has an outcome for each of its shares, and other work has one. A tax or a
 // fee has none here, since it depends on all of these.
 pub fn for_bill(case: Records, bill: Bill) -> List<Outcome> {
+  claim is_right_for_bill(case, bill, result)
+
   if bill.work.is_surcharge { return [] }
   job = bill.job else return [for_share(case, bill, none)]
   job.shares().map(share => for_share(case, bill, share))
@@ -82,9 +84,30 @@ pub fn for_unbilled(case: Records, finding: Finding) -> Outcome {
   }
 }
 
+pub spec fn is_right_for_bill(case: Records, bill: Bill, outcomes: [Outcome]) -> Bool {
+  if bill.work.is_surcharge { return outcomes.size == 0 }
+
+  job = bill.job
+    else return outcomes.size == 1 and is_right_for_share(case, bill, none, outcomes[0])
+  outcomes.size == job.parts.size and every at, outcome in outcomes {
+    share_in(outcome) is some(share)
+      and jobs.is_share_for(share, job, job.parts[at])
+      and is_right_for_share(case, bill, share, outcome)
+  }
+}
+
+pub spec fn share_in(outcome: Outcome) -> Share? {
+  match outcome {
+    :charged(charge) => charge.share
+    :waived(waiver) => waiver.share
+    :flagged(flag) => flag.share
+  }
+}
+
 // A bill, or a share of one, is charged exactly when it mends new damage and has its evidence. One
 // that may be for new damage, or is for no finding at all, is never dropped without a flag.
 pub spec fn is_right_for_share(case: Records, bill: Bill, share: Share?, outcome: Outcome) -> Bool {
+  opaque
   finding = evidence.cited_finding(case, bill, share)
     else return outcome is :flagged(flag)
       and flag.finding is none

@@ -91,7 +91,7 @@ pub fn is_same_line(a: Bill, b: Bill) -> Bool {
 }
 
 // Finds a line that was retyped with another spelling of its vendor or number.
-fn has_same_values(a: Bill, b: Bill) -> Bool {
+pub fn has_same_values(a: Bill, b: Bill) -> Bool {
   // A blank finding, date or amount matches nothing.
   claim result
     == (a.date is not none
@@ -212,7 +212,7 @@ pub spec fn is_true_gap(case: Records, finding: Finding, bill: Bill, gap: Gap) -
   is_invoice_gap(case, bill, gap) or (bill.work is :replacement and is_life_gap(case, finding, gap))
 }
 
-spec fn is_invoice_gap(case: Records, bill: Bill, gap: Gap) -> Bool {
+pub spec fn is_invoice_gap(case: Records, bill: Bill, gap: Gap) -> Bool {
   match gap {
     :no_invoice => bill.invoice is none
     :not_an_invoice_number => bill.invoice is some(number) and not has_digit(number)

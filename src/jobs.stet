@@ -11,8 +11,10 @@ pub type Job {
   pub readonly name: Name,
   pub readonly unit: Name,
   pub readonly parts: List<Part> = [],
+  total_size: Int = 0,
   keys: Set<Text> = Set(),  // These make it quick to look for a finding in a large job.
 }
+  claim @total_size == @parts.sum(part => part.size)
   claim every key: Text {
     @keys.has(key) == @parts.any(part => part.finding.key == key)
   }
@@ -33,6 +35,7 @@ pub fn Job.add(edit self, part: Part) {
   require not @has(part.finding)
 
   @keys.add(part.finding.key)
+  @total_size += part.size
   @parts.push(part)
 }
 
@@ -45,8 +48,12 @@ pub fn Job.shares(self) -> List<Share> {
   claim result.size == @parts.size
   claim every at, share in result { is_share_for(share, self, @parts[at]) }
 
-  total_size = @parts.sum(part => Int(part.size))
-  @parts.map(part => Share { finding: part.finding, size: part.size, total_size, unit: @unit })
+  @parts.map(part => Share {
+    finding: part.finding,
+    size: part.size,
+    total_size: @total_size,
+    unit: @unit,
+  })
 }
 
 pub spec fn is_share_for(share: Share, job: Job, part: Part) -> Bool {

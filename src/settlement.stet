@@ -1,4 +1,6 @@
 // Settles a whole tenancy: every outcome, the total, and who owes whom.
+part proofs/settlement
+
 import time { Date }
 import unicode
 import ./deductions { Charge, Flag, Outcome, Waiver }
@@ -6,7 +8,7 @@ import ./evidence
 import ./jobs { Share }
 import ./liability
 import ./money { Amount }
-import ./records { Finding, Records }
+import ./records { Bill, Finding, Records }
 import ./surcharges { Surcharge }
 
 pub type Balance = refund(Amount) | owed(Amount)
@@ -23,9 +25,15 @@ pub data Settlement {
 pub data TotalTooLarge {}
 
 pub fn settle(case: Records) -> Settlement {
-  // Only a total that doesn't fit is refused.
-  claim fails == (charges_for(case).sum(charge => charge.amount.units) > Int.max_value())
+  // Only a sum that doesn't fit is refused.
+  claim fails
+    == (total_for(case) > Int.max_value()
+      or any tax in surcharges.rows_in(case) { surcharges.is_too_large(case, tax) })
   claim if succeeds { result.charges == charges_for(case) }
+  claim if succeeds {
+    result.surcharges
+      == surcharges.for_each(case, result.charges).filter_map(each => surcharge_in(each))
+  }
 
   // The waivers and flags are those of each bill and each finding with no bill, once and in order.
   claim if succeeds {
@@ -36,6 +44,8 @@ pub fn settle(case: Records) -> Settlement {
   claim if succeeds {
     result.flags
       == outcomes_for(case).filter_map(each => if each is :flagged(flag) { flag } else { none })
+        + surcharges.for_each(case, result.charges)
+          .filter_map(each => if each is :flagged(flag) { flag } else { none })
   }
 
   // Nothing drops out of sight: every finding is in a deduction, a waiver or a flag.
@@ -91,14 +101,24 @@ pub fn settle(case: Records) -> Settlement {
   prove outcomes == outcomes_for(case)
 
   charges = billed.filter_map(outcome => charge_in(outcome))
-  prove charges == charges_for(case)
+  prove identical(charges, charges_for(case)) by { charges_by_bill(case, case.bills) }
+  proof charges_are_sound(case, case.bills.size)
+  prove every finding in case.move_out { outcomes.any(outcome => is_about(outcome, finding)) } by {
+    some_outcome_is_about(case, finding)
+  }
 
-  on_top = case.bills
-    .filter(bill => bill.work.is_surcharge)
-    .map(bill => surcharges.for_bill(case, bill, charges))
-  added = on_top.filter_map(outcome => if outcome is :charged(each) { each } else { none })
-  total = money.total(charges.map(charge => charge.amount) + added.map(each => each.amount))
-    else fail TotalTooLarge {}
+  prove every bill in case.bills {
+    every outcome in deductions.for_bill(case, bill) { billed.has(outcome) }
+  }
+
+  on_top = surcharges.for_each(case, charges)
+  added = on_top.filter_map(outcome => surcharge_in(outcome))
+  proof surcharges_add_up(case, surcharges.rows_in(case), charges, on_top)
+  amounts = charges.map(charge => charge.amount) + added.map(each => each.amount)
+  prove amounts.sum(amount => amount.units)
+    == charges.sum(charge => charge.amount.units) + added.sum(each => each.amount.units)
+  prove amounts.sum(amount => amount.units) == total_for(case)
+  total = money.total(amounts) else fail TotalTooLarge {}
   deposit = case.tenancy.deposit
   Settlement {
     charges,
@@ -113,9 +133,16 @@ pub fn settle(case: Records) -> Settlement {
 
 // Each bill, or share of one, gives at most one deduction, and none is left out.
 spec fn charges_for(case: Records) -> [Charge] {
-  claim every charge in result { is_harmless(case, charge) }
+  case.bills.flat_map(bill => charges_of(case, bill))
+}
 
-  case.bills.flat_map(bill => deductions.for_bill(case, bill)).filter_map(each => charge_in(each))
+spec fn charges_of(case: Records, bill: Bill) -> List<Charge> {
+  deductions.for_bill(case, bill).filter_map(each => charge_in(each))
+}
+
+spec fn total_for(case: Records) -> Int {
+  charges_for(case).sum(charge => charge.amount.units)
+    + surcharges.rows_in(case).sum(tax => surcharges.owed_for(case, tax, charges_for(case)))
 }
 
 spec fn outcomes_for(case: Records) -> [Outcome] {
@@ -144,8 +171,16 @@ fn charge_in(outcome: Outcome) -> Charge? {
   if outcome is :charged(charge) { charge } else { none }
 }
 
+fn surcharge_in(outcome: surcharges.Outcome) -> Surcharge? {
+  claim (result is none) == (outcome is :left_off | :flagged(_))
+  claim if result is some(surcharge) { outcome == :charged(surcharge) }
+
+  if outcome is :charged(surcharge) { surcharge } else { none }
+}
+
 // What a tenant would check of a deduction. It's worded apart from the rules that decide one.
 spec fn is_harmless(case: Records, charge: Charge) -> Bool {
+  opaque
   finding = charge.finding
   case.move_out.has(finding)
     and finding.condition is not :good | :wear | :worse
@@ -194,18 +229,16 @@ spec fn look_alike(a: Charge, b: Charge) -> Bool {
 }
 
 // No invoice line is charged twice, however the bills are entered.
-pub proof fn no_line_is_charged_twice(
-  case: Records,
-  i: Size,
-  j: Size,
-  first: Share?,
-  second: Share?,
-) {
+pub proof fn no_line_is_charged_twice(case: Records, i: Size, j: Size) {
   require i < j < case.bills.size
-  claim if deductions.for_share(case, case.bills[i], first) is :charged(a)
-      and deductions.for_share(case, case.bills[j], second) is :charged(b) {
-    a.invoice.vendor.key != b.invoice.vendor.key
-      or a.invoice.number.key != b.invoice.number.key
-      or a.invoice.line != b.invoice.line
+  claim every a in charges_of(case, case.bills[i]) {
+    every b in charges_of(case, case.bills[j]) {
+      a.invoice.vendor.key != b.invoice.vendor.key
+        or a.invoice.number.key != b.invoice.number.key
+        or a.invoice.line != b.invoice.line
+    }
   }
+
+  charges_match_bill(case, case.bills[i])
+  charges_match_bill(case, case.bills[j])
 }

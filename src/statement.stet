@@ -40,6 +40,11 @@ pub fn text(case: Records, settled: Settlement) -> Text {
   }
 
   for index, surcharge in settled.surcharges {
+    invariant every at, charge in settled.charges { blocks.has(deduction(case, at + 1, charge)) }
+    invariant every at, earlier in settled.surcharges[..index] {
+      blocks.has(tax_or_fee(settled.charges.size + at + 1, earlier))
+    }
+
     blocks.push(tax_or_fee(settled.charges.size + index + 1, surcharge))
   }
 
@@ -47,6 +52,10 @@ pub fn text(case: Records, settled: Settlement) -> Text {
   if not waivers.is_empty() { blocks.push("NOT CHARGED\n") }
   for index, waiver in waivers {
     invariant every at, charge in settled.charges { blocks.has(deduction(case, at + 1, charge)) }
+    invariant every at, surcharge in settled.surcharges {
+      blocks.has(tax_or_fee(settled.charges.size + at + 1, surcharge))
+    }
+
     invariant every earlier in waivers[..index] { blocks.has(not_charged(case, earlier)) }
 
     blocks.push(not_charged(case, waiver))
@@ -55,6 +64,10 @@ pub fn text(case: Records, settled: Settlement) -> Text {
   blocks.push("SUMMARY\n")
   blocks.push(summary(case.tenancy, settled))
   prove every at, charge in settled.charges { blocks.has(deduction(case, at + 1, charge)) }
+  prove every at, surcharge in settled.surcharges {
+    blocks.has(tax_or_fee(settled.charges.size + at + 1, surcharge))
+  }
+
   prove every waiver in waivers { blocks.has(not_charged(case, waiver)) }
   prove every block in blocks { blocks.join("\n").contains(block) }
   blocks.join("\n")
