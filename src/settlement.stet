@@ -62,6 +62,29 @@ pub fn settle(case: Records) -> Settlement {
   // No two deductions have the same finding, line number, invoice date and invoice amount.
   claim if succeeds { are_distinct(result.charges) }
 
+  // What the tenant pays from one invoice line, over all its shares, is no more than the line says.
+  claim if succeeds {
+    every bill in case.bills {
+      if bill.amount is some(amount) {
+        paid_from(bill, result.charges, result.surcharges) <= amount.units
+      }
+    }
+  }
+
+  // A share of a job is never above its part of all the sizes, whatever becomes of the others.
+  claim if succeeds {
+    every charge in result.charges {
+      any bill in case.bills { is_within_share(bill, charge) }
+    }
+  }
+
+  // The tenant never pays a larger part of a tax or a fee than of its invoice's work.
+  claim if succeeds {
+    every surcharge in result.surcharges {
+      any tax in case.bills { is_in_proportion(case, tax, result.charges, surcharge) }
+    }
+  }
+
   // The total is the deductions and nothing else, and the deposit is accounted for to the cent.
   claim if succeeds {
     result.total.units
@@ -114,6 +137,24 @@ pub fn settle(case: Records) -> Settlement {
   on_top = surcharges.for_each(case, charges)
   added = on_top.filter_map(outcome => surcharge_in(outcome))
   proof surcharges_add_up(case, surcharges.rows_in(case), charges, on_top)
+  prove every charge in charges {
+    any bill in case.bills { is_within_share(bill, charge) }
+  } by {
+    some_bill_has_share(case, charge)
+  }
+
+  prove every surcharge in added {
+    any tax in case.bills { is_in_proportion(case, tax, charges, surcharge) }
+  } by {
+    some_tax_is_in_proportion(case, on_top, surcharge)
+  }
+
+  prove every bill in case.bills {
+    if bill.amount is some(amount) { paid_from(bill, charges, added) <= amount.units }
+  } by {
+    line_is_not_overpaid(case, on_top, bill)
+  }
+
   amounts = charges.map(charge => charge.amount) + added.map(each => each.amount)
   prove amounts.sum(amount => amount.units)
     == charges.sum(charge => charge.amount.units) + added.sum(each => each.amount.units)
@@ -213,6 +254,43 @@ spec fn was_there_before_replacement(case: Records, finding: Finding, installed:
 // Only the manager can say that an item from after move-in is the old one, and not its replacement.
 spec fn is_confirmed_renewed(case: Records, finding: Finding) -> Bool {
   case.installations.any(each => each.item.key == finding.item.key and each.is_renewed)
+}
+
+// The cents of every deduction that quotes this bill's vendor, invoice number and line number.
+spec fn paid_from(bill: Bill, charges: [Charge], added: [Surcharge]) -> Int {
+  charges.sum(charge => if quotes(charge.invoice, bill) { charge.amount.units } else { 0 })
+    + added.sum(each => if quotes(each.invoice, bill) { each.amount.units } else { 0 })
+}
+
+spec fn quotes(invoice: evidence.Invoice, bill: Bill) -> Bool {
+  bill.vendor?.key == invoice.vendor.key
+    and bill.invoice?.key == invoice.number.key
+    and bill.line == invoice.line
+}
+
+spec fn is_within_share(bill: Bill, charge: Charge) -> Bool {
+  evidence.is_invoice_of(charge.invoice, bill)
+    and evidence.is_for(bill, charge.finding.id)
+    and if bill.job is some(job) {
+      any part in job.parts {
+        part.finding.key == charge.finding.id.key
+          and charge.amount.units * job.parts.sum(each => each.size)
+            <= charge.invoice.amount.units * part.size
+      }
+    }
+}
+
+spec fn is_in_proportion(
+  case: Records,
+  tax: Bill,
+  charges: [Charge],
+  surcharge: Surcharge,
+) -> Bool {
+  (paid, billed) = (surcharges.paid_on(charges, tax), surcharges.billed_on(case.bills, tax))
+  tax.work is :tax | :fee
+    and evidence.is_invoice_of(surcharge.invoice, tax)
+    and 0 < paid <= billed
+    and surcharge.amount.units * billed <= surcharge.invoice.amount.units * paid
 }
 
 spec fn are_distinct(charges: [Charge]) -> Bool {

@@ -174,3 +174,233 @@ proof fn surcharges_add_up(
     surcharges_add_up(case, rows[..rows.size - 1], charges, outcomes[..rows.size - 1])
   }
 }
+
+proof fn outcome_is_within_share(case: Records, bill: Bill, at: Size) {
+  require at < deductions.for_bill(case, bill).size
+  claim if deductions.for_bill(case, bill)[at] is :charged(charge) {
+    bill.amount == charge.invoice.amount
+      and charge.amount <= charge.invoice.amount
+      and if bill.job is some(job) {
+        job.parts[at].finding.key == charge.finding.id.key
+          and charge.amount.units * job.parts.sum(each => each.size)
+            <= charge.invoice.amount.units * job.parts[at].size
+      }
+  }
+
+  outcome = deductions.for_bill(case, bill)[at]
+  share = if bill.job is none { none } else { deductions.share_in(outcome) }
+  share_is_sound(case, bill, share, outcome)
+  if outcome is :charged(charge) and share is some(part) {
+    prove charge.amount.units * part.total_size
+      <= jobs.cost_of(share, charge.invoice.amount).units * part.total_size
+  }
+}
+
+proof fn some_bill_has_share(case: Records, charge: Charge) {
+  require charges_for(case).any(each => identical(each, charge))
+  claim any bill in case.bills { is_within_share(bill, charge) }
+
+  prove every bill in case.bills {
+    every each in charges_of(case, bill) { is_within_share(bill, each) }
+  } by {
+    charges_match_bill(case, bill)
+    outcomes = deductions.for_bill(case, bill)
+    if outcomes.find_where(outcome => identical(charge_in(outcome), some(each))) is some(at) {
+      outcome_is_within_share(case, bill, at)
+    }
+  }
+}
+
+// Amounts that are each within their part of a whole add up to no more than those parts of it.
+proof fn parts_add_up(outcomes: [Outcome], parts: [jobs.Part], cents: Int, total_size: Int) {
+  require outcomes.size == parts.size, cents >= 0
+  require every at, outcome in outcomes {
+    if outcome is :charged(charge) { charge.amount.units * total_size <= cents * parts[at].size }
+  }
+
+  claim outcomes.filter_map(each => charge_in(each)).sum(charge => charge.amount.units) * total_size
+    <= cents * parts.sum(each => each.size)
+
+  if parts.size > 0 {
+    last = parts.size - 1
+    parts_add_up(outcomes[..last], parts[..last], cents, total_size)
+    prove parts.sum(each => each.size) == parts[..last].sum(each => each.size) + parts[last].size
+    prove outcomes.filter_map(each => charge_in(each)).sum(charge => charge.amount.units)
+      == outcomes[..last].filter_map(each => charge_in(each)).sum(charge => charge.amount.units)
+        + if outcomes[last] is :charged(charge) { charge.amount.units } else { 0 }
+  }
+}
+
+// The most that can be charged for a bill.
+spec fn payable(case: Records, bill: Bill) -> Int {
+  opaque
+
+  claim result >= 0
+
+  if evidence.is_invoiced(case, bill) and bill.amount is some(amount) { amount.units } else { 0 }
+}
+
+proof fn shares_add_up(case: Records, bill: Bill) {
+  claim charges_of(case, bill).sum(charge => charge.amount.units) <= payable(case, bill)
+
+  charges_match_bill(case, bill)
+  outcomes = deductions.for_bill(case, bill)
+  if charges_of(case, bill).size > 0 and bill.amount is some(amount) {
+    prove is_from(case, bill, charges_of(case, bill)[0])
+    prove payable(case, bill) == amount.units
+    if bill.job is some(job) {
+      total_size = job.parts.sum(each => each.size)
+      prove total_size > 0
+      prove every at in 0..outcomes.size {
+        if outcomes[at] is :charged(charge) {
+          charge.amount.units * total_size <= amount.units * job.parts[at].size
+        }
+      } by {
+        outcome_is_within_share(case, bill, at)
+      }
+
+      parts_add_up(outcomes, job.parts, amount.units, total_size)
+    } else {
+      outcome_is_within_share(case, bill, 0)
+    }
+  }
+}
+
+// The most that can be charged from the work rows, or the other rows, that share this bill's line.
+spec fn payable_from(case: Records, rows: [Bill], bill: Bill, is_surcharge: Bool) -> Int {
+  rows.sum(row => if row.work.is_surcharge == is_surcharge and evidence.is_same_line(row, bill) {
+    payable(case, row)
+  } else {
+    0
+  })
+}
+
+proof fn bill_is_not_overpaid(case: Records, row: Bill, bill: Bill) {
+  claim surcharges.paid_on(charges_of(case, row), bill) <= surcharges.billed_on([row], bill)
+  claim paid_from(bill, charges_of(case, row), []) <= payable_from(case, [row], bill, false)
+
+  charges_match_bill(case, row)
+  shares_add_up(case, row)
+  charges = charges_of(case, row)
+  prove surcharges.paid_on(charges, bill)
+    == if surcharges.is_work_for(bill, row) {
+      charges.sum(charge => charge.amount.units)
+    } else {
+      0
+    }
+
+  prove paid_from(bill, charges, [])
+    == if not row.work.is_surcharge and evidence.is_same_line(row, bill) {
+      charges.sum(charge => charge.amount.units)
+    } else {
+      0
+    }
+}
+
+proof fn work_is_not_overpaid(case: Records, rows: [Bill], bill: Bill) {
+  claim surcharges.paid_on(rows.flat_map(row => charges_of(case, row)), bill)
+    <= surcharges.billed_on(rows, bill)
+  claim paid_from(bill, rows.flat_map(row => charges_of(case, row)), [])
+    <= payable_from(case, rows, bill, false)
+
+  if rows.size > 0 {
+    work_is_not_overpaid(case, rows[..rows.size - 1], bill)
+    bill_is_not_overpaid(case, rows[rows.size - 1], bill)
+  }
+}
+
+proof fn tax_is_in_proportion(case: Records, tax: Bill, outcome: surcharges.Outcome) {
+  require tax.work is :tax | :fee, surcharges.is_right(case, tax, charges_for(case), outcome)
+  claim if outcome is :charged(surcharge) {
+    is_in_proportion(case, tax, charges_for(case), surcharge)
+      and surcharge.amount.units <= payable(case, tax)
+  }
+
+  work_is_not_overpaid(case, case.bills, tax)
+}
+
+spec fn are_right(case: Records, rows: [Bill], outcomes: [surcharges.Outcome]) -> Bool {
+  outcomes.size == rows.size and every at, outcome in outcomes {
+    rows[at].work is :tax | :fee and surcharges.is_right(case, rows[at], charges_for(case), outcome)
+  }
+}
+
+proof fn some_tax_is_in_proportion(
+  case: Records,
+  outcomes: [surcharges.Outcome],
+  surcharge: Surcharge,
+) {
+  require are_right(case, surcharges.rows_in(case), outcomes)
+  require outcomes.any(each => identical(surcharge_in(each), some(surcharge)))
+  claim any tax in case.bills { is_in_proportion(case, tax, charges_for(case), surcharge) }
+
+  if outcomes.find_where(each => identical(surcharge_in(each), some(surcharge))) is some(at) {
+    tax_is_in_proportion(case, surcharges.rows_in(case)[at], outcomes[at])
+  }
+}
+
+proof fn tax_is_not_overpaid(
+  case: Records,
+  rows: [Bill],
+  outcomes: [surcharges.Outcome],
+  bill: Bill,
+) {
+  require are_right(case, rows, outcomes)
+  claim paid_from(bill, [], outcomes.filter_map(each => surcharge_in(each)))
+    <= payable_from(case, rows, bill, true)
+
+  if rows.size > 0 {
+    last = rows.size - 1
+    tax_is_not_overpaid(case, rows[..last], outcomes[..last], bill)
+    tax_is_in_proportion(case, rows[last], outcomes[last])
+  }
+}
+
+proof fn rows_by_kind(case: Records, rows: [Bill], bill: Bill) {
+  claim payable_from(case, rows, bill, false)
+      + payable_from(case, rows.filter(row => row.work is :tax | :fee), bill, true)
+    == rows.sum(row => if evidence.is_same_line(row, bill) { payable(case, row) } else { 0 })
+
+  if rows.size > 0 { rows_by_kind(case, rows[..rows.size - 1], bill) }
+}
+
+// Any other row with this bill's line is a copy, so nothing can be charged for it.
+proof fn copies_pay_nothing(case: Records, at: Size) {
+  require at < case.bills.size
+  claim case.bills.sum(row => if evidence.is_same_line(row, case.bills[at]) {
+    payable(case, row)
+  } else {
+    0
+  }) <= payable(case, case.bills[at])
+
+  bill = case.bills[at]
+  prove every other, row in case.bills {
+    if other != at and evidence.is_same_line(row, bill) { payable(case, row) == 0 }
+  } by {
+    prove evidence.is_same_line(row, row)
+    prove case.bills.count(each => evidence.is_same_line(row, each)) >= 2
+  }
+
+  sum_differs_at(
+    case.bills,
+    at,
+    row => if evidence.is_same_line(row, bill) { payable(case, row) } else { 0 },
+    _ => 0,
+  )
+}
+
+proof fn line_is_not_overpaid(case: Records, outcomes: [surcharges.Outcome], bill: Bill) {
+  require are_right(case, surcharges.rows_in(case), outcomes),
+    case.bills.any(each => identical(each, bill))
+  claim if bill.amount is some(amount) {
+    paid_from(bill, charges_for(case), outcomes.filter_map(each => surcharge_in(each)))
+      <= amount.units
+  }
+
+  work_is_not_overpaid(case, case.bills, bill)
+  tax_is_not_overpaid(case, surcharges.rows_in(case), outcomes, bill)
+  rows_by_kind(case, case.bills, bill)
+  if case.bills.find_where(each => identical(each, bill)) is some(at) {
+    copies_pay_nothing(case, at)
+  }
+}
