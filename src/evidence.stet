@@ -91,7 +91,7 @@ pub fn is_same_line(a: Bill, b: Bill) -> Bool {
 }
 
 // Finds a line that was retyped with another spelling of its vendor or number.
-pub fn has_same_values(a: Bill, b: Bill) -> Bool {
+fn has_same_values(a: Bill, b: Bill) -> Bool {
   // A blank finding, date or amount matches nothing.
   claim result
     == (a.date is not none

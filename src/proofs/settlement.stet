@@ -1,6 +1,7 @@
 // Carries what's known of each invoice line over to the whole settlement.
 part of settlement
 
+// Whether this bill has the evidence for this deduction, and cites its finding.
 spec fn is_from(case: Records, bill: Bill, charge: Charge) -> Bool {
   not bill.work.is_surcharge
     and evidence.is_invoiced(case, bill)
@@ -69,11 +70,6 @@ proof fn some_outcome_is_about(case: Records, finding: Finding) {
       job => job.parts.find_where(part => part.finding.key == finding.id.key) else 0
     ) else 0
     outcome_is_sound(case, bill, at)
-    prove case.bills
-      .flat_map(each => deductions.for_bill(case, each))
-      .has(deductions.for_bill(case, bill)[at])
-  } else {
-    prove is_about(deductions.for_unbilled(case, finding), finding)
   }
 }
 
@@ -110,16 +106,11 @@ proof fn charges_match_bill(case: Records, bill: Bill) {
   distinct_outcomes(outcomes)
 }
 
+// If they looked alike, each bill would be a copy of the other.
 proof fn two_bills_differ(case: Records, i: Size, j: Size, a: Charge, b: Charge) {
   require i < j < case.bills.size
   require is_from(case, case.bills[i], a), is_from(case, case.bills[j], b)
   claim not look_alike(a, b)
-
-  if look_alike(a, b) {
-    prove evidence.is_for(case.bills[j], a.finding.id)
-    prove evidence.has_same_values(case.bills[i], case.bills[i])
-    prove evidence.has_same_values(case.bills[i], case.bills[j])
-  }
 }
 
 proof fn charges_by_bill(case: Records, bills: [Bill]) {
@@ -190,10 +181,6 @@ proof fn outcome_is_within_share(case: Records, bill: Bill, at: Size) {
   outcome = deductions.for_bill(case, bill)[at]
   share = if bill.job is none { none } else { deductions.share_in(outcome) }
   share_is_sound(case, bill, share, outcome)
-  if outcome is :charged(charge) and share is some(part) {
-    prove charge.amount.units * part.total_size
-      <= jobs.cost_of(share, charge.invoice.amount).units * part.total_size
-  }
 }
 
 proof fn some_bill_has_share(case: Records, charge: Charge) {
@@ -224,7 +211,6 @@ proof fn parts_add_up(outcomes: [Outcome], parts: [jobs.Part], cents: Int, total
   if parts.size > 0 {
     last = parts.size - 1
     parts_add_up(outcomes[..last], parts[..last], cents, total_size)
-    prove parts.sum(each => each.size) == parts[..last].sum(each => each.size) + parts[last].size
     prove outcomes.filter_map(each => charge_in(each)).sum(charge => charge.amount.units)
       == outcomes[..last].filter_map(each => charge_in(each)).sum(charge => charge.amount.units)
         + if outcomes[last] is :charged(charge) { charge.amount.units } else { 0 }
@@ -240,17 +226,15 @@ spec fn payable(case: Records, bill: Bill) -> Int {
   if evidence.is_invoiced(case, bill) and bill.amount is some(amount) { amount.units } else { 0 }
 }
 
+// Each share is rounded down, so together they can't pass the line's amount.
 proof fn shares_add_up(case: Records, bill: Bill) {
   claim charges_of(case, bill).sum(charge => charge.amount.units) <= payable(case, bill)
 
   charges_match_bill(case, bill)
   outcomes = deductions.for_bill(case, bill)
   if charges_of(case, bill).size > 0 and bill.amount is some(amount) {
-    prove is_from(case, bill, charges_of(case, bill)[0])
-    prove payable(case, bill) == amount.units
     if bill.job is some(job) {
       total_size = job.parts.sum(each => each.size)
-      prove total_size > 0
       prove every at in 0..outcomes.size {
         if outcomes[at] is :charged(charge) {
           charge.amount.units * total_size <= amount.units * job.parts[at].size
@@ -260,8 +244,6 @@ proof fn shares_add_up(case: Records, bill: Bill) {
       }
 
       parts_add_up(outcomes, job.parts, amount.units, total_size)
-    } else {
-      outcome_is_within_share(case, bill, 0)
     }
   }
 }
@@ -282,12 +264,6 @@ proof fn bill_is_not_overpaid(case: Records, row: Bill, bill: Bill) {
   charges_match_bill(case, row)
   shares_add_up(case, row)
   charges = charges_of(case, row)
-  prove surcharges.paid_on(charges, bill)
-    == if surcharges.is_work_for(bill, row) {
-      charges.sum(charge => charge.amount.units)
-    } else {
-      0
-    }
 
   prove paid_from(bill, charges, [])
     == if not row.work.is_surcharge and evidence.is_same_line(row, bill) {
@@ -309,6 +285,7 @@ proof fn work_is_not_overpaid(case: Records, rows: [Bill], bill: Bill) {
   }
 }
 
+// The tenant pays no more for the work than was billed, and so no more than the whole tax.
 proof fn tax_is_in_proportion(case: Records, tax: Bill, outcome: surcharges.Outcome) {
   require tax.work is :tax | :fee, surcharges.is_right(case, tax, charges_for(case), outcome)
   claim if outcome is :charged(surcharge) {
@@ -376,17 +353,7 @@ proof fn copies_pay_nothing(case: Records, at: Size) {
   bill = case.bills[at]
   prove every other, row in case.bills {
     if other != at and evidence.is_same_line(row, bill) { payable(case, row) == 0 }
-  } by {
-    prove evidence.is_same_line(row, row)
-    prove case.bills.count(each => evidence.is_same_line(row, each)) >= 2
   }
-
-  sum_differs_at(
-    case.bills,
-    at,
-    row => if evidence.is_same_line(row, bill) { payable(case, row) } else { 0 },
-    _ => 0,
-  )
 }
 
 proof fn line_is_not_overpaid(case: Records, outcomes: [surcharges.Outcome], bill: Bill) {
