@@ -10,6 +10,12 @@ sheet() {
   seq "$items" | awk -v row="$3" '{ line = row; gsub("#", $1, line); print line }' >> "unit/$1"
 }
 
+# Checks the balance, in cents, at the end of the file out.
+expect_owed() {
+  owed=$(tail -n 1 out | sed -n 's/^BALANCE OWED BY TENANT *\$//p' | tr -d ',.')
+  [ "$owed" = "$1" ] || { echo "wrong balance: $(tail -n 1 out)"; exit 1; }
+}
+
 mkdir unit
 printf 'tenant,address,moved_in,moved_out,deposit\nAnn,Elm St,2024-01-01,2026-12-31,0\n' \
   > unit/tenancy.csv
@@ -23,8 +29,24 @@ sheet lifespans.csv kind,life 'Kind #,8 years'
 "$PROGRAM" unit > out
 
 # Each carpet costs $324.84.
-owed=$(tail -n 1 out | sed -n 's/^BALANCE OWED BY TENANT *\$//p' | tr -d ',.')
-[ "$owed" = "$((items * 32484))" ] || { echo "wrong balance: $(tail -n 1 out)"; exit 1; }
+expect_owed $((items * 32484))
+
+# The carpets are one job, each of the largest size. The tax is a tenth of the work.
+sheet jobs.csv job,finding,size,unit 'Carpets,F#,999999,sq ft'
+cat > unit/invoices.csv << END
+invoice,line,vendor,date,finding,work,amount,description
+7,1,Ace,2027-01-04,Carpets,replacement,$((items * 1200)),New carpets
+7,2,Ace,2027-01-04,,tax,$((items * 120)),Sales tax
+END
+"$PROGRAM" unit > out
+expect_owed $((items * 32484 + items * 32484 / 10))
+
+# Each carpet is a job of its own, on an invoice that has a fee.
+sheet jobs.csv job,finding,size,unit 'Job #,F#,1,rooms'
+sheet invoices.csv invoice,line,vendor,date,finding,work,amount,description \
+  'N#,1,Ace,2027-01-04,Job #,replacement,1200,New carpet\nN#,2,Ace,2027-01-04,,fee,120,Delivery'
+"$PROGRAM" unit > out
+expect_owed $((items * (32484 + 3248)))
 
 # If all of the old damage is misspelled, every row is named, however many there are.
 sheet move-in.csv item,condition,notes 'Carpt #,damage,Burned'
