@@ -16,16 +16,18 @@ The exit code is 0 if nothing is flagged, 1 if something is (as in the example),
 the input, which prints no statement, and 3 if the statement couldn't be written.
 
 ## The files
-Copy [example/](example), and edit its six files in a spreadsheet. Save them as CSV UTF-8.
+Copy [example/](example), and edit its six files in a spreadsheet. Save them as CSV UTF-8. A
+seventh, jobs.csv, is optional.
 
 | File | Columns | A row is |
 |-|-|-|
 | tenancy.csv | tenant, address, moved_in, moved_out, deposit | the one tenancy |
 | move-in.csv | item, condition, notes | what was seen of an item: `good`, `wear` or `damage` |
 | move-out.csv | finding, item, condition, notes | a finding, with an id of your choice and a condition from the table below |
-| invoices.csv | invoice, line, vendor, date, finding, work, amount, description | one line of an invoice, for the `repair` or `replacement` of one finding. A blank `line` is 1 |
+| invoices.csv | invoice, line, vendor, date, finding, work, amount, description | one line of an invoice: the `repair` or `replacement` of one finding or job, or a `tax` or `fee`, whose `finding` has to be blank. A blank `line` is 1 |
 | installed.csv | item, kind, installed, renewed | when the *old* item was put in. `renewed` is `yes`, `no` or blank, and the column may be left out |
 | lifespans.csv | kind, life | how long a kind should last, as `8 years` or `30 months` |
+| jobs.csv | job, finding, size, unit | a finding's part of a [job](#jobs-tax-and-fees) that's billed as a whole |
 
 Write dates as 2026-12-31, and amounts as 1200.50 or $1,200.50. Give an item the same name on every
 row, since that's how old damage is found. Case, extra spaces, invisible characters and the style of
@@ -52,8 +54,9 @@ A deduction is flagged if:
 - its invoice is dated before move-in
 - another row has the same vendor, invoice number and line number
 - another row has the same finding, line number, date and amount, whatever its vendor, invoice number,
-  work or description. `$145` is `145.00`, and a blank finding, date or amount matches nothing. If two
-  such rows really are different lines, give each its own line number
+  work or description. Any finding in common counts, directly or through a job, and the amount is the
+  whole row's. `$145` is `145.00`, and a blank finding, date or amount matches nothing. If two such
+  rows really are different lines, give each its own line number
 - a replaced item's age or lifespan is unknown
 - a replaced item was installed on or after the day of move-out, or the day that its replacement was billed
 - a replaced item was installed after the day of move-in, and `renewed` isn't `yes`
@@ -62,7 +65,52 @@ A `yes` under `renewed` confirms that the item which the tenant damaged was itse
 tenancy. The other flags come first, and it lifts none of them. It isn't printed, it doesn't clear
 damage that was recorded at move-in, and a repair doesn't need it.
 
+## Jobs, tax and fees
+If one line covers several findings, list them all as a job in jobs.csv, even those that the tenant
+won't pay for:
+
+    job,finding,size,unit
+    Carpet,F1,240,sq ft
+    Carpet,F2,160,sq ft
+    Carpet,F3,220,sq ft
+
+Then enter the invoice as it's written, and cite the job under `finding`:
+
+    invoice,line,vendor,date,finding,work,amount,description
+    2207,1,Ace Floors,2027-01-04,Carpet,replacement,2060.00,Carpet and pad
+    2207,2,Ace Floors,2027-01-04,,tax,169.95,Sales tax
+
+If F1 is stained, F2 had no life left and F3 is only worn, the statement has these, among other lines:
+
+    1. Living room carpet, replacement                                     $215.86
+       Share:     240 of 620 sq ft: $2,060.00 x 240 / 620 = $797.41
+       Charge:    $797.41 x 791 / 2,922 days = $215.86
+
+    3. Ace Floors invoice 2207, tax                                         $17.80
+       Share:     You pay $215.86 of this invoice's $2,060.00 of work (deductions
+                  1, 2).
+       Charge:    $169.95 x $215.86 / $2,060.00 = $17.80
+
+**A job's line** is split in jobs.csv's order. A share is amount × size ÷ the job's total size, rounded
+down to the cent, and leftover cents are the owner's. Every size counts, even an unknown finding's.
+Each share is then charged, waived or flagged as a line for its own finding would be, and its flag
+names the job. A finding may be in several jobs, and a job that no line cites does nothing.
+
+In jobs.csv, these are mistakes: a blank cell, a size that isn't a whole number from 1 to 999999, and a
+job that has a finding's id, the same finding twice or two different units.
+
+**A tax or fee** is charged at amount × the tenant's deductions for its invoice's work ÷ that work,
+rounded down to the cent. The work is every repair and replacement row with the same vendor and
+number, whether it's charged, waived or flagged. Tax and fees follow the other deductions.
+
+One is flagged if its number, vendor, date or amount fails the checks above, if it's a copy, if its
+invoice has no work, or if a row of that work has no amount. Otherwise it's left off the statement if
+the tenant pays nothing for that work. A sum that's too large to hold is a mistake in the input.
+
 ## Slips that go unnoticed
+- A room that's left out of a job, or a line of work that's left out of an invoice. Either can raise the
+  tenant's share. A line whose vendor or number is misspelled or blank is left out of its invoice.
+- A tax or fee that's entered again under another line number.
 - A slip in an item's name that spells another listed item's name.
 - A wrong installation date that's on or before move-in, or is confirmed by `yes`.
 - A copy of an invoice line with its vendor or number respelled, if it also differs in its finding,
@@ -74,33 +122,40 @@ For any records, once they're read:
   inspection. That check refuses nothing else.
 - Nothing marked `good`, `wear` or `worse` is charged. On an item that was damaged at move-in, only
   a repair of what the inspector marked `separate` is.
-- A replacement costs the share above, to the cent, and nothing once its life has ended. The
+- A line that cites a job has one share for each of the job's findings, of the amount above, to the
+  cent. That depends only on the line's amount and the sizes, so it never grows because another share
+  is waived or flagged. The rules here for a line hold for each share.
+- A replacement is prorated as above, to the cent, and costs nothing once its life has ended. The
   installation date that's used is before move-out, and before that replacement was billed. It's
   after move-in only if the item is marked as renewed. Nothing else shows that it's the old item's date.
-- Each deduction has a complete invoice line and the finding which that line cites. It's never above
-  the line's amount, and no line (the same vendor, number and line) is charged twice.
-- No two deductions have the same finding, line number, invoice date and invoice amount.
+- Each deduction for work has a complete invoice line and a finding which that line cites, directly or
+  through a job. No two rows of work for one line (the same vendor, number and line) are charged.
+- All that the tenant pays from one line, over all its shares or as a tax or fee, is never more than the
+  line says.
+- A tax or fee is flagged, left off or charged as above, to the cent. The tenant never pays a larger
+  part of it than of its invoice's work, as that's entered.
+- No two deductions for work have the same finding, line number, invoice date and invoice amount.
 - What the table calls charged is charged if it has its evidence, and is flagged if it doesn't.
-- Every other invoice line, and every finding with no invoice line, is waived or flagged, once. The
+- Every other line of work, and every finding with no invoice line, is waived or flagged, once. The
   reason picked for a waiver is true of the inspections, and what a flag finds wrong really is.
 - The total is the sum of the deductions, and the refund or balance is its difference from the deposit.
 - The statement has an entry for every deduction, and for every waiver but that of a `good` item with
-  no invoice line. Each entry quotes all of its item's move-in rows. The statement gives the total,
-  and ends with the refund or balance.
+  no invoice line. Each entry for an item quotes all of its move-in rows. The statement gives the
+  total, and ends with the refund or balance.
 - A run that finishes has printed that statement and nothing else on standard output, and has
   reported every flag. It counts as complete exactly when nothing is flagged. A run that refuses its
   input prints no statement.
 
 ## What's only tested
 - Reading the files, and deciding that two spellings are the same name. A misspelled name is another
-  name.
+  name. Reading includes gathering a job's rows, and finding the job that a line cites.
 - What a mistake's message says, and that it lists every row of unmatched damage.
-- The words and figures inside each entry, including each reason and each piece of advice, the
-  printing of amounts, and the layout. The proofs say that the entries are there, and not what they
-  say, what order they're in, or that nothing else is in the statement.
+- The words and figures inside each entry, including each reason, each piece of advice and the
+  deductions that a tax lists, the printing of amounts, and the layout. The proofs say that the entries
+  are there, and not what they say, what order they're in, or that nothing else is in the statement.
 - Which problem a flag names when there are several, and the number of each exit code.
 
 The tests compare every word of the statement and the flags with a separate model, which has its own
 calendar, on generated tenancies that reach every kind of deduction, reason and advice.
 
-That the total fits in 64 bits of cents is checked on every run.
+That the total, and the work that a tax or fee is on, fit in 64 bits of cents is checked on every run.
