@@ -1,7 +1,11 @@
 # Notes
 
 ## Open questions
-None.
+- Should two rows that look alike both be charged when only a counted line number tells them apart?
+  Counting alone would make a row that's pasted twice into lines 1 and 2, and the tenant would pay for
+  it twice, against rule 5. So for now both are flagged, until one is removed or each has its number
+  written. The cost is that two real lines, such as $50 of parts and $50 of labor for one finding, still
+  need their numbers.
 
 ## Rules that must always hold
 1. I never pay for damage that was recorded when I moved in.
@@ -20,6 +24,8 @@ None.
 11. What I pay from one invoice line, over all its shares, is never more than the line says.
 12. My share of a job never grows because another share is waived or flagged.
 13. I never pay a larger part of an invoice's tax or fee than I pay of its work.
+14. A line number that the manager wrote is never changed.
+15. Counting lines changes nothing for a folder in which every row has its line number.
 
 ## Other rules
 The first four were open questions, and the owner has settled them.
@@ -35,7 +41,12 @@ The first four were open questions, and the owner has settled them.
   the others.
 - Every copy of a repeated invoice line is kept out of the total, and not just the later ones. A row
   that's flagged for something else, or that the inspections excuse, still makes a copy of its twin.
-- A row that's a copy in both ways gets the advice for the same vendor, number and line.
+- A row that's a copy in several ways gets the advice for the first of them that README.md lists.
+- A blank `line` takes the lowest number that its invoice has free, in the file's order. It's 1 on a row
+  with no vendor or no invoice number, and a note with no digit, such as `pending`, is no number.
+- A counted number doesn't show that two rows are different lines. If either row's is counted, work is a
+  copy when it has the same finding, date and amount, and a tax or fee when it has the same invoice,
+  kind, date and amount. A copy still takes its number.
 - A job's rows needn't be together. Its name and unit are printed as its first row spells them, and
   units match as names do. A size is written without commas, as a line number is.
 - A mistake in jobs.csv is one even if no invoice line cites that job. A job can't hold another job:
