@@ -18,6 +18,7 @@ pub type Gap =
   | invoiced_before_move_in
   | line_repeated
   | values_repeated
+  | repeated_without_number
   | no_installation_date
   | installed_after_move_out
   | installed_after_invoice
@@ -71,12 +72,13 @@ pub fn invoice_for(case: Records, bill: Bill) -> Invoice {
   // Every copy is held back, since there's no telling which of them is right.
   if case.bills.count(other => is_same_line(bill, other)) > 1 { fail Gap.line_repeated }
   if case.bills.count(other => has_same_values(bill, other)) > 1 { fail Gap.values_repeated }
+  if case.bills.any(other => is_counted_copy(bill, other)) { fail Gap.repeated_without_number }
 
   Invoice { number, line: bill.line, vendor, date, amount }
 }
 
 // Tells an invoice number from a note such as "pending" or "N/A".
-fn has_digit(number: Name) -> Bool { number.key.chars.any(char => unicode.is_digit(char)) }
+pub fn has_digit(number: Name) -> Bool { number.key.chars.any(char => unicode.is_digit(char)) }
 
 pub fn is_same_line(a: Bill, b: Bill) -> Bool {
   // Two vendors may use the same number, and lines with no vendor or number aren't copies.
@@ -87,7 +89,7 @@ pub fn is_same_line(a: Bill, b: Bill) -> Bool {
       and a.invoice?.key == b.invoice?.key
       and a.line == b.line)
 
-  a.line == b.line and is_same_name(a.invoice, b.invoice) and is_same_name(a.vendor, b.vendor)
+  a.line == b.line and is_same_invoice(a, b)
 }
 
 // Finds a line that was retyped with another spelling of its vendor or number.
@@ -99,12 +101,42 @@ fn has_same_values(a: Bill, b: Bill) -> Bool {
       and (a.line, a.date, a.amount) == (b.line, b.date, b.amount)
       and any id: Name { is_for(a, id) and is_for(b, id) })
 
-  a.line == b.line
-    and a.date is not none
-    and a.date == b.date
-    and a.amount is not none
-    and a.amount == b.amount
-    and have_finding_in_common(a, b)
+  a.line == b.line and have_same_date_and_amount(a, b) and have_finding_in_common(a, b)
+}
+
+// Finds a line that only its count tells from another. Counting gives a copy a number of its own,
+// so only numbers that the manager wrote show that two such lines are different.
+fn is_counted_copy(a: Bill, b: Bill) -> Bool {
+  claim result
+    == ((a.is_counted or b.is_counted)
+      and a.line != b.line
+      and a.date is not none
+      and a.amount is not none
+      and (a.date, a.amount) == (b.date, b.amount)
+      and if a.work is :tax | :fee {
+        a.vendor is not none
+          and a.invoice is not none
+          and (a.work, a.vendor?.key, a.invoice?.key) == (b.work, b.vendor?.key, b.invoice?.key)
+      } else {
+        any id: Name { is_for(a, id) and is_for(b, id) }
+      })
+
+  (a.is_counted or b.is_counted)
+    and a.line != b.line
+    and have_same_date_and_amount(a, b)
+    and if a.work.is_surcharge {
+      a.work == b.work and is_same_invoice(a, b)
+    } else {
+      have_finding_in_common(a, b)
+    }
+}
+
+fn is_same_invoice(a: Bill, b: Bill) -> Bool {
+  is_same_name(a.invoice, b.invoice) and is_same_name(a.vendor, b.vendor)
+}
+
+fn have_same_date_and_amount(a: Bill, b: Bill) -> Bool {
+  a.date is not none and a.date == b.date and a.amount is not none and a.amount == b.amount
 }
 
 fn have_finding_in_common(a: Bill, b: Bill) -> Bool {
@@ -169,6 +201,7 @@ pub spec fn is_invoiced(case: Records, bill: Bill) -> Bool {
     and date >= case.tenancy.moved_in
     and case.bills.count(other => is_same_line(bill, other)) <= 1
     and case.bills.count(other => has_same_values(bill, other)) <= 1
+    and not case.bills.any(other => is_counted_copy(bill, other))
 }
 
 pub spec fn is_invoice_of(invoice: Invoice, bill: Bill) -> Bool {
@@ -222,6 +255,7 @@ pub spec fn is_invoice_gap(case: Records, bill: Bill, gap: Gap) -> Bool {
     :invoiced_before_move_in => bill.date is some(date) and date < case.tenancy.moved_in
     :line_repeated => case.bills.count(other => is_same_line(bill, other)) > 1
     :values_repeated => case.bills.count(other => has_same_values(bill, other)) > 1
+    :repeated_without_number => case.bills.any(other => is_counted_copy(bill, other))
     else => false
   }
 }

@@ -76,6 +76,46 @@ test "copies are whole rows, so a row's shares aren't copies of each other or of
   expect invoice_for(case, case.bills[each(0, 1)]) succeeds
 }
 
+test "a counted number doesn't tell apart two rows with the same finding, date and amount" {
+  var case = burned_carpet()
+  direct = Bill { ..case.bills[0], line: 2, invoice: Name(each("A-7", "A-07")) }
+  case.bills.push(each(direct, for_job(direct, "Carpet", [("F2", 1), ("F1", 1)])))
+  expect case.bills.all(bill => invoice_for(case, bill).amount == 1200)
+
+  for at in each<List<Int>>([0], [1], [0, 1]) { case.bills[at].is_counted = true }
+  for bill in case.bills {
+    expect invoice_for(case, bill) fails :repeated_without_number
+  }
+}
+
+test "a counted row isn't a copy of one with another finding, date or amount" {
+  bill = Bill { ..burned_carpet().bills[0], is_counted: true }
+  next = Bill { ..bill, line: 2 }
+  other = each(
+    Bill { ..next, finding: Name("F2") },
+    Bill { ..next, date: date("2027-01-05") },
+    Bill { ..next, amount: 1200.01 },
+  )
+  expect not is_counted_copy(bill, other) and not is_counted_copy(other, bill)
+}
+
+test "a counted tax or fee is a copy of one with the same invoice, kind, date and amount" {
+  (kind, other_kind) = each<(records.Work, records.Work)>((:tax, :fee), (:fee, :tax))
+  tax = Bill { ..burned_carpet().bills[0], finding: none, work: kind }
+  next = Bill { ..tax, line: 2, is_counted: true, description: "Retyped" }
+  expect is_counted_copy(tax, next) and is_counted_copy(next, tax)
+
+  other = each(
+    Bill { ..next, is_counted: false },
+    Bill { ..next, vendor: Name("Best Floors") },
+    Bill { ..next, invoice: Name("A-8") },
+    Bill { ..next, work: other_kind },
+    Bill { ..next, date: date("2027-01-05") },
+    Bill { ..next, amount: 1200.01 },
+  )
+  expect not is_counted_copy(tax, other) and not is_counted_copy(other, tax)
+}
+
 fn days_left(
   kind: Name?,
   installed: Date?,

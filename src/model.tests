@@ -78,6 +78,24 @@ fn split_cents(split: Split?, cents: Int) -> Int {
   split.map(each => cents * each.row.size / each.total) else cents
 }
 
+fn is_counted(line: Line) -> Bool {
+  line.number is none and line.vendor != "" and line.invoice.bytes.any(byte => byte.is_digit())
+}
+
+// The other rows with this one's date and amount, unless written numbers tell them from it.
+fn unnumbered_twins(world: World, line: Line) -> List<Line> {
+  world.lines.filter(
+    other => other.row != line.row
+      and (is_counted(line) or is_counted(other))
+      and other.date == line.date
+      and other.cents == line.cents
+  )
+}
+
+const looks_alike =
+  "Another row looks like this one, and a blank line number can't tell them apart. "
+    + "Remove the copies, or if they're different lines, give each its own line number."
+
 // The whole amount of a line, if it passes the checks that any line has to.
 fn in_full(world: World, line: Line) -> Verdict {
   if line.invoice == "" { return :flag(no_invoice) }
@@ -152,6 +170,10 @@ fn verdict(world: World, found: Found, billed: Line?, split: Split? = none) -> V
       "Another row has the same finding, line number, date and amount. "
         + "Remove the copies, or if they're different lines, give each its own line number."
     )
+  }
+
+  for twin in unnumbered_twins(world, line) {
+    if findings.any(finding => is_line_for(world, twin, finding)) { return :flag(looks_alike) }
   }
 
   cost = split_cents(split, cents)
@@ -250,6 +272,11 @@ data TaxRuling { line: Line, verdict: Verdict, arithmetic: Text = "" }
 fn tax_ruling(world: World, line: Line) -> TaxRuling {
   checked = in_full(world, line)
   :pay(tax, _) = checked else return TaxRuling { line, verdict: checked }
+
+  if unnumbered_twins(world, line)
+      .any(twin => twin.work == line.work and is_same_invoice(twin, line)) {
+    return TaxRuling { line, verdict: :flag(looks_alike) }
+  }
 
   unknown = "so the tenant's share of it is unknown."
   work = world.lines.filter(other => not is_tax_or_fee(other) and is_same_invoice(other, line))
@@ -511,6 +538,7 @@ test "the worlds reach every kind of deduction, reason and advice" {
     "dated before",
     "more than once",
     "Another row has",
+    "Another row looks",
     "age is unknown",
     "isn't before move-out",
     "replacement was billed",

@@ -1,4 +1,5 @@
 // The formats of the input files.
+import ./evidence
 import ./jobs { Job, Part, PartSize }
 import ./life { Months }
 import ./records {
@@ -91,7 +92,7 @@ pub fn bills(text: Str, known_jobs: Map<Text, Frozen<Job>> = Map()) -> List<Bill
 }
 
 fn bill(row: Row, known_jobs: Map<Text, Frozen<Job>>) -> Bill {
-  line = row.optional("line", "a whole number from 1", cell => parse_count(cell)) else 1
+  line = row.optional("line", "a whole number from 1", cell => parse_count(cell))
   date = row.optional_date("date")
   finding = row.optional_name("finding")
   kinds = "repair, replacement, tax or fee"
@@ -100,11 +101,15 @@ fn bill(row: Row, known_jobs: Map<Text, Frozen<Job>>) -> Bill {
     fail row.mistake("finding must be blank for a {work.name}, but is \"{cited.text}\"")
   }
 
+  invoice = row.optional_name("invoice")
+  vendor = row.optional_name("vendor")
+  is_on_invoice = vendor is not none and invoice is some(number) and evidence.has_digit(number)
   Bill {
     row: row.line,
-    invoice: row.optional_name("invoice"),
-    line,
-    vendor: row.optional_name("vendor"),
+    invoice,
+    line: line else 1,
+    is_counted: line is none and is_on_invoice,
+    vendor,
     date,
     finding,
     job: if finding is some(name) { known_jobs.get(name.key) } else { none },

@@ -5,7 +5,9 @@ const tenancy_header = "tenant,address,moved_in,moved_out,deposit\n"
 const bills_header = "invoice,line,vendor,date,finding,work,amount,description\n"
 
 test "the six files make up a tenancy's records" {
-  expect burned_carpet() == Records {
+  var expected = burned_carpet()
+  expected.bills[0].is_counted = true
+  expect expected == Records {
     tenancy: tenancy(tenancy_header + "Ann Lee,1 Elm St,2024-01-01,2026-12-31,\"$1,000\"\n"),
     move_in: move_in("item,condition,notes\nHall carpet,Good,\n"),
     move_out: move_out("finding,item,condition,notes\nF1,Hall carpet,DAMAGE,Burned\n"),
@@ -56,6 +58,12 @@ test "missing evidence isn't a mistake in the file" {
     is Bill { invoice: none, line: 1, vendor: none, date: none, finding: none, amount: none, .. }
   expect installations("item,kind,installed\nRug,,\n")
     == [Installation { item: Name("Rug"), kind: none, date: none }]
+}
+
+test "a blank line is only counted on a row that has a vendor and an invoice number" {
+  rows = ["7,,Ace", "8,1,Ace", "9,,", ",,Ace", "pending,,Ace"]
+  found = bills(bills_header + rows.map(row => "{row},,,repair,,\n").join(""))
+  expect found.map(bill => bill.is_counted) == [true, false, false, false, false]
 }
 
 test "a cell that can't be read is a mistake, and isn't taken for a blank one" {

@@ -71,6 +71,7 @@ pub data Bill {
   row: Int,  // This is its line in the manager's file, and `line` is its line on the invoice.
   invoice: Name?,
   line: Int,
+  is_counted: Bool = false,  // The manager left `line` blank, for the program to count.
   vendor: Name?,
   date: Date?,
   finding: Name?,

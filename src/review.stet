@@ -54,6 +54,9 @@ fn advice(gap: Gap) -> Text {
       + "Remove the copies, or if they're different lines, give each its own line number."
     :values_repeated => "Another row has the same finding, line number, date and amount. "
       + "Remove the copies, or if they're different lines, give each its own line number."
+    :repeated_without_number =>
+      "Another row looks like this one, and a blank line number can't tell them apart. "
+        + "Remove the copies, or if they're different lines, give each its own line number."
     :no_installation_date => "The replaced item's age is unknown. Give its date in installed.csv."
     :installed_after_move_out => "The date in installed.csv isn't before move-out. "
       + "It has to be the old item's date, and not the new one's."

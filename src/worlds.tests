@@ -150,6 +150,24 @@ fn Dice.tax_or_fee(edit self, lines: [Line]) -> Line {
   }
 }
 
+// The same row with no line number, and often with one other cell changed.
+fn Dice.entered_again(edit self, line: Line) -> Line {
+  var again = Line { ..line, number: none, vendor: @respell(line.vendor) }
+  match @below(8) {
+    0 => again.invoice = "N{@below(4)}"
+    1 => again.date = "2027-01-04"
+    2 => again.cents = @below(1000)
+    3 => again.work = if line.work is "tax" | "fee" {
+      @pick<Text>(["tax", "fee"])
+    } else {
+      "repair"
+    }
+    else => {}
+  }
+
+  again
+}
+
 // Some lines take an earlier one's finding, number, date and amount, or three of the four. Some are
 // on an earlier one's invoice.
 fn Dice.lines(edit self, findings: Int, jobs: [JobRow]) -> List<Line> {
@@ -176,6 +194,10 @@ fn Dice.lines(edit self, findings: Int, jobs: [JobRow]) -> List<Line> {
 
   for _ in 0..@below(4) {
     if not lines.is_empty() { lines.insert(@below(lines.size + 1), @tax_or_fee(lines)) }
+  }
+
+  if not lines.is_empty() and @below(3) == 0 {
+    lines.insert(@below(lines.size + 1), @entered_again(@pick(lines)))
   }
 
   for at, edit line in lines { line.row = at + 2 }
