@@ -299,6 +299,54 @@ test "lines that differ in finding, line number, date or amount are each charged
   })
 }
 
+const looks_alike =
+  "Another row looks like this one, and a blank line number can't tell them apart. "
+    + "Remove the copies, or if they're different lines, give each its own line number."
+
+// Runs these invoice rows for a damaged door, F1, and a damaged mirror, F2.
+fn run_repairs(invoices: Str) -> CommandResult {
+  run_rows(
+    "Door,good,\nMirror,good,\n",
+    "F1,Door,damage,Hole\nF2,Mirror,damage,Cracked\n",
+    invoices,
+  )
+}
+
+test "counting doesn't get a row that's entered twice charged twice" with scenarios {
+  (first, second) = each(
+    ("88,,Ortiz", "88,,Ortiz"),
+    ("88,2,Ortiz", "88,,Ortiz"),
+    ("88,,Ortiz", "88,3,Ortiz"),
+    ("88,,Ortiz", "0088,,Ortiz"),
+    ("88,,Ortiz", "88,1,Ortiz Inc."),
+  )
+  with_example(() => {
+    ran = run_repairs(
+      "88,,Ortiz,2027-01-05,F1,repair,145.00,Patch\n"
+        + "{first},2027-01-05,F2,repair,60.00,Glass\n"
+        + "{second},2027-01-05,F2,repair,$60,New glass\n"
+    )
+    expect ran.exit_code == 1 and ran.stdout.ends_with(" $1,355.00\n")  // Only the door is charged.
+    for row in [3, 4] {
+      expect words(ran.stderr).contains("(invoices.csv:{row}) {looks_alike}")
+    }
+  })
+}
+
+test "counting doesn't get a tax, a fee or a whole invoice charged twice" with scenarios {
+  work = "88,,Ortiz,2027-01-05,F1,repair,145.00,Patch\n88,,Ortiz,2027-01-05,F2,repair,60.00,Glass\n"
+  extra = "88,,Ortiz,2027-01-05,,{each("tax", "fee")},16.40,\n"
+  with_example(() => {
+    ran = run_repairs(work + extra + extra)
+    expect ran.exit_code == 1 and ran.stdout.ends_with(" $1,295.00\n")  // Only the work is charged.
+    expect words(ran.stderr).count(looks_alike) == 2
+
+    pasted = run_repairs((work + extra).repeat(2))
+    expect pasted.exit_code == 1 and pasted.stdout.ends_with(" $1,500.00\n")
+    expect words(pasted.stderr).count(looks_alike) == 6
+  })
+}
+
 fn write_jobs(rows: Str) { write_file("unit/jobs.csv", "job,finding,size,unit\n{rows}") }
 
 test "a job that no invoice line cites does nothing" with scenarios {

@@ -82,6 +82,17 @@ fn is_counted(line: Line) -> Bool {
   line.number is none and line.vendor != "" and line.invoice.bytes.any(byte => byte.is_digit())
 }
 
+// The nth blank row of an invoice has the nth number that isn't written on that invoice.
+fn line_number(world: World, line: Line) -> Int {
+  if not is_counted(line) { return line.number else 1 }
+
+  rows = world.lines.filter(other => is_same_invoice(other, line))
+  free = List
+    .filled_by(rows.size, at => at + 1)
+    .filter(number => rows.all(other => other.number != number))
+  free[rows.count(other => other.number is none and other.row < line.row)]
+}
+
 // The other rows with this one's date and amount, unless written numbers tell them from it.
 fn unnumbered_twins(world: World, line: Line) -> List<Line> {
   world.lines.filter(
@@ -113,7 +124,7 @@ fn in_full(world: World, line: Line) -> Verdict {
   copies = world.lines.count(
     other => is_same(other.vendor, line.vendor)
       and is_same(other.invoice, line.invoice)
-      and (other.number else 1) == (line.number else 1)
+      and line_number(world, other) == line_number(world, line)
   )
   if copies > 1 {
     return :flag(
@@ -161,7 +172,7 @@ fn verdict(world: World, found: Found, billed: Line?, split: Split? = none) -> V
   is_retyped = world.lines.any(
     other => other.row != line.row
       and findings.any(finding => is_line_for(world, other, finding))
-      and (other.number else 1) == (line.number else 1)
+      and line_number(world, other) == line_number(world, line)
       and other.date == line.date
       and other.cents == cents
   )
@@ -348,15 +359,21 @@ fn share_words(known_split: Split?, cents: Int) -> Text {
     + "{dollars(cents)} x {size} / {total} = {dollars(split_cents(split, cents))} "
 }
 
-fn invoice_words(line: Line, billed: Int) -> Text {
-  "Invoice: {line.vendor} invoice {line.invoice}, line {line.number else 1}, "
+fn invoice_words(world: World, line: Line, billed: Int) -> Text {
+  "Invoice: {line.vendor} invoice {line.invoice}, line {line_number(world, line)}, "
     + "dated {line.date}, for {dollars(billed)}{noted(line.description)} "
 }
 
-fn invoice_and_arithmetic(line: Line, split: Split?, cents: Int, known_age: Age?) -> Text {
+fn invoice_and_arithmetic(
+  world: World,
+  line: Line,
+  split: Split?,
+  cents: Int,
+  known_age: Age?,
+) -> Text {
   billed = line.cents else panic("a line that's paid has an amount")
   cost = dollars(split_cents(split, billed))
-  invoice = invoice_words(line, billed) + share_words(split, billed)
+  invoice = invoice_words(world, line, billed) + share_words(split, billed)
   age = known_age else return "{invoice}Charge: The cost of the repair = {dollars(cents)} "
 
   (count, unit) = if age.months % 12 == 0 {
@@ -400,7 +417,7 @@ fn statement(world: World) -> Text {
     title = "{titles.size + 1}. {found.item}, {line.work} {dollars(cents)} "
     deductions += title
       + inspections(world, found)
-      + invoice_and_arithmetic(line, split, cents, age)
+      + invoice_and_arithmetic(world, line, split, cents, age)
     titles.push(title)
     total += cents
   }
@@ -409,7 +426,7 @@ fn statement(world: World) -> Text {
     (:pay(cents, _), some(billed)) = (tax.verdict, tax.line.cents) else continue
     title = "{titles.size + 1}. {tax.line.vendor} invoice {tax.line.invoice}, {tax.line.work} "
       + "{dollars(cents)} "
-    deductions += title + invoice_words(tax.line, billed) + tax.arithmetic
+    deductions += title + invoice_words(world, tax.line, billed) + tax.arithmetic
     titles.push(title)
     total += cents
   }
@@ -557,5 +574,21 @@ test "the worlds reach every kind of deduction, reason and advice" {
     "on this invoice has no amount",
   ] {
     expect printed.contains(phrase)
+  }
+}
+
+test "the worlds charge counted lines past the first, and hold back counted copies of each kind" {
+  var reached = Set<Text>()
+  for world in some_worlds(1, 1000) {
+    for ruling in all_rulings(world) {
+      line = ruling.line else continue
+      if not is_counted(line) or line_number(world, line) == 1 { continue }
+      if ruling.verdict is :pay(_, _) { reached.add("paid {line.work}") }
+      if ruling.verdict == :flag(looks_alike) { reached.add("held {line.work}") }
+    }
+  }
+
+  for work in ["repair", "replacement", "tax", "fee"] {
+    expect reached.has("paid {work}") and reached.has("held {work}")
   }
 }

@@ -2,6 +2,7 @@
 import ./evidence
 import ./jobs { Job, Part, PartSize }
 import ./life { Months }
+import ./numbering
 import ./records {
   Bill, Finding, Installation, Lifespan, MoveInCondition, MoveOutCondition, Observation, Tenancy,
   Work,
@@ -88,9 +89,10 @@ pub fn jobs_by_key(text: Str, findings: [Finding]) -> Map<Text, Frozen<Job>> {
 // A blank cell here is missing evidence, which is flagged later, and not a mistake in the file.
 pub fn bills(text: Str, known_jobs: Map<Text, Frozen<Job>> = Map()) -> List<Bill> {
   columns = ["invoice", "line", "vendor", "date", "finding", "work", "amount", "description"]
-  sheet.rows(text, columns).map(row => bill(row, known_jobs))
+  numbering.count_lines(sheet.rows(text, columns).map(row => bill(row, known_jobs)))
 }
 
+// A blank `line` is 1 here, and stays so unless it's counted.
 fn bill(row: Row, known_jobs: Map<Text, Frozen<Job>>) -> Bill {
   line = row.optional("line", "a whole number from 1", cell => parse_count(cell))
   date = row.optional_date("date")

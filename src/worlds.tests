@@ -169,7 +169,7 @@ fn Dice.entered_again(edit self, line: Line) -> Line {
 }
 
 // Some lines take an earlier one's finding, number, date and amount, or three of the four. Some are
-// on an earlier one's invoice.
+// on an earlier one's invoice. In some worlds, no line has a number.
 fn Dice.lines(edit self, findings: Int, jobs: [JobRow]) -> List<Line> {
   var lines = List<Line>()
   for at in 0..@below(9) {
@@ -200,7 +200,11 @@ fn Dice.lines(edit self, findings: Int, jobs: [JobRow]) -> List<Line> {
     lines.insert(@below(lines.size + 1), @entered_again(@pick(lines)))
   }
 
-  for at, edit line in lines { line.row = at + 2 }
+  is_unnumbered = @below(5) == 0
+  for at, edit line in lines {
+    line.row = at + 2
+    if is_unnumbered { line.number = none }
+  }
 
   lines
 }
