@@ -66,6 +66,14 @@ test "a blank line is only counted on a row that has a vendor and an invoice num
   expect found.map(bill => bill.is_counted) == [true, false, false, false, false]
 }
 
+test "leaving out the line column is the same as leaving it blank" {
+  rows = "7,,Ace,,F1,repair,5,\n7,,Ace,,,tax,1,\n7,,,,F1,repair,5,\n"
+  without = bills(bills_header.replace("line,", "") + rows.replace("7,,", "7,"))
+  expect without == bills(bills_header + rows)
+  expect without.map(bill => bill.line) == [1, 2, 1]
+  expect bills("line," + bills_header) fails Mistake { line: 1, .. }
+}
+
 test "a cell that can't be read is a mistake, and isn't taken for a blank one" {
   row = each(
     "1,0,Ace,2027-01-04,F1,repair,5,",
