@@ -12,7 +12,9 @@ table header(sheet: Str) -> Str {
   else        => "job,finding,size,unit"
 }
 
-fn write_rows(sheet: Str, rows: Str) { write_file("flat/{sheet}.csv", "{header(sheet)}\n{rows}\n") }
+pub fn write_rows(sheet: Str, rows: Str) {
+  write_file("flat/{sheet}.csv", "{header(sheet)}\n{rows}\n")
+}
 
 fn with_flat(deposit: Str, scene: fn()) {
   scenarios.run(main.main, autostart: false, () => {
