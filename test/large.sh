@@ -48,6 +48,14 @@ sheet invoices.csv invoice,line,vendor,date,finding,work,amount,description \
 "$PROGRAM" unit > out
 expect_owed $((items * (32484 + 3248)))
 
+# The carpets are all on one invoice that has no line numbers, and its tax is the last line.
+sheet invoices.csv invoice,vendor,date,finding,work,amount,description \
+  '7,Ace,2027-01-04,F#,replacement,1200,New carpet'
+echo "7,Ace,2027-01-04,,tax,$((items * 120)),Sales tax" >> unit/invoices.csv
+"$PROGRAM" unit > out
+expect_owed $((items * 32484 + items * 32484 / 10))
+grep -qF "Ace invoice 7, line $((items + 1))," out
+
 # If all of the old damage is misspelled, every row is named, however many there are.
 sheet move-in.csv item,condition,notes 'Carpt #,damage,Burned'
 code=0
