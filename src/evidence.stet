@@ -69,10 +69,17 @@ pub fn invoice_for(case: Records, bill: Bill) -> Invoice {
   amount = bill.amount else fail Gap.no_amount
   if date < case.tenancy.moved_in { fail Gap.invoiced_before_move_in }
 
+  var same_lines = 0, same_values = 0, has_counted_copy = false
+  for other in case.bills {
+    if is_same_line(bill, other) { same_lines += 1 }
+    if has_same_values(bill, other) { same_values += 1 }
+    if is_counted_copy(bill, other) { has_counted_copy = true }
+  }
+
   // Every copy is held back, since there's no telling which of them is right.
-  if case.bills.count(other => is_same_line(bill, other)) > 1 { fail Gap.line_repeated }
-  if case.bills.count(other => has_same_values(bill, other)) > 1 { fail Gap.values_repeated }
-  if case.bills.any(other => is_counted_copy(bill, other)) { fail Gap.repeated_without_number }
+  if same_lines > 1 { fail Gap.line_repeated }
+  if same_values > 1 { fail Gap.values_repeated }
+  if has_counted_copy { fail Gap.repeated_without_number }
 
   Invoice { number, line: bill.line, vendor, date, amount }
 }
