@@ -29,7 +29,14 @@ pub type Gap =
   | work_without_amount
 
 // An invoice line with nothing missing.
-pub data Invoice { number: Name, line: Int, vendor: Name, date: Date, amount: Amount }
+pub data Invoice {
+  number: Name,
+  line: Int,
+  is_counted: Bool,
+  vendor: Name,
+  date: Date,
+  amount: Amount,
+}
 
 // The finding that a share is for, or the one that the bill cites if it isn't split.
 pub fn finding_for(case: Records, bill: Bill, share: Share? = none) -> Finding? {
@@ -81,7 +88,7 @@ pub fn invoice_for(case: Records, bill: Bill) -> Invoice {
   if same_values > 1 { fail Gap.values_repeated }
   if has_counted_copy { fail Gap.repeated_without_number }
 
-  Invoice { number, line: bill.line, vendor, date, amount }
+  Invoice { number, line: bill.line, is_counted: bill.is_counted, vendor, date, amount }
 }
 
 // Tells an invoice number from a note such as "pending" or "N/A".
@@ -214,6 +221,7 @@ pub spec fn is_invoiced(case: Records, bill: Bill) -> Bool {
 pub spec fn is_invoice_of(invoice: Invoice, bill: Bill) -> Bool {
   bill.invoice == invoice.number
     and bill.line == invoice.line
+    and bill.is_counted == invoice.is_counted
     and bill.vendor == invoice.vendor
     and bill.date == invoice.date
     and bill.amount == invoice.amount

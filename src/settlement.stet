@@ -59,7 +59,8 @@ pub fn settle(case: Records) -> Settlement {
     every charge in result.charges { is_harmless(case, charge) }
   }
 
-  // No two deductions have the same finding, line number, invoice date and invoice amount.
+  // No two deductions have the same finding, invoice date and invoice amount, unless the manager
+  // wrote a different line number on each.
   claim if succeeds { are_distinct(result.charges) }
 
   // What the tenant pays from one invoice line, over all its shares, is no more than the line says.
@@ -301,7 +302,7 @@ spec fn are_distinct(charges: [Charge]) -> Bool {
 
 spec fn look_alike(a: Charge, b: Charge) -> Bool {
   a.finding.id.key == b.finding.id.key
-    and a.invoice.line == b.invoice.line
+    and (a.invoice.line == b.invoice.line or a.invoice.is_counted or b.invoice.is_counted)
     and a.invoice.date == b.invoice.date
     and a.invoice.amount == b.invoice.amount
 }

@@ -167,3 +167,19 @@ proof fn work_adds_up(bills: [Bill], tax: Bill, invoice: Invoice) {
 
   if bills.size > 0 { work_adds_up(bills[..bills.size - 1], tax, invoice) }
 }
+
+// A tax or fee that's entered twice is flagged, unless the manager gave each its own line number.
+pub proof fn no_copy_is_charged(case: Records, charges: [Charge], i: Size, j: Size) {
+  require i != j, i < case.bills.size, j < case.bills.size
+
+  spec (tax, other) = (case.bills[i], case.bills[j])
+
+  require tax.work is :tax | :fee and tax.work == other.work
+  require (tax.vendor?.key, tax.invoice?.key) == (other.vendor?.key, other.invoice?.key)
+  require (tax.date, tax.amount) == (other.date, other.amount)
+  require tax.line == other.line or tax.is_counted or other.is_counted
+
+  claim every outcome: Outcome {
+    if is_right(case, tax, charges, outcome) { outcome is :flagged(_) }
+  }
+}
