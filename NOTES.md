@@ -42,11 +42,8 @@ The first four were open questions, and the owner has settled them.
 - Every copy of a repeated invoice line is kept out of the total, and not just the later ones. A row
   that's flagged for something else, or that the inspections excuse, still makes a copy of its twin.
 - A row that's a copy in several ways gets the advice for the first of them that README.md lists.
-- A blank `line` takes the lowest number that its invoice has free, in the file's order. It's 1 on a row
-  with no vendor or no invoice number, and a note with no digit, such as `pending`, is no number.
-- A counted number doesn't show that two rows are different lines. If either row's is counted, work is a
-  copy when it has the same finding, date and amount, and a tax or fee when it has the same invoice,
-  kind, date and amount. A copy still takes its number.
+- A row that's flagged as a copy still takes its counted number. A note with no digit, such as `pending`,
+  is no invoice number, so a blank `line` beside it is 1.
 - A job's rows needn't be together. Its name and unit are printed as its first row spells them, and
   units match as names do. A size is written without commas, as a line number is.
 - A mistake in jobs.csv is one even if no invoice line cites that job. A job can't hold another job:

@@ -24,7 +24,7 @@ seventh, jobs.csv, is optional.
 | tenancy.csv | tenant, address, moved_in, moved_out, deposit | the one tenancy |
 | move-in.csv | item, condition, notes | what was seen of an item: `good`, `wear` or `damage` |
 | move-out.csv | finding, item, condition, notes | a finding, with an id of your choice and a condition from the table below |
-| invoices.csv | invoice, line, vendor, date, finding, work, amount, description | one line of an invoice: the `repair` or `replacement` of one finding or job, or a `tax` or `fee`, whose `finding` has to be blank. A blank `line` is 1 |
+| invoices.csv | invoice, line, vendor, date, finding, work, amount, description | one line of an invoice: the `repair` or `replacement` of one finding or job, or a `tax` or `fee`, whose `finding` has to be blank. A blank `line` is [counted](#line-numbers), and the column may be left out |
 | installed.csv | item, kind, installed, renewed | when the *old* item was put in. `renewed` is `yes`, `no` or blank, and the column may be left out |
 | lifespans.csv | kind, life | how long a kind should last, as `8 years` or `30 months` |
 | jobs.csv | job, finding, size, unit | a finding's part of a [job](#jobs-tax-and-fees) that's billed as a whole |
@@ -36,6 +36,22 @@ a quote, a dash or a fraction don't matter.
 An item with a `damage` row in move-in.csv has to be named by some row of move-out.csv, in any
 condition. Otherwise it's a mistake in the input, and every such row is listed: correct its spelling,
 or add the item to move-out.csv. An item with only `good` or `wear` rows may be left out.
+
+## Line numbers
+If a vendor didn't number an invoice's lines, leave `line` blank. **Enter the rows in the order that
+they're on the paper,** so that the tenant can find them. The statement prints a counted number just as
+it prints a written one.
+
+A blank `line` takes the lowest number from 1 that isn't written on any row of its invoice, and that no
+earlier blank row of that invoice has taken. So rows with blank, 1, blank and 3 are lines 2, 1, 4 and 3.
+A number that you write has to be a whole number from 1, and is never changed.
+
+An invoice is the rows with the same vendor and number, which needn't be together. Every row counts,
+whether it's work, tax or a fee, and whether it's charged, waived, flagged or left off. A row that cites
+a job has one number for all its shares. On a row with no vendor or no invoice number, a blank `line` is 1.
+
+A row that's entered twice would be counted as two lines, so a counted number never shows that two rows
+are different. If two real lines have the same finding, date and amount, write both their numbers.
 
 ## What's charged
 | At move-out | If the item was undamaged at move-in | If it was damaged at move-in |
@@ -57,6 +73,8 @@ A deduction is flagged if:
   work or description. Any finding in common counts, directly or through a job, and the amount is the
   whole row's. `$145` is `145.00`, and a blank finding, date or amount matches nothing. If two such
   rows really are different lines, give each its own line number
+- another row has the same finding, date and amount in that way, and either row's line number is counted.
+  For a tax or fee, that's another of its kind on the same invoice, with the same date and amount
 - a replaced item's age or lifespan is unknown
 - a replaced item was installed on or after the day of move-out, or the day that its replacement was billed
 - a replaced item was installed after the day of move-in, and `renewed` isn't `yes`
@@ -110,14 +128,21 @@ the tenant pays nothing for that work. A sum that's too large to hold is a mista
 ## Slips that go unnoticed
 - A room that's left out of a job, or a line of work that's left out of an invoice. Either can raise the
   tenant's share. A line whose vendor or number is misspelled or blank is left out of its invoice.
-- A tax or fee that's entered again under another line number.
+- A tax or fee that's entered twice, with a different line number written on each.
+- A copy of a row whose `line` is counted, if it differs in its finding, date or amount, or is a tax
+  that's entered again as a fee or the reverse. It's taken for another line.
+- Rows with a blank `line` that are out of the paper's order, or follow one that was left out. Their
+  numbers won't match the paper.
 - A slip in an item's name that spells another listed item's name.
 - A wrong installation date that's on or before move-in, or is confirmed by `yes`.
 - A copy of an invoice line with its vendor or number respelled, if it also differs in its finding,
-  line number, date or amount.
+  written line number, date or amount.
 
 ## What's proved
 For any records, once they're read:
+- Each row that's counted gets the lowest free number of its invoice, as above, and no other row of that
+  invoice has it. Counting changes nothing else: never a written number, and nothing at all if every row
+  has its number.
 - No statement is printed while damage recorded at move-in matches no item of the move-out
   inspection. That check refuses nothing else.
 - Nothing marked `good`, `wear` or `worse` is charged. On an item that was damaged at move-in, only
@@ -134,7 +159,8 @@ For any records, once they're read:
   line says.
 - A tax or fee is flagged, left off or charged as above, to the cent. The tenant never pays a larger
   part of it than of its invoice's work, as that's entered.
-- No two deductions for work have the same finding, line number, invoice date and invoice amount.
+- No two deductions for work have the same finding, invoice date and invoice amount, unless each has a
+  different line number that you wrote. The same goes for two taxes, or two fees, on one invoice.
 - What the table calls charged is charged if it has its evidence, and is flagged if it doesn't.
 - Every other line of work, and every finding with no invoice line, is waived or flagged, once. The
   reason picked for a waiver is true of the inspections, and what a flag finds wrong really is.
@@ -148,7 +174,8 @@ For any records, once they're read:
 
 ## What's only tested
 - Reading the files, and deciding that two spellings are the same name. A misspelled name is another
-  name. Reading includes gathering a job's rows, and finding the job that a line cites.
+  name. Reading includes gathering a job's rows, finding the job that a line cites, and picking the
+  rows whose lines are counted.
 - What a mistake's message says, and that it lists every row of unmatched damage.
 - The words and figures inside each entry, including each reason, each piece of advice and the
   deductions that a tax lists, the printing of amounts, and the layout. The proofs say that the entries
