@@ -139,43 +139,54 @@ the tenant pays nothing for that work. A sum that's too large to hold is a mista
   written line number, date or amount.
 
 ## What's proved
-For any records, once they're read:
-- Each row that's counted gets the lowest free number of its invoice, as above, and no other row of that
-  invoice has it. Counting changes nothing else: never a written number, and nothing at all if every row
-  has its number.
+These hold for any records, once they're read. The proofs can't see the paper, so "a line" here is a
+vendor, invoice number and line number, as entered or counted. A line that's entered twice and gets two
+numbers is two lines to them, and [may be charged twice](#slips-that-go-unnoticed).
+
+**What's charged**
 - No statement is printed while damage recorded at move-in matches no item of the move-out
   inspection. That check refuses nothing else.
-- Nothing marked `good`, `wear` or `worse` is charged. On an item that was damaged at move-in, only
-  a repair of what the inspector marked `separate` is.
-- A line that cites a job has one share for each of the job's findings, of the amount above, to the
-  cent. That depends only on the line's amount and the sizes, so it never grows because another share
-  is waived or flagged. The rules here for a line hold for each share.
-- A replacement is prorated as above, to the cent, and costs nothing once its life has ended. The
-  installation date that's used is before move-out, and before that replacement was billed. It's
+- No finding that's marked `good`, `wear` or `worse` is charged. On an item that was damaged at move-in,
+  only a repair of what the inspector marked `separate` is.
+- Each deduction for work has a complete invoice line, and a finding which that line cites, directly or
+  through a job.
+- Work that [the table](#whats-charged) calls charged is charged if it has its evidence, and is flagged
+  if it doesn't.
+- All other work, and every finding with no invoice line, is either waived or flagged, once. A waiver's
+  reason is true of the inspections, and a flag's problem is really there.
+
+**How much**
+- A repair is charged in full. A replacement is prorated as above, to the cent, and costs nothing once
+  its life has ended.
+- The installation date that's used is before move-out, and before that replacement was billed. It's
   after move-in only if the item is marked as renewed. Nothing else shows that it's the old item's date.
-- Each deduction for work has a complete invoice line and a finding which that line cites, directly or
-  through a job. No two rows of work for one line (the same vendor, number and line) are charged.
-- All that the tenant pays from one line, over all its shares or as a tax or fee, is never more than the
-  line says.
+- A job's line is split as above, to the cent, and each share follows the rules for a line. A share never
+  grows because another is waived or flagged.
 - A tax or fee is flagged, left off or charged as above, to the cent. The tenant never pays a larger
-  part of it than of its invoice's work, as that's entered.
-- No two deductions for work have the same finding, invoice date and invoice amount, unless each has a
-  different line number that you wrote. The same goes for two taxes, or two fees, on one invoice.
-- What the table calls charged is charged if it has its evidence, and is flagged if it doesn't.
-- Every other line of work, and every finding with no invoice line, is waived or flagged, once. The
-  reason picked for a waiver is true of the inspections, and what a flag finds wrong really is.
+  part of it than of the work that's entered for its invoice.
 - The total is the sum of the deductions, and the refund or balance is its difference from the deposit.
-- The statement has an entry for every deduction, and for every waiver but that of a `good` item with
-  no invoice line. Each entry for an item quotes all of its move-in rows. The statement gives the
-  total, and ends with the refund or balance.
-- A run that finishes has printed that statement and nothing else on standard output, and has
-  reported every flag. It counts as complete exactly when nothing is flagged. A run that refuses its
-  input prints no statement.
+
+**Lines and copies**
+- The tenant never pays more from a line than it says, over all its shares or as a tax or fee. No two
+  rows for the same line of work are charged.
+- No two deductions for work have the same finding, invoice date and invoice amount, unless you wrote a
+  different line number on each. The same goes for two taxes, or two fees, on one invoice.
+- Counting gives a row the lowest free number of its invoice, and changes nothing else. So a number that
+  was read as written stays as it is. Telling written numbers from blanks is only tested.
+
+**What's printed**
+- The statement has an entry for every deduction, and for everything that's waived, except a `good` item
+  with no invoice line. An item's entry quotes all of its move-in rows. The statement gives the total,
+  and ends with the refund or balance.
+- A run that finishes prints that statement and nothing else on standard output, and reports every flag.
+  It reports success exactly when nothing is flagged. A run that refuses its input prints no statement.
 
 ## What's only tested
-- Reading the files, and deciding that two spellings are the same name. A misspelled name is another
-  name. Reading includes gathering a job's rows, finding the job that a line cites, and picking the
-  rows whose lines are counted.
+- Reading the files. That includes gathering a job's rows, finding the job that a line cites, and having
+  the blank lines counted, and only those. Line numbers under any heading but `line` are ignored, and
+  their rows are taken for blank.
+- Deciding that two spellings are the same name. A misspelled name is another name.
+- That an invoice number with a digit is accepted, and not flagged as a note.
 - What a mistake's message says, and that it lists every row of unmatched damage.
 - The words and figures inside each entry, including each reason, each piece of advice and the
   deductions that a tax lists, the printing of amounts, and the layout. The proofs say that the entries
