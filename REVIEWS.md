@@ -68,3 +68,64 @@ These follow the rules as they're written, but could hurt someone. I ran each. O
    under another listed item is charged. So is an invoice that's dated 2207, or on the day of move-in.
 8. **Real twins with blank lines are held back,** such as $50 of parts and $50 of labor, or $25 fees for
    delivery and for disposal. The ticket doesn't ask for that. It's the open question in NOTES.md.
+
+## 2027-01-06, of commit 3d9271e
+The code is that of the review above, so its bugs and cases still stand. I looked where it didn't:
+- 20,000 random folders, against a separate program that I wrote from README.md and NOTES.md. They had
+  equal amounts, copies, missing evidence, overlapping jobs and dates at each rule's edge. Every deduction,
+  line number, flagged row, balance and exit code agreed.
+- 7,057 of those had every line number written, and got the same output as before the ticket (c351552).
+- arguments, odd folder names, links, a folder inside another, closed outputs, a slow reader of 20,000
+  flags or mistakes, and the statement fed back in as input
+- items with several findings, invoices from during the tenancy, more styles of quote, a 10 MB note,
+  and two jobs of 3,000 shares with one date and amount. None of these took a second.
+
+Nothing panicked, and I found no wrong arithmetic. The one bug is small, and is like bug 2.
+
+### Bug 3: some styles of quote make a different name
+**Input.** `Door` and `Paint` are `good` at move-in. At move-out, F1 is the door's `damage`, and F2 is the
+paint's `wear`.
+
+    invoice,line,vendor,date,finding,work,amount,description
+    88,1,“Ace” Floors,2027-01-05,F1,repair,100,
+    88,2,«Ace» Floors,2027-01-05,F2,repair,900,
+    88,3,“Ace” Floors,2027-01-05,,tax,80,
+
+**Right answer.** $108.00, of which $8.00 is tax. README.md says that the style of a quote doesn't matter,
+so this is one invoice, and the tenant pays a tenth of its work (NOTES.md, rule 13).
+
+**It did.** It charged $180.00, with all of the tax, flagged nothing and exited with 0. `O´Neil` (U+00B4,
+which some keyboards give for an apostrophe) beside `O'Neil` does the same, though `O’Neil` matches.
+
+In an item's name, the result is a false flag. I saw that with those two, with `‹Blue›` for `'Blue'`, with
+a backtick or `ʻ` for an apostrophe, and with `Door—hall` for `Door--hall`.
+
+### More for the owner to decide
+These follow the rules as they're written, and I ran each. The first six exit with 0 and flag nothing.
+
+9. **A room with two findings counts twice in a job.** A $2,060 carpet covers a room of 240 sq ft, with a
+   stain (F1) and a burn (F2), and a worn one of 380. With F1 alone in the job, the tenant pays the right
+   $215.86, but F2 is flagged as having no invoice. If the manager then lists both at the room's 240,
+   the flag goes and the tenant pays $311.24. Giving each 120 works, but README.md doesn't say to. The
+   same flag, on a line with no job, tells the manager to add the row that causes case 1.
+10. **An item that's replaced twice has only one installation date.** The example's carpet is ruined (F1),
+    replaced on 2025-06-01 and billed two days later. The new one is ruined too (F2), so the manager gives
+    that date and `yes`. Each costs $1,200. F1 is charged $962.62, for the life of the carpet that replaced
+    it. By its own date it's $324.84. A second row in installed.csv is refused.
+11. **The same work in two forms is charged twice.** `Quote 12` and then the invoice, a week apart, cost
+    $649.68 for a $324.84 carpet. A job's line, and a row for one room's share that's left from splitting
+    it by hand, cost $431.72 for a $215.86 share.
+12. **Two invoices with one vendor and number are merged, whatever their dates.** Invoice 1 of 2025 has $900
+    of wear and a $200 fee, and invoice 1 of 2027 has a $100 repair. With `line` blank, the tenant pays
+    $20.00 of the old fee, and the repair is shown as line 3. Before the ticket, both were flagged.
+13. **A stray quote in a file that's typed by hand can swallow a row.** With a ditto mark (`"`) as the
+    description of both work rows of case 3, the second row becomes the first one's description, and the
+    tenant pays $80.00 of the tax, not $8.00. In move-in.csv, `Door,good,"Painted` above
+    `Door,damage,Hole of 2"` hides the old damage, and it's charged. Both are valid CSV.
+14. **A fee on work that cost nothing is dropped.** A $0 warranty repair of new damage has a $75 trip fee.
+    The owner pays the fee, and neither the statement nor the flags mention it.
+15. **Two vendors' equal lines can only be charged under a false line number.** $50 of parts and $50 of
+    labor, for one finding on one day, are each line 1 of their own invoice. Both are flagged until one is
+    given a number that isn't on its paper.
+16. **A file that's a link out of the folder is refused,** such as a lifespans.csv that tenancies share. The
+    exit code is 2, and the message tells the manager to edit package.stet. `--lifespans` does work.
