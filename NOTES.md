@@ -1,11 +1,7 @@
 # Notes
 
 ## Open questions
-- Should two rows that look alike both be charged when only a counted line number tells them apart?
-  Counting alone would make a row that's pasted twice into lines 1 and 2, and the tenant would pay for
-  it twice, against rule 5. So for now both are flagged, until one is removed or each has its number
-  written. The cost is that two real lines, such as $50 of parts and $50 of labor for one finding, still
-  need their numbers.
+None.
 
 ## Rules that must always hold
 1. I never pay for damage that was recorded when I moved in.
@@ -28,11 +24,13 @@
 15. Counting lines changes nothing for a folder in which every row has its line number.
 
 ## Other rules
-The first four were open questions, and the owner has settled them.
+The first five were open questions, and the owner has settled them.
 - A repair is charged in full, however old the item is, and even if it was replaced too.
 - An item that was damaged at move-in is never replaced at the tenant's cost.
 - Two findings on one item may each have replacement lines, since they may be parts and labor.
 - Any invoice date from the day of move-in on is accepted. The statement shows it.
+- Twins that only a counted number tells apart are both flagged, even if they're real lines, such as $50
+  of parts and $50 of labor.
 - Wear at move-in isn't damage, so new damage to an item that was worn then is charged.
 - An item counts as damaged at move-in if any of its rows says so.
 - A finding may have several invoice lines, such as parts and labor. Each is its own deduction.
