@@ -16,7 +16,7 @@ pub fn write_rows(sheet: Str, rows: Str) {
   write_file("flat/{sheet}.csv", "{header(sheet)}\n{rows}\n")
 }
 
-fn with_flat(deposit: Str, scene: fn()) {
+pub fn with_flat(deposit: Str, scene: fn()) {
   scenarios.run(main.main, autostart: false, () => {
     write_rows("tenancy", "Dana Whitfield,418 Alder Street,2024-01-01,2026-12-31,{deposit}")
     write_rows("installed", "")
@@ -25,7 +25,7 @@ fn with_flat(deposit: Str, scene: fn()) {
   })
 }
 
-const heading = """
+pub const heading = """
   SECURITY DEPOSIT STATEMENT
 
   Tenant:    Dana Whitfield

@@ -1,0 +1,130 @@
+// Slips of entry that could overcharge the tenant, and the statements that the owner expects.
+import server/scenarios { run_command }
+import ./flats { heading, write_rows }
+import ./main
+
+fn with_flat(scene: fn()) { flats.with_flat("1500.00", scene) }
+
+test "one line that's entered for each of an item's findings is flagged twice" with scenarios {
+  with_flat(() => {
+    write_rows("move-in", "Living room carpet,good,\nDoor,good,")
+    write_rows(
+      "move-out",
+      """
+        F1,Living room carpet,damage,Pet stains
+        F2,Living room carpet,damage,Iron burn
+        F3,Door,damage,Hole
+        """,
+    )
+    write_rows("installed", "Living room carpet,carpet,2021-03-01")
+    write_rows(
+      "invoices",
+      """
+        2207,,Ace Floors,2027-01-04,F1,replacement,1200.00,Carpet
+        2207,,Ace Floors,2027-01-04,F2,replacement,1200.00,Carpet
+        88,,Ortiz,2027-01-05,F3,repair,145.00,Patch
+        """,
+    )
+
+    ran = run_command("flat")
+    expect ran.exit_code == 1 and ran.stderr.contains("invoices.csv:3")
+    expect ran.stderr.contains("invoices.csv:2")
+    expect ran.stdout == heading + """
+      1. Door, repair                                                        $145.00
+         Move-in:   good
+         Move-out:  damage (finding F3): Hole
+         Invoice:   Ortiz invoice 88, line 1, dated 2027-01-05, for $145.00: Patch
+         Charge:    The cost of the repair = $145.00
+
+      SUMMARY
+
+      1. Door, repair                                                        $145.00
+      ------------------------------------------------------------------------------
+      Total deductions                                                       $145.00
+      Deposit held                                                         $1,500.00
+      ------------------------------------------------------------------------------
+      REFUND DUE TO TENANT                                                 $1,355.00
+
+      """
+  })
+}
+
+test "an item's findings may each have a line, and one with none may be merged" with scenarios {
+  with_flat(() => {
+    write_rows("move-in", "Door,good,\nHall wall,good,\nLiving room carpet,good,")
+    write_rows(
+      "move-out",
+      """
+        F1,Door,damage,Hole
+        F2,Door,damage,Split frame
+        F3,Hall wall,damage,Dent
+        F4,Hall wall,damage,Gouge
+        F5,Living room carpet,damage,Pet stains
+        F6,Living room carpet,damage,Iron burn
+        """,
+    )
+    write_rows("installed", "Living room carpet,carpet,2021-03-01")
+    write_rows(
+      "invoices",
+      """
+        88,1,Ortiz,2027-01-05,F1,repair,50.00,Patch
+        88,2,Ortiz,2027-01-05,F2,repair,50.00,Glue
+        88,,Ortiz,2027-01-05,F3,repair,30.00,Fill
+        88,,Ortiz,2027-01-05,F4,repair,45.00,Plaster
+        2207,,Ace Floors,2027-01-04,F5,replacement,1200.00,Carpet
+        """,
+    )
+
+    ran = run_command("flat")
+    expect ran.exit_code == 1 and ran.stderr.contains("merge")
+    expect ran.stdout == heading + """
+      1. Door, repair                                                         $50.00
+         Move-in:   good
+         Move-out:  damage (finding F1): Hole
+         Invoice:   Ortiz invoice 88, line 1, dated 2027-01-05, for $50.00: Patch
+         Charge:    The cost of the repair = $50.00
+
+      2. Door, repair                                                         $50.00
+         Move-in:   good
+         Move-out:  damage (finding F2): Split frame
+         Invoice:   Ortiz invoice 88, line 2, dated 2027-01-05, for $50.00: Glue
+         Charge:    The cost of the repair = $50.00
+
+      3. Hall wall, repair                                                    $30.00
+         Move-in:   good
+         Move-out:  damage (finding F3): Dent
+         Invoice:   Ortiz invoice 88, line 3, dated 2027-01-05, for $30.00: Fill
+         Charge:    The cost of the repair = $30.00
+
+      4. Hall wall, repair                                                    $45.00
+         Move-in:   good
+         Move-out:  damage (finding F4): Gouge
+         Invoice:   Ortiz invoice 88, line 4, dated 2027-01-05, for $45.00: Plaster
+         Charge:    The cost of the repair = $45.00
+
+      5. Living room carpet, replacement                                     $324.84
+         Move-in:   good
+         Move-out:  damage (finding F5): Pet stains
+         Invoice:   Ace Floors invoice 2207, line 1, dated 2027-01-04, for
+                    $1,200.00: Carpet
+         Life:      The old one was installed on 2021-03-01 and expected to last 8
+                    years, until 2029-03-01. At move-out it had 791 of its 2,922
+                    days left. You pay that share, rounded down to the cent.
+         Charge:    $1,200.00 x 791 / 2,922 days = $324.84
+
+      SUMMARY
+
+      1. Door, repair                                                         $50.00
+      2. Door, repair                                                         $50.00
+      3. Hall wall, repair                                                    $30.00
+      4. Hall wall, repair                                                    $45.00
+      5. Living room carpet, replacement                                     $324.84
+      ------------------------------------------------------------------------------
+      Total deductions                                                       $499.84
+      Deposit held                                                         $1,500.00
+      ------------------------------------------------------------------------------
+      REFUND DUE TO TENANT                                                 $1,000.16
+
+      """
+  })
+}
