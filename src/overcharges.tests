@@ -1,7 +1,6 @@
 // Slips of entry that could overcharge the tenant, and the statements that the owner expects.
 import server/scenarios { run_command }
 import ./flats { heading, write_rows }
-import ./main
 
 fn with_flat(scene: fn()) { flats.with_flat("1500.00", scene) }
 

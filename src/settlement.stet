@@ -321,3 +321,21 @@ pub proof fn no_line_is_charged_twice(case: Records, i: Size, j: Size) {
   charges_match_bill(case, case.bills[i])
   charges_match_bill(case, case.bills[j])
 }
+
+// No two rows with the same item, date and amount are both charged, unless the manager numbered
+// both.
+pub proof fn no_item_is_charged_twice(case: Records, i: Size, j: Size) {
+  require i < j < case.bills.size
+  claim every a in charges_of(case, case.bills[i]) {
+    every b in charges_of(case, case.bills[j]) {
+      if a.finding.item.key == b.finding.item.key
+          and a.invoice.date == b.invoice.date
+          and a.invoice.amount == b.invoice.amount {
+        not case.bills[i].is_counted and not case.bills[j].is_counted
+      }
+    }
+  }
+
+  charges_match_bill(case, case.bills[i])
+  charges_match_bill(case, case.bills[j])
+}
