@@ -51,7 +51,7 @@ whether it's work, tax or a fee, and whether it's charged, waived, flagged or le
 a job has one number for all its shares. On a row with no vendor or no invoice number, a blank `line` is 1.
 
 A row that's entered twice would be counted as two lines, so a counted number never shows that two rows
-are different. If two real lines have the same finding, date and amount, write both their numbers.
+are different. If two real lines have the same item, date and amount, write both their numbers.
 
 ## What's charged
 | At move-out | If the item was undamaged at move-in | If it was damaged at move-in |
@@ -75,6 +75,9 @@ A deduction is flagged if:
   rows really are different lines, give each its own line number
 - another row has the same finding, date and amount in that way, and either row's line number is counted.
   For a tax or fee, that's another of its kind on the same invoice, with the same date and amount
+- another row has the same date and amount and reaches the same item, by any finding, directly or through
+  a job, and either row's line number is counted. If one line covers two findings on an item, merge them
+  into one finding, and enter the line once
 - a replaced item's age or lifespan is unknown
 - a replaced item was installed on or after the day of move-out, or the day that its replacement was billed
 - a replaced item was installed after the day of move-in, and `renewed` isn't `yes`
@@ -129,7 +132,7 @@ the tenant pays nothing for that work. A sum that's too large to hold is a mista
 - A room that's left out of a job, or a line of work that's left out of an invoice. Either can raise the
   tenant's share. A line whose vendor or number is misspelled or blank is left out of its invoice.
 - A tax or fee that's entered twice, with a different line number written on each.
-- A copy of a row whose `line` is counted, if it differs in its finding, date or amount, or is a tax
+- A copy of a row whose `line` is counted, if it differs in its item, date or amount, or is a tax
   that's entered again as a fee or the reverse. It's taken for another line.
 - Rows with a blank `line` that are out of the paper's order, or follow one that was left out. Their
   numbers won't match the paper.
@@ -171,6 +174,7 @@ numbers is two lines to them, and [may be charged twice](#slips-that-go-unnotice
   rows for the same line of work are charged.
 - No two deductions for work have the same finding, invoice date and invoice amount, unless you wrote a
   different line number on each. The same goes for two taxes, or two fees, on one invoice.
+- No two rows with the same item, date and amount are both charged, unless you wrote a number on each.
 - Counting gives a row the lowest free number of its invoice, and changes nothing else. So a number that
   was read as written stays as it is. Telling written numbers from blanks is only tested.
 

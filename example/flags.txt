@@ -6,4 +6,5 @@ FOR THE MANAGER: 2 items are left out of the statement and its total.
 
 !  Bathroom mirror, finding F6
    There's no invoice for it. It needs a row in invoices.csv with an invoice
-   number.
+   number. If one line covers both this and another finding on its item, merge
+   the two findings.

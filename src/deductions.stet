@@ -80,7 +80,7 @@ pub fn for_unbilled(case: Records, finding: Finding) -> Outcome {
   match liability.judge(case.move_in, finding, none) {
     :excused(excuse) => :waived(Waiver { finding, bill: none, excuse })
     :unclear(doubt) => :flagged(Flag { finding, bill: none, gap: :inspections(doubt) })
-    :liable => :flagged(Flag { finding, bill: none, gap: :no_invoice })
+    :liable => :flagged(Flag { finding, bill: none, gap: :not_billed })
   }
 }
 
@@ -142,7 +142,7 @@ pub spec fn is_right_for_unbilled(case: Records, finding: Finding, outcome: Outc
   if liability.may_be_new_damage(case.move_in, finding, none) {
     outcome is :flagged(flag) and flag.finding == finding and flag.bill is none and match flag.gap {
       :inspections(doubt) => liability.is_true_doubt(case.move_in, finding, doubt)
-      :no_invoice => liability.mends_new_damage(case.move_in, finding, none)
+      :not_billed => liability.mends_new_damage(case.move_in, finding, none)
       else => false
     }
   } else {

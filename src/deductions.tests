@@ -41,7 +41,7 @@ test "a bill with no finding is flagged, and so is new damage with no bill" {
   var case = burned_carpet()
   case.bills[0].finding = Name("F9")
   expect first_outcome(case) is :flagged(Flag { gap: :no_finding, .. })
-  expect for_unbilled(case, case.move_out[0]) is :flagged(Flag { gap: :no_invoice, .. })
+  expect for_unbilled(case, case.move_out[0]) is :flagged(Flag { gap: :not_billed, .. })
 }
 
 test "a misspelled item doesn't turn old damage into new" {

@@ -10,6 +10,7 @@ import ./records { Bill, Finding, Installation, Lifespan, Name, Records }
 pub type Gap =
   | no_finding
   | inspections(Doubt)
+  | not_billed
   | no_invoice
   | not_an_invoice_number
   | no_vendor
@@ -19,6 +20,7 @@ pub type Gap =
   | line_repeated
   | values_repeated
   | repeated_without_number
+  | repeated_for_item
   | no_installation_date
   | installed_after_move_out
   | installed_after_invoice
@@ -76,17 +78,19 @@ pub fn invoice_for(case: Records, bill: Bill) -> Invoice {
   amount = bill.amount else fail Gap.no_amount
   if date < case.tenancy.moved_in { fail Gap.invoiced_before_move_in }
 
-  var same_lines = 0, same_values = 0, has_counted_copy = false
+  var same_lines = 0, same_values = 0, has_counted_copy = false, has_twin = false
   for other in case.bills {
     if is_same_line(bill, other) { same_lines += 1 }
     if has_same_values(bill, other) { same_values += 1 }
     if is_counted_copy(bill, other) { has_counted_copy = true }
+    if is_counted_twin(bill, other) { has_twin = true }
   }
 
   // Every copy is held back, since there's no telling which of them is right.
   if same_lines > 1 { fail Gap.line_repeated }
   if same_values > 1 { fail Gap.values_repeated }
   if has_counted_copy { fail Gap.repeated_without_number }
+  if has_twin and has_twin_for_item(case, bill) { fail Gap.repeated_for_item }
 
   Invoice { number, line: bill.line, is_counted: bill.is_counted, vendor, date, amount }
 }
@@ -142,6 +146,35 @@ fn is_counted_copy(a: Bill, b: Bill) -> Bool {
       a.work == b.work and is_same_invoice(a, b)
     } else {
       have_finding_in_common(a, b)
+    }
+}
+
+// Finds another line with the same date and amount, unless the manager numbered both.
+fn is_counted_twin(a: Bill, b: Bill) -> Bool {
+  (a.is_counted or b.is_counted) and have_same_date_and_amount(a, b) and not is_same_line(a, b)
+}
+
+// Finds a line that was entered again for another finding on one of its items.
+fn has_twin_for_item(case: Records, bill: Bill) -> Bool {
+  claim result == case.bills.any(other => is_item_copy(case, bill, other))
+
+  own = case.move_out.filter(finding => cites(bill, finding.id))
+  related = case.move_out.filter(finding => own.any(each => each.item.key == finding.item.key))
+  case.bills.any(
+    other => is_counted_twin(bill, other) and related.any(finding => cites(other, finding.id))
+  )
+}
+
+spec fn is_item_copy(case: Records, a: Bill, b: Bill) -> Bool {
+  (a.is_counted or b.is_counted)
+    and not is_same_line(a, b)
+    and a.date is not none
+    and a.amount is not none
+    and (a.date, a.amount) == (b.date, b.amount)
+    and any first in case.move_out {
+      is_for(a, first.id) and any second in case.move_out {
+        is_for(b, second.id) and first.item.key == second.item.key
+      }
     }
 }
 
@@ -216,6 +249,7 @@ pub spec fn is_invoiced(case: Records, bill: Bill) -> Bool {
     and case.bills.count(other => is_same_line(bill, other)) <= 1
     and case.bills.count(other => has_same_values(bill, other)) <= 1
     and not case.bills.any(other => is_counted_copy(bill, other))
+    and not case.bills.any(other => is_item_copy(case, bill, other))
 }
 
 pub spec fn is_invoice_of(invoice: Invoice, bill: Bill) -> Bool {
@@ -271,6 +305,7 @@ pub spec fn is_invoice_gap(case: Records, bill: Bill, gap: Gap) -> Bool {
     :line_repeated => case.bills.count(other => is_same_line(bill, other)) > 1
     :values_repeated => case.bills.count(other => has_same_values(bill, other)) > 1
     :repeated_without_number => case.bills.any(other => is_counted_copy(bill, other))
+    :repeated_for_item => case.bills.any(other => is_item_copy(case, bill, other))
     else => false
   }
 }

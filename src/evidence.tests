@@ -116,6 +116,45 @@ test "a counted tax or fee is a copy of one with the same invoice, kind, date an
   expect not is_counted_copy(tax, other) and not is_counted_copy(other, tax)
 }
 
+// The carpet has a second finding, F2, and F3 is on a door.
+fn stained_carpet() -> Records {
+  var case = burned_carpet()
+  case.move_out.push(Finding { ..case.move_out[0], id: Name("F2"), item: Name("HALL carpet") })
+  case.move_out.push(Finding { ..case.move_out[0], id: Name("F3"), item: Name("Door") })
+  case
+}
+
+test "a counted number doesn't tell apart two rows with the same item, date and amount" {
+  var case = stained_carpet()
+  case.move_out[1].condition = each(:damage, :wear)
+  first = case.bills[0]
+  again = Bill { ..first, finding: Name("F2") }
+  second = each(Bill { ..again, line: 2 }, Bill { ..again, invoice: Name("A-8") })
+  case.bills = [
+    each(first, for_job(first, "Carpet", [("F9", 1), ("F1", 1)])),
+    each(second, for_job(second, "Padding", [("F3", 1), ("F2", 1)])),
+  ]
+  expect case.bills.all(bill => invoice_for(case, bill).amount == 1200)
+
+  for at in each<List<Int>>([0], [1], [0, 1]) { case.bills[at].is_counted = true }
+  for bill in case.bills { expect invoice_for(case, bill) fails :repeated_for_item }
+}
+
+test "a counted row isn't a copy of itself, or of one with another item, date or amount" {
+  var case = stained_carpet()
+  bill = Bill { ..case.bills[0], is_counted: true }
+  next = Bill { ..bill, line: 2, finding: Name("F2") }
+  case.bills = [
+    for_job(bill, "Carpet", [("F1", 1), ("F2", 2)]),
+    each(
+      Bill { ..next, finding: Name(each("F3", "F9")) },
+      Bill { ..next, invoice: Name("A-8"), date: date("2027-01-05") },
+      Bill { ..next, amount: 1200.01 },
+    ),
+  ]
+  expect invoice_for(case, case.bills[each(0, 1)]) succeeds
+}
+
 fn days_left(
   kind: Name?,
   installed: Date?,

@@ -58,6 +58,9 @@ const old_damage = "Damage that was recorded at move-in"
 const no_invoice =
   "There's no invoice for it. It needs a row in invoices.csv with an invoice number."
 
+const or_merge =
+  "If one line covers both this and another finding on its item, merge the two findings."
+
 fn is_same(a: Str, b: Str) -> Bool { a.lower_ascii() == b.lower_ascii() }
 
 // The rows of the job that a line cites, if it cites one.
@@ -106,6 +109,18 @@ fn unnumbered_twins(world: World, line: Line) -> List<Line> {
 const looks_alike =
   "Another row looks like this one, and a blank line number can't tell them apart. "
     + "Remove the copies, or if they're different lines, give each its own line number."
+
+// The items that a line reaches, by any finding.
+fn items_of(world: World, line: Line) -> List<Text> {
+  world.move_out
+    .filter(found => is_line_for(world, line, found.id))
+    .map(found => found.item.lower_ascii())
+}
+
+const same_item =
+  "Another row has the same item, date and amount, and one of them has no line number. "
+    + "If one line covers both findings, merge them and remove the copy. "
+    + "If they're different lines, write both their line numbers."
 
 // The whole amount of a line, if it passes the checks that any line has to.
 fn in_full(world: World, line: Line) -> Verdict {
@@ -164,7 +179,7 @@ fn verdict(world: World, found: Found, billed: Line?, split: Split? = none) -> V
     )
   }
 
-  line = billed else return :flag(no_invoice)
+  line = billed else return :flag("{no_invoice} {or_merge}")
   checked = in_full(world, line)
   :pay(cents, _) = checked else return checked
 
@@ -185,6 +200,12 @@ fn verdict(world: World, found: Found, billed: Line?, split: Split? = none) -> V
 
   for twin in unnumbered_twins(world, line) {
     if findings.any(finding => is_line_for(world, twin, finding)) { return :flag(looks_alike) }
+  }
+
+  for twin in unnumbered_twins(world, line) {
+    if items_of(world, twin).any(item => items_of(world, line).has(item)) {
+      return :flag(same_item)
+    }
   }
 
   cost = split_cents(split, cents)
@@ -554,8 +575,10 @@ test "the worlds reach every kind of deduction, reason and advice" {
     "no amount",
     "dated before",
     "more than once",
-    "Another row has",
+    "same finding, line number",
     "Another row looks",
+    "same item, date and amount",
+    "merge the two findings",
     "age is unknown",
     "isn't before move-out",
     "replacement was billed",

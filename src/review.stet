@@ -43,6 +43,9 @@ fn advice(gap: Gap) -> Text {
       + "so nothing shows that the damage is new. Check how its name is spelled there."
     :inspections(:no_old_damage) => "It's marked as worse, "
       + "but move-in.csv has no damage for the item. Check both inspections."
+    :not_billed =>
+      "There's no invoice for it. It needs a row in invoices.csv with an invoice number. "
+        + "If one line covers both this and another finding on its item, merge the two findings."
     :no_invoice =>
       "There's no invoice for it. " + "It needs a row in invoices.csv with an invoice number."
     :not_an_invoice_number => "The invoice number has no digit, so it's taken for a note."
@@ -57,6 +60,10 @@ fn advice(gap: Gap) -> Text {
     :repeated_without_number =>
       "Another row looks like this one, and a blank line number can't tell them apart. "
         + "Remove the copies, or if they're different lines, give each its own line number."
+    :repeated_for_item =>
+      "Another row has the same item, date and amount, and one of them has no line number. "
+        + "If one line covers both findings, merge them and remove the copy. "
+        + "If they're different lines, write both their line numbers."
     :no_installation_date => "The replaced item's age is unknown. Give its date in installed.csv."
     :installed_after_move_out => "The date in installed.csv isn't before move-out. "
       + "It has to be the old item's date, and not the new one's."

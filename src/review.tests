@@ -26,7 +26,8 @@ test "a bill that cites the wrong finding is flagged, along with the finding tha
 
     !  Hall carpet, finding F1
        There's no invoice for it. It needs a row in invoices.csv with an invoice
-       number.
+       number. If one line covers both this and another finding on its item, merge
+       the two findings.
 
     """
 }

@@ -334,8 +334,9 @@ pub proof fn no_item_is_charged_twice(case: Records, i: Size, j: Size) {
         not case.bills[i].is_counted and not case.bills[j].is_counted
       }
     }
+  } by {
+    charges_match_bill(case, case.bills[i])
+    charges_match_bill(case, case.bills[j])
+    two_bills_differ_in_item(case, i, j, a, b)
   }
-
-  charges_match_bill(case, case.bills[i])
-  charges_match_bill(case, case.bills[j])
 }

@@ -168,12 +168,22 @@ fn Dice.entered_again(edit self, line: Line) -> Line {
   again
 }
 
+// The same row with no line number, for another finding on its item if there is one.
+fn Dice.entered_for_item(edit self, line: Line, move_out: [Found]) -> Line? {
+  cited = try move_out.first_where(found => found.id == line.finding.upper_ascii())
+  others = move_out.filter(
+    found => found.id != cited.id and found.item.lower_ascii() == cited.item.lower_ascii()
+  )
+  if others.is_empty() { return none }
+  Line { ..line, number: none, finding: @pick(others).id }
+}
+
 // Some lines take an earlier one's finding, number, date and amount, or three of the four. Some are
 // on an earlier one's invoice. In some worlds, no line has a number.
-fn Dice.lines(edit self, findings: Int, jobs: [JobRow]) -> List<Line> {
+fn Dice.lines(edit self, move_out: [Found], jobs: [JobRow]) -> List<Line> {
   var lines = List<Line>()
   for at in 0..@below(9) {
-    var line = @line(at + 2, findings, jobs)
+    var line = @line(at + 2, move_out.size, jobs)
     if at > 0 and @below(5) == 0 {
       earlier = @pick(lines)
       kept = @below(8)
@@ -198,6 +208,12 @@ fn Dice.lines(edit self, findings: Int, jobs: [JobRow]) -> List<Line> {
 
   if not lines.is_empty() and @below(3) == 0 {
     lines.insert(@below(lines.size + 1), @entered_again(@pick(lines)))
+  }
+
+  if not lines.is_empty()
+      and @below(2) == 0
+      and @entered_for_item(@pick(lines), move_out) is some(again) {
+    lines.insert(@below(lines.size + 1), again)
   }
 
   is_unnumbered = @below(5) == 0
@@ -230,20 +246,21 @@ fn Dice.world(edit self) -> World {
     }
   }
 
-  findings = inspected.size
-  jobs = @jobs(findings)
+  move_out = List.filled_by(inspected.size, at => Found {
+    id: "F{at}",
+    item: inspected[at],
+    condition: @pick(move_out_words),
+    notes: @notes("Found {at}"),
+  })
+
+  jobs = @jobs(move_out.size)
   World {
     moved_in: @pick(move_in_dates),
     moved_out: @pick(move_out_dates),
     deposit: @pick([0, @below(60_000), @below(300_000)]),
     move_in,
-    move_out: List.filled_by(findings, at => Found {
-      id: "F{at}",
-      item: inspected[at],
-      condition: @pick(move_out_words),
-      notes: @notes("Found {at}"),
-    }),
-    lines: @lines(findings, jobs),
+    move_out,
+    lines: @lines(move_out, jobs),
     installed: items.filter(_ => not @is_missing()).map(item => Installed {
       item: @respell(item),
       kind: @or_blank(@name(kinds)),
