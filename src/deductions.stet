@@ -1,5 +1,5 @@
 // Decides what becomes of one invoice line and its shares, or of a finding that has no line.
-import ./evidence { Gap, Invoice }
+import ./evidence { Gap, Invoice, InvoiceCheck }
 import ./jobs { Share }
 import ./liability { Excuse }
 import ./life { Life }
@@ -27,13 +27,17 @@ pub fn for_bill(case: Records, bill: Bill) -> List<Outcome> {
   claim is_right_for_bill(case, bill, result)
 
   if bill.work.is_surcharge { return [] }
-  job = bill.job else return [for_share(case, bill, none)]
-  job.shares().map(share => for_share(case, bill, share))
+  job = bill.job else return [for_share(case, bill, none, none)]
+
+  // Looking for copies of a large job's line is too slow to repeat for each share.
+  check = evidence.check_invoice(case, bill)
+  job.shares().map(share => for_share(case, bill, share, check))
 }
 
-// `share` is none for a line that isn't split.
-pub fn for_share(case: Records, bill: Bill, share: Share?) -> Outcome {
+// `share` and `check` are none for a line that isn't split.
+fn for_share(case: Records, bill: Bill, share: Share?, check: InvoiceCheck?) -> Outcome {
   require not bill.work.is_surcharge
+  proved require if check is some(known) { evidence.is_check_of(case, bill, known) }
   claim is_right_for_share(case, bill, share, result)
 
   finding = evidence.finding_for(case, bill, share)
@@ -43,7 +47,7 @@ pub fn for_share(case: Records, bill: Bill, share: Share?) -> Outcome {
     :excused(excuse) => :waived(Waiver { finding, bill, share, excuse })
     :unclear(doubt) => :flagged(Flag { finding, bill, share, gap: :inspections(doubt) })
     :liable => {
-      charge = price(case, finding, bill, share) catch gap {
+      charge = price(case, finding, bill, share, check) catch gap {
         return :flagged(Flag { finding, bill, share, gap })
       }
 
@@ -52,8 +56,19 @@ pub fn for_share(case: Records, bill: Bill, share: Share?) -> Outcome {
   }
 }
 
-fn price(case: Records, finding: Finding, bill: Bill, share: Share?) -> Charge {
-  invoice = evidence.invoice_for(case, bill)
+fn price(
+  case: Records,
+  finding: Finding,
+  bill: Bill,
+  share: Share?,
+  check: InvoiceCheck?,
+) -> Charge {
+  invoice = match check {
+    none => evidence.invoice_for(case, bill)
+    some(:complete(known)) => known
+    some(:lacking(gap)) => fail gap
+  }
+
   cost = jobs.cost_of(share, invoice.amount)
   charge = Charge {
     finding,

@@ -56,6 +56,17 @@ echo "7,Ace,2027-01-04,,tax,$((items * 120)),Sales tax" >> unit/invoices.csv
 expect_owed $((items * 32484 + items * 32484 / 10))
 grep -qF "Ace invoice 7, line $((items + 1))," out
 
+# The carpets are two jobs with one date and amount, and neither is a copy of the other.
+echo job,finding,size,unit > unit/jobs.csv
+seq "$items" | awk '{ print "Job " $1 % 2 ",F" $1 ",1,rooms" }' >> unit/jobs.csv
+cat > unit/invoices.csv << END
+invoice,vendor,date,finding,work,amount,description
+7,Ace,2027-01-04,Job 0,replacement,$((items * 600)),New carpets
+7,Ace,2027-01-04,Job 1,replacement,$((items * 600)),New carpets
+END
+"$PROGRAM" unit > out
+expect_owed $((items * 32484))
+
 # If all of the old damage is misspelled, every row is named, however many there are.
 sheet move-in.csv item,condition,notes 'Carpt #,damage,Burned'
 code=0
