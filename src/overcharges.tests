@@ -127,3 +127,80 @@ test "an item's findings may each have a line, and one with none may be merged" 
       """
   })
 }
+
+test "an unnumbered invoice that's entered again with another date is flagged" with scenarios {
+  with_flat(() => {
+    write_rows(
+      "move-in",
+      """
+        Door,good,
+        Blinds,good,
+        Window,good,
+        Mirror,good,
+        Counter,good,
+        """,
+    )
+    write_rows(
+      "move-out",
+      """
+        F1,Door,damage,Hole
+        F2,Blinds,damage,Bent
+        F3,Window,damage,Cracked
+        F4,Mirror,damage,Chipped
+        F5,Counter,damage,Burn
+        """,
+    )
+    write_rows(
+      "invoices",
+      """
+        88,,Ortiz,2027-01-02,F1,repair,100.00,Patch
+        88,,Ortiz,2027-01-02,F2,repair,40.00,Slats
+        88,,Ortiz,2027-01-02,,tax,11.20,Sales tax
+        88,,Ortiz,2027-01-05,F1,repair,100.00,Patch
+        88,,Ortiz,2027-01-05,F2,repair,40.00,Slats
+        88,,Ortiz,2027-01-05,,tax,11.20,Sales tax
+        31,1,Ace Glass,2027-01-03,F3,repair,60.00,Glass
+        31,2,Ace Glass,2027-01-04,F4,repair,35.00,Polish
+        40,1,Lee,2027-01-04,F5,repair,220.00,Refinish
+        40,,Lee,2027-01-06,F5,repair,220.00,Refinish
+        """,
+    )
+
+    ran = run_command("flat")
+    expect ran.exit_code == 1 and ran.stderr.contains("invoices.csv:7")
+    for row in [2, 3, 4, 5, 6, 11] { expect ran.stderr.contains("(invoices.csv:{row})") }
+    expect ran.stdout == heading + """
+      1. Window, repair                                                       $60.00
+         Move-in:   good
+         Move-out:  damage (finding F3): Cracked
+         Invoice:   Ace Glass invoice 31, line 1, dated 2027-01-03, for $60.00:
+                    Glass
+         Charge:    The cost of the repair = $60.00
+
+      2. Mirror, repair                                                       $35.00
+         Move-in:   good
+         Move-out:  damage (finding F4): Chipped
+         Invoice:   Ace Glass invoice 31, line 2, dated 2027-01-04, for $35.00:
+                    Polish
+         Charge:    The cost of the repair = $35.00
+
+      3. Counter, repair                                                     $220.00
+         Move-in:   good
+         Move-out:  damage (finding F5): Burn
+         Invoice:   Lee invoice 40, line 1, dated 2027-01-04, for $220.00: Refinish
+         Charge:    The cost of the repair = $220.00
+
+      SUMMARY
+
+      1. Window, repair                                                       $60.00
+      2. Mirror, repair                                                       $35.00
+      3. Counter, repair                                                     $220.00
+      ------------------------------------------------------------------------------
+      Total deductions                                                       $315.00
+      Deposit held                                                         $1,500.00
+      ------------------------------------------------------------------------------
+      REFUND DUE TO TENANT                                                 $1,185.00
+
+      """
+  })
+}
