@@ -340,3 +340,18 @@ pub proof fn no_item_is_charged_twice(case: Records, i: Size, j: Size) {
     two_bills_differ_in_item(case, i, j, a, b)
   }
 }
+
+// No row with a counted line is charged while its invoice has two dates.
+pub proof fn no_line_of_two_dates_is_charged(case: Records, bill: Bill, a: Bill, b: Bill) {
+  require bill.is_counted, case.bills.has(a), case.bills.has(b)
+  require (a.vendor?.key, a.invoice?.key) == (bill.vendor?.key, bill.invoice?.key)
+  require (b.vendor?.key, b.invoice?.key) == (bill.vendor?.key, bill.invoice?.key)
+  require a.date is not none, b.date is not none, a.date != b.date
+
+  claim charges_of(case, bill).size == 0
+  claim every outcome: surcharges.Outcome {
+    if surcharges.is_right(case, bill, charges_for(case), outcome) { outcome is :flagged(_) }
+  }
+
+  charges_match_bill(case, bill)
+}
