@@ -23,6 +23,7 @@ None.
 14. A line number that the manager wrote is never changed.
 15. Counting lines changes nothing for a folder in which every row has its line number.
 16. No two rows with the same item, date and amount are both charged, unless the manager numbered both.
+17. No row with a counted line is charged while its invoice has two dates.
 
 ## Other rules
 The first five were open questions, and the owner has settled them.
@@ -42,6 +43,7 @@ The first five were open questions, and the owner has settled them.
   that's flagged for something else, or that the inspections excuse, still makes a copy of its twin.
 - A row that's a copy in several ways gets the advice for the first of them that README.md lists.
 - Two rows that reach one item are copies as a whole, so a job's row is flagged for its other items too.
+- Any row can give its invoice a second date, even one that's numbered, waived or dated before move-in.
 - The advice to merge findings is given for every finding that no row cites, even the only one on its item.
 - A row that's flagged as a copy still takes its counted number. A note with no digit, such as `pending`,
   is no invoice number, so a blank `line` beside it is 1.

@@ -78,6 +78,8 @@ A deduction is flagged if:
 - another row has the same date and amount and reaches the same item, by any finding, directly or through
   a job, and either row's line number is counted. If one line covers two findings on an item, merge them
   into one finding, and enter the line once
+- its line number is counted, and its invoice's rows have more than one date. A blank date isn't one.
+  Remove the copies, correct the date, or write the line numbers
 - a replaced item's age or lifespan is unknown
 - a replaced item was installed on or after the day of move-out, or the day that its replacement was billed
 - a replaced item was installed after the day of move-in, and `renewed` isn't `yes`
@@ -124,16 +126,19 @@ job that has a finding's id, the same finding twice or two different units.
 rounded down to the cent. The work is every repair and replacement row with the same vendor and
 number, whether it's charged, waived or flagged. Tax and fees follow the other deductions.
 
-One is flagged if its number, vendor, date or amount fails the checks above, if it's a copy, if its
-invoice has no work, or if a row of that work has no amount. Otherwise it's left off the statement if
-the tenant pays nothing for that work. A sum that's too large to hold is a mistake in the input.
+One is flagged if its number, vendor, date or amount fails the checks above, if it's a copy, if it's
+counted on an invoice with two dates, if its invoice has no work, or if a row of that work has no amount.
+Otherwise it's left off the statement if the tenant pays nothing for that work. A sum that's too large
+to hold is a mistake in the input.
 
 ## Slips that go unnoticed
 - A room that's left out of a job, or a line of work that's left out of an invoice. Either can raise the
   tenant's share. A line whose vendor or number is misspelled or blank is left out of its invoice.
 - A tax or fee that's entered twice, with a different line number written on each.
-- A copy of a row whose `line` is counted, if it differs in its item, date or amount, or is a tax
-  that's entered again as a fee or the reverse. It's taken for another line.
+- A copy of a row whose `line` is counted, if it differs in its item or amount, or is a tax that's
+  entered again as a fee or the reverse. It's taken for another line.
+- A copy with another date, if you wrote a different number on each, or if it's under another vendor or
+  invoice number.
 - Rows with a blank `line` that are out of the paper's order, or follow one that was left out. Their
   numbers won't match the paper.
 - A slip in an item's name that spells another listed item's name.
@@ -175,6 +180,7 @@ numbers is two lines to them, and [may be charged twice](#slips-that-go-unnotice
 - No two deductions for work have the same finding, invoice date and invoice amount, unless you wrote a
   different line number on each. The same goes for two taxes, or two fees, on one invoice.
 - No two rows with the same item, date and amount are both charged, unless you wrote a number on each.
+- No row with a counted line, whether work, tax or fee, is charged while its invoice has two dates.
 - Counting gives a row the lowest free number of its invoice, and changes nothing else. So a number that
   was read as written stays as it is. Telling written numbers from blanks is only tested.
 

@@ -21,6 +21,7 @@ pub type Gap =
   | values_repeated
   | repeated_without_number
   | repeated_for_item
+  | dates_differ
   | no_installation_date
   | installed_after_move_out
   | installed_after_invoice
@@ -78,12 +79,18 @@ pub fn invoice_for(case: Records, bill: Bill) -> Invoice {
   amount = bill.amount else fail Gap.no_amount
   if date < case.tenancy.moved_in { fail Gap.invoiced_before_move_in }
 
-  var same_lines = 0, same_values = 0, has_counted_copy = false, has_twin = false
-  for other in case.bills {
+  var same_lines = 0, same_values = 0
+  var has_counted_copy = false, has_twin = false, has_two_dates = false
+  for at, other in case.bills {
+    invariant has_counted_copy == case.bills[..at].any(each => is_counted_copy(bill, each))
+    invariant has_twin == case.bills[..at].any(each => is_counted_twin(bill, each))
+    invariant has_two_dates == case.bills[..at].any(each => is_misdated(bill, each))
+
     if is_same_line(bill, other) { same_lines += 1 }
     if has_same_values(bill, other) { same_values += 1 }
     if is_counted_copy(bill, other) { has_counted_copy = true }
     if is_counted_twin(bill, other) { has_twin = true }
+    if is_misdated(bill, other) { has_two_dates = true }
   }
 
   // Every copy is held back, since there's no telling which of them is right.
@@ -91,6 +98,7 @@ pub fn invoice_for(case: Records, bill: Bill) -> Invoice {
   if same_values > 1 { fail Gap.values_repeated }
   if has_counted_copy { fail Gap.repeated_without_number }
   if has_twin and has_twin_for_item(case, bill) { fail Gap.repeated_for_item }
+  if has_two_dates { fail Gap.dates_differ }
 
   Invoice { number, line: bill.line, is_counted: bill.is_counted, vendor, date, amount }
 }
@@ -182,6 +190,7 @@ fn has_twin_for_item(case: Records, bill: Bill) -> Bool {
 }
 
 spec fn is_item_copy(case: Records, a: Bill, b: Bill) -> Bool {
+  opaque
   (a.is_counted or b.is_counted)
     and not is_same_line(a, b)
     and a.date is not none
@@ -192,6 +201,24 @@ spec fn is_item_copy(case: Records, a: Bill, b: Bill) -> Bool {
         is_for(b, second.id) and first.item.key == second.item.key
       }
     }
+}
+
+// Finds a second date on a counted line's invoice, which may be a copy's that counting has hidden.
+fn is_misdated(a: Bill, b: Bill) -> Bool {
+  claim result
+    == (a.is_counted
+      and a.vendor is not none
+      and a.invoice is not none
+      and (a.vendor?.key, a.invoice?.key) == (b.vendor?.key, b.invoice?.key)
+      and a.date is not none
+      and b.date is not none
+      and a.date != b.date)
+
+  a.is_counted
+    and a.date is some(first)
+    and b.date is some(second)
+    and first != second
+    and is_same_invoice(a, b)
 }
 
 fn is_same_invoice(a: Bill, b: Bill) -> Bool {
@@ -266,6 +293,7 @@ pub spec fn is_invoiced(case: Records, bill: Bill) -> Bool {
     and case.bills.count(other => has_same_values(bill, other)) <= 1
     and not case.bills.any(other => is_counted_copy(bill, other))
     and not case.bills.any(other => is_item_copy(case, bill, other))
+    and not case.bills.any(other => is_misdated(bill, other))
 }
 
 pub spec fn is_invoice_of(invoice: Invoice, bill: Bill) -> Bool {
@@ -322,6 +350,7 @@ pub spec fn is_invoice_gap(case: Records, bill: Bill, gap: Gap) -> Bool {
     :values_repeated => case.bills.count(other => has_same_values(bill, other)) > 1
     :repeated_without_number => case.bills.any(other => is_counted_copy(bill, other))
     :repeated_for_item => case.bills.any(other => is_item_copy(case, bill, other))
+    :dates_differ => case.bills.any(other => is_misdated(bill, other))
     else => false
   }
 }

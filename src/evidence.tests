@@ -155,6 +155,31 @@ test "a counted row isn't a copy of itself, or of one with another item, date or
   expect invoice_for(case, case.bills[each(0, 1)]) succeeds
 }
 
+test "a counted row is held back if its invoice has two dates, and a written one isn't" {
+  var case = burned_carpet()
+  written = Bill { ..case.bills[0], date: date(each("2023-12-31", "2027-01-05")), amount: 5 }
+  counted = Bill { ..case.bills[0], line: 2, is_counted: true, finding: none }
+  case.bills = [written, Bill { ..counted, work: each(:repair, :replacement, :tax, :fee) }]
+  expect invoice_for(case, case.bills[1]) fails :dates_differ
+
+  case.bills[1].is_counted = false
+  expect invoice_for(case, case.bills[1]) succeeds
+}
+
+test "a blank date isn't a second date, and nor is another invoice's" {
+  var case = burned_carpet()
+  other = Bill { ..case.bills[0], line: 2, date: date("2027-01-05") }
+  case.bills[0].is_counted = true
+  case.bills.push(
+    each(
+      Bill { ..other, date: none },
+      Bill { ..other, vendor: Name("Best Floors") },
+      Bill { ..other, invoice: Name("A-8") },
+    )
+  )
+  expect invoice_for(case, case.bills[0]) succeeds
+}
+
 fn days_left(
   kind: Name?,
   installed: Date?,

@@ -122,6 +122,14 @@ const same_item =
     + "If one line covers both findings, merge them and remove the copy. "
     + "If they're different lines, write both their line numbers."
 
+fn is_counted_on_two_dates(world: World, line: Line) -> Bool {
+  rows = world.lines.filter(other => is_same_invoice(other, line) and other.date != "")
+  is_counted(line) and Set.of(rows.map(row => row.date)).size > 1
+}
+
+const two_dates = "This row has no line number, and its invoice's rows have more than one date. "
+  + "Remove the copies, correct the date, or write the line numbers."
+
 // The whole amount of a line, if it passes the checks that any line has to.
 fn in_full(world: World, line: Line) -> Verdict {
   if line.invoice == "" { return :flag(no_invoice) }
@@ -207,6 +215,8 @@ fn verdict(world: World, found: Found, billed: Line?, split: Split? = none) -> V
       return :flag(same_item)
     }
   }
+
+  if is_counted_on_two_dates(world, line) { return :flag(two_dates) }
 
   cost = split_cents(split, cents)
   if line.work == "repair" { :pay(cost, none) } else { prorated(world, found, cost) }
@@ -309,6 +319,8 @@ fn tax_ruling(world: World, line: Line) -> TaxRuling {
       .any(twin => twin.work == line.work and is_same_invoice(twin, line)) {
     return TaxRuling { line, verdict: :flag(looks_alike) }
   }
+
+  if is_counted_on_two_dates(world, line) { return TaxRuling { line, verdict: :flag(two_dates) } }
 
   unknown = "so the tenant's share of it is unknown."
   work = world.lines.filter(other => not is_tax_or_fee(other) and is_same_invoice(other, line))
@@ -579,6 +591,7 @@ test "the worlds reach every kind of deduction, reason and advice" {
     "Another row looks",
     "same item, date and amount",
     "merge the two findings",
+    "more than one date",
     "age is unknown",
     "isn't before move-out",
     "replacement was billed",
@@ -608,10 +621,12 @@ test "the worlds charge counted lines past the first, and hold back counted copi
       if not is_counted(line) or line_number(world, line) == 1 { continue }
       if ruling.verdict is :pay(_, _) { reached.add("paid {line.work}") }
       if ruling.verdict == :flag(looks_alike) { reached.add("held {line.work}") }
+      if ruling.verdict == :flag(two_dates) { reached.add("misdated {line.work}") }
     }
   }
 
   for work in ["repair", "replacement", "tax", "fee"] {
     expect reached.has("paid {work}") and reached.has("held {work}")
+    expect reached.has("misdated {work}")
   }
 }

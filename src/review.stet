@@ -64,6 +64,8 @@ fn advice(gap: Gap) -> Text {
       "Another row has the same item, date and amount, and one of them has no line number. "
         + "If one line covers both findings, merge them and remove the copy. "
         + "If they're different lines, write both their line numbers."
+    :dates_differ => "This row has no line number, and its invoice's rows have more than one date. "
+      + "Remove the copies, correct the date, or write the line numbers."
     :no_installation_date => "The replaced item's age is unknown. Give its date in installed.csv."
     :installed_after_move_out => "The date in installed.csv isn't before move-out. "
       + "It has to be the old item's date, and not the new one's."

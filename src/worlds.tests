@@ -206,6 +206,14 @@ fn Dice.lines(edit self, move_out: [Found], jobs: [JobRow]) -> List<Line> {
     if not lines.is_empty() { lines.insert(@below(lines.size + 1), @tax_or_fee(lines)) }
   }
 
+  // In half of the worlds an invoice has one date, or few counted lines would be charged.
+  if @below(2) == 0 {
+    var dates = Map<Text, Text>()
+    for edit line in lines {
+      line.date = dates.get_or_insert("{line.vendor} {line.invoice}".lower_ascii(), line.date)
+    }
+  }
+
   if not lines.is_empty() and @below(3) == 0 {
     lines.insert(@below(lines.size + 1), @entered_again(@pick(lines)))
   }

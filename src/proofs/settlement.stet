@@ -176,8 +176,16 @@ proof fn surcharges_add_up(
     == rows.sum(tax => surcharges.owed_for(case, tax, charges))
 
   if rows.size > 0 {
-    surcharges_add_up(case, rows[..rows.size - 1], charges, outcomes[..rows.size - 1])
+    last = rows.size - 1
+    surcharges_add_up(case, rows[..last], charges, outcomes[..last])
+    tax_is_as_owed(case, rows[last], charges, outcomes[last])
   }
+}
+
+proof fn tax_is_as_owed(case: Records, tax: Bill, charges: [Charge], outcome: surcharges.Outcome) {
+  require surcharges.is_right(case, tax, charges, outcome)
+  claim surcharges.owed_for(case, tax, charges)
+    == if outcome is :charged(surcharge) { surcharge.amount.units } else { 0 }
 }
 
 proof fn outcome_is_within_share(case: Records, bill: Bill, at: Size) {
