@@ -204,3 +204,152 @@ test "an unnumbered invoice that's entered again with another date is flagged" w
       """
   })
 }
+
+test "a room that's twice in a job is flagged, and both sizes count in the total" with scenarios {
+  with_flat(() => {
+    write_rows("move-in", "Living room carpet,good,\nHall carpet,good,\nThreshold,good,")
+    write_rows(
+      "move-out",
+      """
+        F1,Living room carpet,damage,Pet stains
+        F2,Living room carpet,damage,Iron burn
+        F3,Hall carpet,wear,Flattened
+        F4,Threshold,damage,Split
+        """,
+    )
+    write_rows("installed", "Living room carpet,carpet,2021-03-01")
+    write_rows("jobs", "Carpet,F1,240,sq ft\nCarpet,F2,240,sq ft\nCarpet,F3,380,sq ft")
+    write_rows(
+      "invoices",
+      """
+        2207,1,Ace Floors,2027-01-04,Carpet,replacement,2060.00,Carpet and pad
+        2207,2,Ace Floors,2027-01-04,F4,repair,145.00,Glue
+        2207,3,Ace Floors,2027-01-04,,tax,176.40,Sales tax
+        """,
+    )
+
+    ran = run_command("flat")
+    expect ran.exit_code == 1 and ran.stderr.contains("merge")
+    expect ran.stderr.contains("F1's share") and ran.stderr.contains("F2's share")
+    expect ran.stdout == heading + """
+      1. Threshold, repair                                                   $145.00
+         Move-in:   good
+         Move-out:  damage (finding F4): Split
+         Invoice:   Ace Floors invoice 2207, line 2, dated 2027-01-04, for $145.00:
+                    Glue
+         Charge:    The cost of the repair = $145.00
+
+      2. Ace Floors invoice 2207, tax                                         $11.60
+         Invoice:   Ace Floors invoice 2207, line 3, dated 2027-01-04, for $176.40:
+                    Sales tax
+         Share:     You pay $145.00 of this invoice's $2,205.00 of work (deduction
+                    1).
+         Charge:    $176.40 x $145.00 / $2,205.00 = $11.60
+
+      NOT CHARGED
+
+      -  Hall carpet
+         Move-in:   good
+         Move-out:  ordinary wear (finding F3): Flattened
+         Work:      replacement for $2,060.00: Carpet and pad
+         Share:     380 of 860 sq ft: $2,060.00 x 380 / 860 = $910.23
+         Reason:    Ordinary wear is never charged.
+
+      SUMMARY
+
+      1. Threshold, repair                                                   $145.00
+      2. Ace Floors invoice 2207, tax                                         $11.60
+      ------------------------------------------------------------------------------
+      Total deductions                                                       $156.60
+      Deposit held                                                         $1,500.00
+      ------------------------------------------------------------------------------
+      REFUND DUE TO TENANT                                                 $1,343.40
+
+      """
+  })
+}
+
+test "two shares of one item are charged if their sizes differ, or one is waived" with scenarios {
+  with_flat(() => {
+    write_rows("move-in", "Hall walls,good,\nBedroom walls,good,\nKitchen walls,good,")
+    write_rows(
+      "move-out",
+      """
+        F1,Hall walls,damage,Gouges
+        F2,Hall walls,wear,Pinholes
+        F3,Bedroom walls,damage,Dent
+        F4,Bedroom walls,damage,Anchors
+        F5,Kitchen walls,damage,Holes
+        """,
+    )
+    write_rows(
+      "jobs",
+      """
+        Patching,F1,2,walls
+        Patching,F2,2,walls
+        Patching,F3,1,walls
+        Patching,F4,3,walls
+        Patching,F5,2,walls
+        """,
+    )
+    write_rows("invoices", "40,1,Lee,2027-01-04,Patching,repair,600.00,Patch walls")
+
+    ran = run_command("flat")
+    expect ran.exit_code == 0 and ran.stderr == ""
+    expect ran.stdout == heading + """
+      1. Hall walls, repair                                                  $120.00
+         Move-in:   good
+         Move-out:  damage (finding F1): Gouges
+         Invoice:   Lee invoice 40, line 1, dated 2027-01-04, for $600.00: Patch
+                    walls
+         Share:     2 of 10 walls: $600.00 x 2 / 10 = $120.00
+         Charge:    The cost of the repair = $120.00
+
+      2. Bedroom walls, repair                                                $60.00
+         Move-in:   good
+         Move-out:  damage (finding F3): Dent
+         Invoice:   Lee invoice 40, line 1, dated 2027-01-04, for $600.00: Patch
+                    walls
+         Share:     1 of 10 walls: $600.00 x 1 / 10 = $60.00
+         Charge:    The cost of the repair = $60.00
+
+      3. Bedroom walls, repair                                               $180.00
+         Move-in:   good
+         Move-out:  damage (finding F4): Anchors
+         Invoice:   Lee invoice 40, line 1, dated 2027-01-04, for $600.00: Patch
+                    walls
+         Share:     3 of 10 walls: $600.00 x 3 / 10 = $180.00
+         Charge:    The cost of the repair = $180.00
+
+      4. Kitchen walls, repair                                               $120.00
+         Move-in:   good
+         Move-out:  damage (finding F5): Holes
+         Invoice:   Lee invoice 40, line 1, dated 2027-01-04, for $600.00: Patch
+                    walls
+         Share:     2 of 10 walls: $600.00 x 2 / 10 = $120.00
+         Charge:    The cost of the repair = $120.00
+
+      NOT CHARGED
+
+      -  Hall walls
+         Move-in:   good
+         Move-out:  ordinary wear (finding F2): Pinholes
+         Work:      repair for $600.00: Patch walls
+         Share:     2 of 10 walls: $600.00 x 2 / 10 = $120.00
+         Reason:    Ordinary wear is never charged.
+
+      SUMMARY
+
+      1. Hall walls, repair                                                  $120.00
+      2. Bedroom walls, repair                                                $60.00
+      3. Bedroom walls, repair                                               $180.00
+      4. Kitchen walls, repair                                               $120.00
+      ------------------------------------------------------------------------------
+      Total deductions                                                       $480.00
+      Deposit held                                                         $1,500.00
+      ------------------------------------------------------------------------------
+      REFUND DUE TO TENANT                                                 $1,020.00
+
+      """
+  })
+}
