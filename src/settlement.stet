@@ -355,3 +355,14 @@ pub proof fn no_line_of_two_dates_is_charged(case: Records, bill: Bill, a: Bill,
 
   charges_match_bill(case, bill)
 }
+
+// No line is charged for two equal-sized shares of one item.
+pub proof fn no_share_is_charged_twice(case: Records, bill: Bill, i: Size, j: Size) {
+  spec outcomes = deductions.for_bill(case, bill)
+
+  require i < j < outcomes.size
+
+  claim if outcomes[i] is :charged(a) and outcomes[j] is :charged(b) {
+    a.finding.item.key != b.finding.item.key or a.share?.size != b.share?.size
+  }
+}
