@@ -24,6 +24,7 @@ None.
 15. Counting lines changes nothing for a folder in which every row has its line number.
 16. No two rows with the same item, date and amount are both charged, unless the manager numbered both.
 17. No row with a counted line is charged while its invoice has two dates.
+18. No line is charged for two equal-sized shares of one item.
 
 ## Other rules
 The first five were open questions, and the owner has settled them.
@@ -44,6 +45,7 @@ The first five were open questions, and the owner has settled them.
 - A row that's a copy in several ways gets the advice for the first of them that README.md lists.
 - Two rows that reach one item are copies as a whole, so a job's row is flagged for its other items too.
 - Any row can give its invoice a second date, even one that's numbered, waived or dated before move-in.
+- Every check for a copy, a second date or an equal share comes before those of a replaced item's age.
 - The advice to merge findings is given for every finding that no row cites, even the only one on its item.
 - A row that's flagged as a copy still takes its counted number. A note with no digit, such as `pending`,
   is no invoice number, so a blank `line` beside it is 1.

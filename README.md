@@ -80,6 +80,8 @@ A deduction is flagged if:
   into one finding, and enter the line once
 - its line number is counted, and its invoice's rows have more than one date. A blank date isn't one.
   Remove the copies, correct the date, or write the line numbers
+- another share of its line has the same item and size, and the inspections call for charging both.
+  Merge them into one finding, with the item's true size
 - a replaced item's age or lifespan is unknown
 - a replaced item was installed on or after the day of move-out, or the day that its replacement was billed
 - a replaced item was installed after the day of move-in, and `renewed` isn't `yes`
@@ -115,9 +117,10 @@ If F1 is stained, F2 had no life left and F3 is only worn, the statement has the
        Charge:    $169.95 x $215.86 / $2,060.00 = $17.80
 
 **A job's line** is split in jobs.csv's order. A share is amount × size ÷ the job's total size, rounded
-down to the cent, and leftover cents are the owner's. Every size counts, even an unknown finding's.
-Each share is then charged, waived or flagged as a line for its own finding would be, and its flag
-names the job. A finding may be in several jobs, and a job that no line cites does nothing.
+down to the cent, and leftover cents are the owner's. Every size counts, even an unknown finding's or a
+flagged share's. Each share is then charged, waived or flagged as a line for its own finding would be,
+except that equal shares of one item aren't both charged. Its flag names the job. A finding may be in
+several jobs, and a job that no line cites does nothing.
 
 In jobs.csv, these are mistakes: a blank cell, a size that isn't a whole number from 1 to 999999, and a
 job that has a finding's id, the same finding twice or two different units.
@@ -134,6 +137,8 @@ to hold is a mistake in the input.
 ## Slips that go unnoticed
 - A room that's left out of a job, or a line of work that's left out of an invoice. Either can raise the
   tenant's share. A line whose vendor or number is misspelled or blank is left out of its invoice.
+- A room that's twice in a job with two different sizes, which raises the tenant's share. If just one of
+  its findings is charged, the extra size lowers every share.
 - A tax or fee that's entered twice, with a different line number written on each.
 - A copy of a row whose `line` is counted, if it differs in its item or amount, or is a tax that's
   entered again as a fee or the reverse. It's taken for another line.
@@ -181,6 +186,7 @@ numbers is two lines to them, and [may be charged twice](#slips-that-go-unnotice
   different line number on each. The same goes for two taxes, or two fees, on one invoice.
 - No two rows with the same item, date and amount are both charged, unless you wrote a number on each.
 - No row with a counted line, whether work, tax or fee, is charged while its invoice has two dates.
+- No line is charged for two equal-sized shares of one item.
 - Counting gives a row the lowest free number of its invoice, and changes nothing else. So a number that
   was read as written stays as it is. Telling written numbers from blanks is only tested.
 

@@ -69,6 +69,8 @@ fn price(
     some(:lacking(gap)) => fail gap
   }
 
+  if evidence.has_twin_share(case, finding, bill, share) { fail Gap.share_repeated }
+
   cost = jobs.cost_of(share, invoice.amount)
   charge = Charge {
     finding,
@@ -137,7 +139,7 @@ pub spec fn is_right_for_share(case: Records, bill: Bill, share: Share?, outcome
       and waiver.share == share
       and liability.is_true_excuse(case.move_in, finding, bill.work, waiver.excuse)
   } else if liability.mends_new_damage(case.move_in, finding, bill.work)
-      and has_evidence(case, finding, bill) {
+      and has_evidence(case, finding, bill, share) {
     outcome is :charged(charge)
       and charge.finding == finding
       and charge.description == bill.description
@@ -148,7 +150,7 @@ pub spec fn is_right_for_share(case: Records, bill: Bill, share: Share?, outcome
       and flag.bill == bill
       and flag.share == share
       and flag.finding == finding
-      and evidence.is_true_gap(case, finding, bill, flag.gap)
+      and evidence.is_true_gap(case, finding, bill, share, flag.gap)
   }
 }
 
@@ -168,8 +170,9 @@ pub spec fn is_right_for_unbilled(case: Records, finding: Finding, outcome: Outc
   }
 }
 
-spec fn has_evidence(case: Records, finding: Finding, bill: Bill) -> Bool {
+spec fn has_evidence(case: Records, finding: Finding, bill: Bill, share: Share?) -> Bool {
   evidence.is_invoiced(case, bill)
+    and not evidence.is_share_repeated(case, finding, bill, share)
     and (bill.work is :repair or evidence.has_known_life(case, finding))
 }
 

@@ -5,7 +5,7 @@ import ./jobs { Share }
 import ./liability { Doubt }
 import ./life { Life }
 import ./money { Amount }
-import ./records { Bill, Finding, Installation, Lifespan, Name, Records }
+import ./records { Bill, Finding, Installation, Lifespan, MoveOutCondition, Name, Records }
 
 pub type Gap =
   | no_finding
@@ -22,6 +22,7 @@ pub type Gap =
   | repeated_without_number
   | repeated_for_item
   | dates_differ
+  | share_repeated
   | no_installation_date
   | installed_after_move_out
   | installed_after_invoice
@@ -238,6 +239,35 @@ fn is_same_name(a: Name?, b: Name?) -> Bool {
   a is some(first) and b is some(second) and first.key == second.key
 }
 
+// Finds an item that's in a job at its full size for each of two findings that the tenant pays for.
+pub fn has_twin_share(case: Records, finding: Finding, bill: Bill, share: Share?) -> Bool {
+  claim result == is_share_repeated(case, finding, bill, share)
+
+  (some(job), some(own)) = (bill.job, share) else return false
+  conditions = case.move_out.filter_map(other => {
+    is_twin = other.item.key == finding.item.key
+      and other.id.key != finding.id.key
+      and job.has_part(other.id, own.size)
+    if is_twin { other.condition } else { none }
+  })
+
+  // Judging is slow, and findings on one item are judged alike if they have one condition.
+  MoveOutCondition.all.any(
+    condition => conditions.has(condition)
+      and liability.judge(case.move_in, Finding { ..finding, condition }, bill.work) is :liable
+  )
+}
+
+pub spec fn is_share_repeated(case: Records, finding: Finding, bill: Bill, share: Share?) -> Bool {
+  bill.job is some(job) and any part in job.parts {
+    part.finding.key != finding.id.key and share?.size == part.size and any other in case.move_out {
+      other.id.key == part.finding.key
+        and other.item.key == finding.item.key
+        and liability.mends_new_damage(case.move_in, other, bill.work)
+    }
+  }
+}
+
 // The life of the item that was replaced.
 pub fn life_for(case: Records, finding: Finding) -> Life {
   claim succeeds == has_known_life(case, finding)
@@ -332,8 +362,15 @@ pub spec fn is_recorded_life(case: Records, item: Name, found: Life) -> Bool {
 
 // Whether a bill that cites this finding really has the gap, so that the manager isn't sent to mend
 // something that's already there.
-pub spec fn is_true_gap(case: Records, finding: Finding, bill: Bill, gap: Gap) -> Bool {
+pub spec fn is_true_gap(
+  case: Records,
+  finding: Finding,
+  bill: Bill,
+  share: Share?,
+  gap: Gap,
+) -> Bool {
   if gap is :inspections(doubt) { return liability.is_true_doubt(case.move_in, finding, doubt) }
+  if gap is :share_repeated { return is_share_repeated(case, finding, bill, share) }
 
   is_invoice_gap(case, bill, gap) or (bill.work is :replacement and is_life_gap(case, finding, gap))
 }

@@ -12,12 +12,13 @@ pub type Job {
   pub readonly unit: Name,
   pub readonly parts: List<Part> = [],
   total_size: Int = 0,
-  keys: Set<Text> = Set(),  // These make it quick to look for a finding in a large job.
+  sizes: Map<Text, PartSize> = Map(),  // These make it quick to find a part of a large job.
 }
   claim @total_size == @parts.sum(part => part.size)
   claim every key: Text {
-    @keys.has(key) == @parts.any(part => part.finding.key == key)
+    @sizes.has(key) == @parts.any(part => part.finding.key == key)
   }
+  claim every part in @parts { @sizes.get(part.finding.key) == part.size }
   // No finding is in a job twice.
   claim every j in 0..@parts.size {
     every i in 0..j { @parts[i].finding.key != @parts[j].finding.key }
@@ -28,13 +29,19 @@ pub fn Job.new(name: Name, unit: Name) -> Job { Job { name, unit } }
 pub fn Job.has(self, finding: Name) -> Bool {
   claim result == @parts.any(part => part.finding.key == finding.key)
 
-  @keys.has(finding.key)
+  @sizes.has(finding.key)
+}
+
+pub fn Job.has_part(self, finding: Name, size: PartSize) -> Bool {
+  claim result == @parts.any(part => part.finding.key == finding.key and part.size == size)
+
+  @sizes.get(finding.key) == size
 }
 
 pub fn Job.add(edit self, part: Part) {
   require not @has(part.finding)
 
-  @keys.add(part.finding.key)
+  @sizes[part.finding.key] = part.size
   @total_size += part.size
   @parts.push(part)
 }

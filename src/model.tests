@@ -159,7 +159,8 @@ fn in_full(world: World, line: Line) -> Verdict {
   :pay(cents, none)
 }
 
-fn verdict(world: World, found: Found, billed: Line?, split: Split? = none) -> Verdict {
+// This is none if the inspections call for charging the finding.
+fn by_inspections(world: World, found: Found, billed: Line?) -> Verdict? {
   if found.condition == "good" { return :free(no_damage) }
   if found.condition == "wear" { return :free("Ordinary wear is never charged.") }
 
@@ -186,6 +187,22 @@ fn verdict(world: World, found: Found, billed: Line?, split: Split? = none) -> V
         + "Check both inspections."
     )
   }
+
+  none
+}
+
+// How many shares of this line the inspections call for charging, with this item and size.
+fn shares_like(world: World, line: Line, item: Str, size: Int) -> Int {
+  job_rows(world, line).count(
+    row => row.size == size
+      and world.move_out.first_where(each => is_same(each.id, row.finding)) is some(found)
+      and is_same(found.item, item)
+      and by_inspections(world, found, line) is none
+  )
+}
+
+fn verdict(world: World, found: Found, billed: Line?, split: Split? = none) -> Verdict {
+  if by_inspections(world, found, billed) is some(settled) { return settled }
 
   line = billed else return :flag("{no_invoice} {or_merge}")
   checked = in_full(world, line)
@@ -217,6 +234,13 @@ fn verdict(world: World, found: Found, billed: Line?, split: Split? = none) -> V
   }
 
   if is_counted_on_two_dates(world, line) { return :flag(two_dates) }
+
+  if split is some(own) and shares_like(world, line, found.item, own.row.size) > 1 {
+    return :flag(
+      "Another share of this line has the same item and size. "
+        + "In move-out.csv and jobs.csv, merge them into one finding, with the item's true size."
+    )
+  }
 
   cost = split_cents(split, cents)
   if line.work == "repair" { :pay(cost, none) } else { prorated(world, found, cost) }
@@ -592,6 +616,7 @@ test "the worlds reach every kind of deduction, reason and advice" {
     "same item, date and amount",
     "merge the two findings",
     "more than one date",
+    "same item and size",
     "age is unknown",
     "isn't before move-out",
     "replacement was billed",

@@ -66,6 +66,8 @@ fn advice(gap: Gap) -> Text {
         + "If they're different lines, write both their line numbers."
     :dates_differ => "This row has no line number, and its invoice's rows have more than one date. "
       + "Remove the copies, correct the date, or write the line numbers."
+    :share_repeated => "Another share of this line has the same item and size. "
+      + "In move-out.csv and jobs.csv, merge them into one finding, with the item's true size."
     :no_installation_date => "The replaced item's age is unknown. Give its date in installed.csv."
     :installed_after_move_out => "The date in installed.csv isn't before move-out. "
       + "It has to be the old item's date, and not the new one's."

@@ -365,4 +365,7 @@ pub proof fn no_share_is_charged_twice(case: Records, bill: Bill, i: Size, j: Si
   claim if outcomes[i] is :charged(a) and outcomes[j] is :charged(b) {
     a.finding.item.key != b.finding.item.key or a.share?.size != b.share?.size
   }
+
+  share_is_checked(case, bill, deductions.share_in(outcomes[i]), outcomes[i])
+  share_is_checked(case, bill, deductions.share_in(outcomes[j]), outcomes[j])
 }

@@ -70,11 +70,12 @@ const lifespans: List<(Text, Int)> = [
   ("8000 years", 96_000),
 ]
 
-type Dice { rng: random.Rng }
+// A careful manager leaves nothing out, so their rows get as far as the later checks.
+type Dice { rng: random.Rng, is_careful: Bool = false }
 
 fn Dice.below(edit self, count: Int) -> Int { @rng.below(count) }
 fn Dice.pick<T: Copy + Owned>(edit self, choices: [T]) -> T { choices[@below(choices.size)] }
-fn Dice.is_missing(edit self) -> Bool { @below(12) == 0 }
+fn Dice.is_missing(edit self) -> Bool { not @is_careful and @below(12) == 0 }
 
 fn Dice.or_blank(edit self, cell: Str) -> Text {
   if @is_missing() { "" } else { cell }
@@ -91,18 +92,21 @@ fn Dice.notes(edit self, notes: Str) -> Text {
   if @below(3) == 0 { "" } else { notes }
 }
 
-// The jobs' rows are mixed together, and the last finding is unknown.
+fn Dice.size(edit self) -> Int { @pick([1, 1 + @below(9), 1 + @below(2000), 999_999]) }
+
+// The jobs' rows are mixed together, and the last finding is unknown. Many have one size.
 fn Dice.jobs(edit self, findings: Int) -> List<JobRow> {
   var rows = List<JobRow>()
   if @below(3) == 0 { return rows }
 
   for job in job_names {
+    usual_size = @size()
     for finding in 0..=findings {
       if @below(2) == 0 { continue }
       row = JobRow {
         job: @respell(job),
         finding: @respell("F{finding}"),
-        size: @pick([1, 1 + @below(9), 1 + @below(2000), 999_999]),
+        size: if @below(2) == 0 { usual_size } else { @size() },
         unit: @respell("Sq ft"),
       }
 
@@ -239,8 +243,9 @@ pub fn some_worlds(seed: Int, count: Size) -> List<World> {
 }
 
 fn Dice.world(edit self) -> World {
-  move_in = List.filled_by(@below(9), at => Seen {
-    item: @name(items),
+  @is_careful = @below(3) == 0
+  move_in = List.filled_by(if @is_careful { items.size } else { @below(9) }, at => Seen {
+    item: if @is_careful { @respell(items[at]) } else { @name(items) },
     condition: @pick(move_in_words),
     notes: @notes("Seen {at}"),
   })

@@ -67,6 +67,16 @@ END
 "$PROGRAM" unit > out
 expect_owed $((items * 32484))
 
+# Every finding is on one carpet, in one job at one size, so every share is flagged.
+cp unit/move-out.csv carpets.csv
+sheet move-out.csv finding,item,condition,notes 'F#,Carpet 1,damage,Burned'
+sheet jobs.csv job,finding,size,unit 'Job 0,F#,240,sq ft'
+code=0
+"$PROGRAM" unit > out 2> err || code=$?
+flagged=$(grep -c 'has the same item and size' err)
+[ "$code" = 1 ] && [ "$flagged" = "$items" ] || { echo "$flagged flagged, exit $code"; exit 1; }
+mv carpets.csv unit/move-out.csv
+
 # If all of the old damage is misspelled, every row is named, however many there are.
 sheet move-in.csv item,condition,notes 'Carpt #,damage,Burned'
 code=0
