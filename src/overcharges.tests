@@ -1,5 +1,5 @@
 // Slips of entry that could overcharge the tenant, and the statements that the owner expects.
-import server/scenarios { run_command }
+import server/scenarios { run_command, write_file }
 import ./flats { heading, write_rows }
 
 fn with_flat(scene: fn()) { flats.with_flat("1500.00", scene) }
@@ -351,5 +351,85 @@ test "two shares of one item are charged if their sizes differ, or one is waived
       REFUND DUE TO TENANT                                                 $1,020.00
 
       """
+  })
+}
+
+test "an invisible character in the heading doesn't lose the line numbers" with scenarios {
+  with_flat(() => {
+    write_rows("move-in", "Door,good,\nWindow,good,\nBlinds,good,")
+    write_rows(
+      "move-out",
+      """
+        F1,Door,damage,Hole
+        F2,Window,damage,Cracked
+        F3,Blinds,damage,Bent
+        """,
+    )
+    write_file(
+      "flat/invoices.csv",
+      """
+        invoice,line\u{200b},vendor,date,finding,work,amount,description,Line total
+        88,3,Ortiz,2027-01-05,F1,repair,145.00,Patch,145.00
+        88,3,Ortiz,2027-01-05,F1,repair,154.00,Patch,154.00
+        88,7,Ortiz,2027-01-05,F2,repair,60.00,Glass,60.00
+        88,4,Ortiz,2027-01-05,F3,repair,35.00,Slats,35.00
+        """,
+    )
+
+    ran = run_command("flat")
+    expect ran.exit_code == 1 and ran.stderr.contains("invoices.csv:3")
+    expect ran.stderr.count("entered more than once") == 2
+    expect ran.stdout == heading + """
+      1. Window, repair                                                       $60.00
+         Move-in:   good
+         Move-out:  damage (finding F2): Cracked
+         Invoice:   Ortiz invoice 88, line 7, dated 2027-01-05, for $60.00: Glass
+         Charge:    The cost of the repair = $60.00
+
+      2. Blinds, repair                                                       $35.00
+         Move-in:   good
+         Move-out:  damage (finding F3): Bent
+         Invoice:   Ortiz invoice 88, line 4, dated 2027-01-05, for $35.00: Slats
+         Charge:    The cost of the repair = $35.00
+
+      SUMMARY
+
+      1. Window, repair                                                       $60.00
+      2. Blinds, repair                                                       $35.00
+      ------------------------------------------------------------------------------
+      Total deductions                                                        $95.00
+      Deposit held                                                         $1,500.00
+      ------------------------------------------------------------------------------
+      REFUND DUE TO TENANT                                                 $1,405.00
+
+      """
+  })
+}
+
+test "a heading that may mean the line numbers is a mistake" with scenarios {
+  with_flat(() => {
+    write_rows("move-in", "Door,good,\nWindow,good,\nBlinds,good,")
+    write_rows(
+      "move-out",
+      """
+        F1,Door,damage,Hole
+        F2,Window,damage,Cracked
+        F3,Blinds,damage,Bent
+        """,
+    )
+    write_file(
+      "flat/invoices.csv",
+      """
+        invoice,Line #,vendor,date,finding,work,amount,description
+        88,3,Ortiz,2027-01-05,F1,repair,145.00,Patch
+        88,3,Ortiz,2027-01-05,F1,repair,154.00,Patch
+        88,7,Ortiz,2027-01-05,F2,repair,60.00,Glass
+        88,4,Ortiz,2027-01-05,F3,repair,35.00,Slats
+        """,
+    )
+
+    ran = run_command("flat")
+    expect ran.exit_code == 2 and ran.stderr.contains("Line #")
+    expect ran.stdout == ""
   })
 }
