@@ -74,6 +74,75 @@ test "leaving out the line column is the same as leaving it blank" {
   expect bills("line," + bills_header) fails Mistake { line: 1, .. }
 }
 
+// What a person can't see in a heading, or would take for the same letter.
+type Disguise =
+  | upper_case
+  | full_width
+  | zero_width
+  | soft_hyphen
+  | byte_order
+  | direction
+  | control
+
+// Disguises one character of the header, which is the one at `place` if it has that many.
+fn disguised(sheet: Str, place: u8, disguise: Disguise) -> Text {
+  at = Int(place) % sheet.find_or_end('\n')
+  old_char = sheet[at..at + 1]
+  new_char = match disguise {
+    :upper_case => old_char.upper_ascii()
+    :full_width if old_char == "," => ","
+    :full_width => "{Char.of(u32(sheet[at]) + 0xfee0) else never}"
+    :zero_width => "\u{200b}{old_char}"
+    :soft_hyphen => "{old_char}\u{ad}"
+    :byte_order => "\u{feff}{old_char}"
+    :direction => "{old_char}\u{200e}"
+    :control => "\u{7f}{old_char}"
+  }
+
+  "{sheet[..at]}{new_char}{sheet[at + 1..]}"
+}
+
+const numbered_bills = bills_header + "88,3,Ortiz,2027-01-05,F1,repair,145,Patch\n"
+
+test "every file reads the same, however its headings are disguised" (
+  place: u8,
+  disguise: Disguise,
+) {
+  lease = tenancy_header + "Ann,1 Elm St,2024-01-01,2026-12-31,0\n"
+  seen = "item,condition,notes\nRug,damage,Burn\n"
+  found = "finding,item,condition,notes\nF1,Rug,damage,Burn\n"
+  installed = "item,kind,installed,renewed\nRug,carpet,2025-01-01,yes\n"
+  spans = "kind,life\ncarpet,8 years\n"
+  parts = "job,finding,size,unit\nCarpet,F1,240,sq ft\n"
+
+  expect bills(disguised(numbered_bills, place, disguise)) == bills(numbered_bills)
+  expect tenancy(disguised(lease, place, disguise)) == tenancy(lease)
+  expect move_in(disguised(seen, place, disguise)) == move_in(seen)
+  expect move_out(disguised(found, place, disguise)) == move_out(found)
+  expect installations(disguised(installed, place, disguise)) == installations(installed)
+  expect lifespans(disguised(spans, place, disguise)) == lifespans(spans)
+  expect jobs_by_key(disguised(parts, place, disguise), []) == jobs_by_key(parts, [])
+}
+
+// An accent straight after "line" would spell another word, so a plain character comes first.
+type Keystroke = u8 where ' ' <= it <= '~'
+
+test "numbers under any heading that begins with line are kept or refused" (
+  next: Keystroke,
+  rest: Text,
+  place: u8,
+  disguise: Disguise,
+) {
+  ending = "{Char(next)}{rest}".replace(`"`, `""`)
+  heading = disguised("line\n", place, disguise).trim() + ending
+  found = bills(numbered_bills.replace("line", "\"{heading}\"")) catch mistake {
+    expect mistake.line == 1
+    return
+  }
+
+  expect found == bills(numbered_bills)
+}
+
 test "a cell that can't be read is a mistake, and isn't taken for a blank one" {
   row = each(
     "1,0,Ace,2027-01-04,F1,repair,5,",
