@@ -67,6 +67,8 @@ The first five were open questions, and the owner has settled them.
 - Every file but jobs.csv has to be there, though any but tenancy.csv may have just its header. Columns
   may come in any order, and extra columns and empty rows are ignored. A column that's read can't be
   there twice, and any other row has as many cells as the header.
+- If several headings begin with `line` and none is `line`, the mistake quotes the first. That's so even
+  if there's nothing under it.
 - A repeated finding id, installed item or lifespan kind is a mistake in the input. So is a negative
   amount, so enter an invoice line net of any credit.
 - Damage that the move-out inspection doesn't name is looked for once all the files have been read, so

@@ -31,7 +31,7 @@ seventh, jobs.csv, is optional.
 
 Write dates as 2026-12-31, and amounts as 1200.50 or $1,200.50. Give an item the same name on every
 row, since that's how old damage is found. Case, extra spaces, invisible characters and the style of
-a quote, a dash or a fraction don't matter.
+a quote, a dash or a fraction don't matter. Headings match as names do.
 
 An item with a `damage` row in move-in.csv has to be named by some row of move-out.csv, in any
 condition. Otherwise it's a mistake in the input, and every such row is listed: correct its spelling,
@@ -49,6 +49,9 @@ A number that you write has to be a whole number from 1, and is never changed.
 An invoice is the rows with the same vendor and number, which needn't be together. Every row counts,
 whether it's work, tax or a fee, and whether it's charged, waived, flagged or left off. A row that cites
 a job has one number for all its shares. On a row with no vendor or no invoice number, a blank `line` is 1.
+
+If invoices.csv has no `line` column, a heading that begins with `line`, such as `Line #`, is a mistake in
+the input. Rename it, or if it holds something else, add a blank `line` column.
 
 A row that's entered twice would be counted as two lines, so a counted number never shows that two rows
 are different. If two real lines have the same item, date and amount, write both their numbers.
@@ -146,6 +149,8 @@ to hold is a mistake in the input.
   invoice number.
 - Rows with a blank `line` that are out of the paper's order, or follow one that was left out. Their
   numbers won't match the paper.
+- Line numbers under a heading that doesn't begin with `line`, such as `No.`, or in another column beside
+  a blank `line`. They're ignored, and the rows are counted.
 - A slip in an item's name that spells another listed item's name.
 - A wrong installation date that's on or before move-in, or is confirmed by `yes`.
 - A copy of an invoice line with its vendor or number respelled, if it also differs in its finding,
@@ -199,8 +204,8 @@ numbers is two lines to them, and [may be charged twice](#slips-that-go-unnotice
 
 ## What's only tested
 - Reading the files. That includes gathering a job's rows, finding the job that a line cites, and having
-  the blank lines counted, and only those. Line numbers under any heading but `line` are ignored, and
-  their rows are taken for blank.
+  the blank lines counted, and only those. It also includes matching headings, and refusing one that
+  begins with `line`.
 - Deciding that two spellings are the same name. A misspelled name is another name.
 - That an invoice number with a digit is accepted, and not flagged as a note.
 - What a mistake's message says, and that it lists every row of unmatched damage.

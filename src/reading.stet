@@ -89,7 +89,7 @@ pub fn jobs_by_key(text: Str, findings: [Finding]) -> Map<Text, Frozen<Job>> {
 // A blank cell here is missing evidence, which is flagged later, and not a mistake in the file.
 pub fn bills(text: Str, known_jobs: Map<Text, Frozen<Job>> = Map()) -> List<Bill> {
   columns = ["invoice", "vendor", "date", "finding", "work", "amount", "description"]
-  rows = sheet.rows(text, columns, optional: ["line"])
+  rows = sheet.rows(text, columns, optional: ["line"], reserved: ["line"])
   numbering.count_lines(rows.map(row => bill(row, known_jobs)))
 }
 

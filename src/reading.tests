@@ -74,6 +74,20 @@ test "leaving out the line column is the same as leaving it blank" {
   expect bills("line," + bills_header) fails Mistake { line: 1, .. }
 }
 
+test "with no line column, a heading that begins with line is quoted, and others are ignored" {
+  header = bills_header.replace("line,", "")
+  heading = each("Line #", "LINES", "line no", "Line total", "\u{200b}Linen")
+  expect bills("\nPhoto,{heading},Line 2,{header}") fails Mistake {
+    line: 2,
+    message: "the header has \"{heading}\", but no column named \"line\". "
+      + `Rename it, or if it holds something else, add a blank "line" column.`,
+  }
+
+  expect bills("{heading},{bills_header}") succeeds
+  expect bills("Deadline,Invoice line,lin,{header}") succeeds
+  expect installations("item,kind,installed,{heading},Renewed on\n") succeeds
+}
+
 // What a person can't see in a heading, or would take for the same letter.
 type Disguise =
   | upper_case

@@ -10,19 +10,21 @@ pub data Mistake { line: Int, message: Text }
 
 pub type Row { pub readonly line: Int, cells: Map<Text, Text> }
 
-// The header has to name all of `columns`, in any order and case. One of `optional` that it leaves
-// out is read as blank. Other columns are ignored, and so are rows that have nothing in any column.
-pub fn rows(text: Str, columns: [Str], optional: [Str] = []) -> List<Row> {
-  read_rows(text, columns, optional) catch csv.ParseError(e) {
+// The header has to name all of `columns`, in any order, and headings match as names do. One of
+// `optional` that it leaves out is read as blank. Other columns are ignored, and so are rows that
+// have nothing in any column. But if one of `reserved` is left out, no heading may begin with it.
+pub fn rows(text: Str, columns: [Str], optional: [Str] = [], reserved: [Str] = []) -> List<Row> {
+  read_rows(text, columns, optional, reserved) catch csv.ParseError(e) {
     fail Mistake { line: e.line, message: "{e.kind.message()}" }
   }
 }
 
-fn read_rows(text: Str, required: [Str], optional: [Str]) -> List<Row> {
+fn read_rows(text: Str, required: [Str], optional: [Str], reserved: [Str]) -> List<Row> {
   var reader = csv.reader(text, ',')
-  header = (next_cells(edit reader) else []).map(name => name.lower_ascii())
-  columns = required + optional.filter(column => header.any(name => name == column))
+  header = (next_cells(edit reader) else []).map(cell => Name(cell))
+  columns = required + optional.filter(column => header.any(name => name.key == column))
   positions = columns.map(column => position_of(column, header, reader.line))
+  for column in reserved { check_not_misnamed(column, header, reader.line) }
 
   var found = List<Row>()
   while next_cells(edit reader) is some(row) {
@@ -51,13 +53,23 @@ fn next_cells(edit reader: csv.Reader) -> List<Text>? {
   none
 }
 
-fn position_of(column: Str, header: [Text], line: Int) -> Size {
-  if header.count(name => name == column) > 1 {
+fn position_of(column: Str, header: [Name], line: Int) -> Size {
+  if header.count(name => name.key == column) > 1 {
     fail Mistake { line, message: "the header has two columns named \"{column}\"" }
   }
 
-  header.find_where(name => name == column)
+  header.find_where(name => name.key == column)
     else fail Mistake { line, message: "the header has no column named \"{column}\"" }
+}
+
+// Ignoring a heading that was meant for this column would silently lose what's under it.
+fn check_not_misnamed(column: Str, header: [Name], line: Int) {
+  if header.any(name => name.key == column) { return }
+
+  heading = header.first_where(name => name.key.starts_with(column)) else return
+  message = "the header has \"{heading.text}\", but no column named \"{column}\". "
+    + "Rename it, or if it holds something else, add a blank \"{column}\" column."
+  fail Mistake { line, message }
 }
 
 // Puts a cell on one line, so that it can't pass for a line of the statement or steer a terminal.

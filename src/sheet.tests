@@ -12,7 +12,7 @@ fn items(text: Str) -> Text {
 
 test "extra columns are ignored even if they share a name, but one that's read can't" {
   expect items(each("Photo,item,Photo\na,Rug,b\n", " ,item, \na,Rug,b\n")) == "2|Rug"
-  expect items("item,Item\nRug,Door\n") fails Mistake { line: 1, .. }
+  expect items("item,{each("Item", "item\u{200b}")}\nRug,Door\n") fails Mistake { line: 1, .. }
 }
 
 fn notes(text: Str) -> Text { rows(text, ["item"], optional: ["notes"])[0].text("notes") }
