@@ -433,3 +433,81 @@ test "a heading that may mean the line numbers is a mistake" with scenarios {
     expect ran.stdout == ""
   })
 }
+
+test "the style of a fraction or a quote doesn't make another name" with scenarios {
+  with_flat(() => {
+    write_rows(
+      "move-in",
+      """
+        2½ in blinds,good,
+        1¼ in rod,damage,Bent
+        1 1/4 in rod,wear,Dull
+        Hall paint,good,
+        2½ in pipe,good,
+        """,
+    )
+    write_rows(
+      "move-out",
+      """
+        F1,2 1/2 in blinds,damage,Broken slats
+        F2,1 1/4 in rod,damage,Bent
+        F3,Hall paint,wear,Scuffed
+        F4,21/2 in pipe,damage,Dented
+        """,
+    )
+    write_rows(
+      "invoices",
+      """
+        88,1,O'Neil “Ace”,2027-01-05,F1,repair,100.00,Slats
+        88,2,O`Neil “Ace”,2027-01-05,F2,repair,200.00,Straighten
+        88,3,O´Neil «Ace»,2027-01-05,F3,repair,700.00,Touch up
+        88,4,O'Neil “Ace”,2027-01-05,,tax,80.00,Sales tax
+        31,1,Lee,2027-01-04,F4,repair,50.00,Reshape
+        """,
+    )
+
+    ran = run_command("flat")
+    expect ran.exit_code == 1 and ran.stderr.contains("21/2 in pipe")
+    expect ran.stdout == heading + """
+      1. 2 1/2 in blinds, repair                                             $100.00
+         Move-in:   good
+         Move-out:  damage (finding F1): Broken slats
+         Invoice:   O'Neil “Ace” invoice 88, line 1, dated 2027-01-05, for $100.00:
+                    Slats
+         Charge:    The cost of the repair = $100.00
+
+      2. O'Neil “Ace” invoice 88, tax                                          $8.00
+         Invoice:   O'Neil “Ace” invoice 88, line 4, dated 2027-01-05, for $80.00:
+                    Sales tax
+         Share:     You pay $100.00 of this invoice's $1,000.00 of work (deduction
+                    1).
+         Charge:    $80.00 x $100.00 / $1,000.00 = $8.00
+
+      NOT CHARGED
+
+      -  1 1/4 in rod
+         Move-in:   damage: Bent
+         Move-in:   ordinary wear: Dull
+         Move-out:  damage (finding F2): Bent
+         Work:      repair for $200.00: Straighten
+         Reason:    Damage that was recorded at move-in is never charged.
+
+      -  Hall paint
+         Move-in:   good
+         Move-out:  ordinary wear (finding F3): Scuffed
+         Work:      repair for $700.00: Touch up
+         Reason:    Ordinary wear is never charged.
+
+      SUMMARY
+
+      1. 2 1/2 in blinds, repair                                             $100.00
+      2. O'Neil “Ace” invoice 88, tax                                          $8.00
+      ------------------------------------------------------------------------------
+      Total deductions                                                       $108.00
+      Deposit held                                                         $1,500.00
+      ------------------------------------------------------------------------------
+      REFUND DUE TO TENANT                                                 $1,392.00
+
+      """
+  })
+}
