@@ -38,6 +38,52 @@ test "every curly quote or prime is a straight quote" {
   }
 }
 
+test "every other mark that's typed for a quote matches it, and so does any form of that mark" {
+  (marks, quote) = each(("«»", `"`), ("‹›´ʻ`", "'"))
+  plain_forms = marks.char_list().map(mark => unicode.nfkc("{mark}"))
+  for char in marks.char_list() + chars_with("Changes_When_NFKC_Casefolded") {
+    if not plain_forms.has(unicode.nfkc("{char}")) { continue }
+    for text in ["O#Neil", "#Ace#", "6# rod", "6 # rod", "30## door"] {
+      expect Name(text.replace("#", "{char}")).key == Name(text.replace("#", quote)).key
+    }
+  }
+}
+
+// Checks a whole number and a fraction against the way that they're typed on a keyboard.
+fn check_mixed_number(whole: u16, styled: Str, typed: Str) {
+  for gap in ["", " ", "\u{2009}", "\u{200b}"] {
+    expect Name("{whole}{gap}{styled} in").key == "{whole} {typed} in"
+  }
+
+  expect Name("{whole}{typed} in").key == "{whole}{typed} in"
+  expect Name("Bath{styled}").key == "bath{typed}"
+}
+
+test "no fraction that Unicode has runs into its whole number" (whole: u16) {
+  for char in chars_with("Other_Number") {
+    plain = unicode.nfkc("{char}")
+    if plain.contains("\u{2044}") {
+      check_mixed_number(whole, "{char}", plain.replace("\u{2044}", "/"))
+    }
+  }
+}
+
+fn in_digits(number: u8, digits: Str) -> Text {
+  "{number}".bytes.map(digit => "{digits.char_list()[digit - '0']}").join("")
+}
+
+test "no fraction with a raised top runs into its whole number" (whole: u16, top: u8, bottom: u8) {
+  raised = in_digits(top, "⁰¹²³⁴⁵⁶⁷⁸⁹")
+  for lowered in [in_digits(bottom, "₀₁₂₃₄₅₆₇₈₉"), "{bottom}"] {
+    for slash in ["/", "\u{2044}"] {
+      check_mixed_number(whole, "{raised}{slash}{lowered}", "{top}/{bottom}")
+    }
+  }
+
+  // A power isn't a fraction.
+  expect Name("{whole}{raised}/day").key == "{whole}{top}/day"
+}
+
 test "every character matches the plain form that Unicode gives it" {
   for char in chars_with("Changes_When_NFKC_Casefolded") {
     expect key_around("{char}") == key_around(unicode.nfkc("{char}"))
