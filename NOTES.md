@@ -73,6 +73,8 @@ The first five were open questions, and the owner has settled them.
   amount, so enter an invoice line net of any credit.
 - Damage that the move-out inspection doesn't name is looked for once all the files have been read, so
   a mistake inside one of them is reported first.
+- A fraction with a raised top, as in `2³/₁₆`, matches `2 3/16`. Only a digit is kept apart from a
+  fraction, so `Bath½` matches `Bath1/2`. Two single quotes of any style match `"`.
 - A name that has only invisible characters is blank. Any other vendor counts as one, even `N/A`.
 - A control character or a direction mark in a cell is printed as U+FFFD, the replacement character.
 - A flag or a mistake gives the line of the file. That's past the spreadsheet's row number if an earlier

@@ -32,6 +32,10 @@ seventh, jobs.csv, is optional.
 Write dates as 2026-12-31, and amounts as 1200.50 or $1,200.50. Give an item the same name on every
 row, since that's how old damage is found. Case, extra spaces, invisible characters and the style of
 a quote, a dash or a fraction don't matter. Headings match as names do.
+- `2½`, `2 ½` and `2 1/2` match, and `21/2` is another name. So are `2-1/2` and `2.5`.
+- Curly double quotes, `«` and `»` match `"`. Curly single quotes, `‹`, `›`, `´`, `ʻ` and the backtick
+  match `'`. Other marks, such as `「`, don't, and a space inside the quotes counts.
+- Every dash matches one hyphen, and not `--`.
 
 An item with a `damage` row in move-in.csv has to be named by some row of move-out.csv, in any
 condition. Otherwise it's a mistake in the input, and every such row is listed: correct its spelling,

@@ -15,20 +15,44 @@ pub fn Name.new(text: Str) -> Name {
 // Takes out the differences that a person can't see in a spreadsheet, which come from pasting and
 // from autocorrect. U+FFFD is what the reader puts in place of a control character.
 fn as_seen(text: Str) -> Text {
+  visible =
+    text.char_list().filter(char => not unicode.is_default_ignorable(char) and char != '\u{fffd}')
   var seen = ""
-  for char in unicode.nfkc(text).chars {
-    if unicode.is_default_ignorable(char) or char == '\u{fffd}' { continue }
-    seen.push_char(as_typed(char))
+  for char in unicode.nfkc(with_fractions_apart(visible)).chars { seen.push_char(as_typed(char)) }
+
+  // NFKC makes ´ a space and an accent. An inch mark may be two apostrophes, or two primes.
+  seen.replace(" \u{301}", "'").replace("''", `"`)
+}
+
+// Puts a space between a whole number and its fraction, or NFKC would turn 2½ into 21/2.
+fn with_fractions_apart(chars: [Char]) -> Text {
+  var apart = ""
+  for at, char in chars {
+    if at > 0 and unicode.is_digit(chars[at - 1]) and starts_with_fraction(chars[at..]) {
+      apart.push(' ')
+    }
+
+    apart.push_char(char)
   }
 
-  seen.replace("''", `"`)  // An inch mark may be two apostrophes, or two primes after NFKC.
+  apart
+}
+
+// A fraction is one character, as ½ is, or has a raised top, as ³/₁₆ does.
+fn starts_with_fraction(chars: [Char]) -> Bool {
+  if chars is ['¼'..='¾' | '⅐'..='⅟' | '↉', ..] { return true }
+
+  top_size =
+    chars.find_where(char => char is not '⁰' | '¹' | '²' | '³' | '⁴'..='⁹') else return false
+  top_size > 0 and chars[top_size..] is ['/' | '\u{2044}', '0'..='9' | '₀'..='₉', ..]
 }
 
 // Returns the key that a person would press for this character.
 fn as_typed(char: Char) -> Char {
   match char {
     '\u{2018}'..='\u{201b}' | '\u{2032}' | '\u{2bc}' => '\''  // curly quotes, prime, apostrophe
-    '\u{201c}'..='\u{201f}' => '"'
+    '‹' | '›' | '\u{2bb}' | '`' => '\''                       // U+02BB is the Hawaiian okina.
+    '\u{201c}'..='\u{201f}' | '«' | '»' => '"'
     '\u{2044}' => '/'  // the slash of a fraction
     '\u{2212}' => '-'  // minus
     else => if unicode.category(char) is :dash_punctuation { '-' } else { char }

@@ -92,8 +92,9 @@ test "every character matches the plain form that Unicode gives it" {
   expect Name("\u{bd} bath").key == "1/2 bath"
 }
 
-test "a character that's on the keyboard is never dropped, or taken for another" {
+test "a character that's on the keyboard is never dropped, and only ` is taken for another" {
   for byte in u8('!')..=u8('~') {
-    expect key_around("{Char(byte)}") == "a{Char(byte).lower_ascii()}7"
+    expected = if byte == '`' { '\'' } else { Char(byte).lower_ascii() }
+    expect key_around("{Char(byte)}") == "a{expected}7"
   }
 }
