@@ -352,8 +352,6 @@ pub proof fn no_line_of_two_dates_is_charged(case: Records, bill: Bill, a: Bill,
   claim every outcome: surcharges.Outcome {
     if surcharges.is_right(case, bill, charges_for(case), outcome) { outcome is :flagged(_) }
   }
-
-  charges_match_bill(case, bill)
 }
 
 // No line is charged for two equal-sized shares of one item.
@@ -365,7 +363,4 @@ pub proof fn no_share_is_charged_twice(case: Records, bill: Bill, i: Size, j: Si
   claim if outcomes[i] is :charged(a) and outcomes[j] is :charged(b) {
     a.finding.item.key != b.finding.item.key or a.share?.size != b.share?.size
   }
-
-  share_is_checked(case, bill, deductions.share_in(outcomes[i]), outcomes[i])
-  share_is_checked(case, bill, deductions.share_in(outcomes[j]), outcomes[j])
 }

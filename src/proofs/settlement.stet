@@ -32,16 +32,6 @@ proof fn share_is_sound(case: Records, bill: Bill, share: Share?, outcome: Outco
   }
 }
 
-proof fn share_is_checked(case: Records, bill: Bill, share: Share?, outcome: Outcome) {
-  require deductions.is_right_for_share(case, bill, share, outcome)
-  claim if outcome is :charged(charge) {
-    case.move_out.has(charge.finding)
-      and (share?.finding.key else bill.finding?.key) == charge.finding.id.key
-      and liability.mends_new_damage(case.move_in, charge.finding, bill.work)
-      and not evidence.is_share_repeated(case, charge.finding, bill, share)
-  }
-}
-
 // The key of the finding that a bill's outcome at this index is for.
 spec fn is_key_at(bill: Bill, at: Int, key: Str) -> Bool {
   job = bill.job else return bill.finding?.key == key
@@ -133,7 +123,6 @@ proof fn two_bills_differ_in_item(case: Records, i: Size, j: Size, a: Charge, b:
     not case.bills[i].is_counted and not case.bills[j].is_counted
   }
 
-  prove case.move_out.has(a.finding) and case.move_out.has(b.finding)
   prove not evidence.is_same_line(case.bills[i], case.bills[j])
 }
 
