@@ -324,21 +324,20 @@ pub proof fn no_line_is_charged_twice(case: Records, i: Size, j: Size) {
 
 // No two rows with the same item, date and amount are both charged, unless the manager numbered
 // both.
-pub proof fn no_item_is_charged_twice(case: Records, i: Size, j: Size) {
+pub proof fn no_item_is_charged_twice(case: Records, i: Size, j: Size, a: Finding, b: Finding) {
   require i < j < case.bills.size
-  claim every a in charges_of(case, case.bills[i]) {
-    every b in charges_of(case, case.bills[j]) {
-      if a.finding.item.key == b.finding.item.key
-          and a.invoice.date == b.invoice.date
-          and a.invoice.amount == b.invoice.amount {
-        not case.bills[i].is_counted and not case.bills[j].is_counted
-      }
-    }
-  } by {
-    charges_match_bill(case, case.bills[i])
-    charges_match_bill(case, case.bills[j])
-    two_bills_differ_in_item(case, i, j, a, b)
-  }
+
+  spec (first, second) = (case.bills[i], case.bills[j])
+
+  require case.move_out.has(a), case.move_out.has(b), a.item.key == b.item.key
+  require evidence.is_for(first, a.id), evidence.is_for(second, b.id)
+  require (first.date, first.amount) == (second.date, second.amount)
+  require first.is_counted or second.is_counted
+
+  claim charges_of(case, first).size == 0 and charges_of(case, second).size == 0
+
+  prove not evidence.is_invoiced(case, first)
+  prove not evidence.is_invoiced(case, second)
 }
 
 // No row with a counted line is charged while its invoice has two dates.

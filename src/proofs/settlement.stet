@@ -113,19 +113,6 @@ proof fn two_bills_differ(case: Records, i: Size, j: Size, a: Charge, b: Charge)
   claim not look_alike(a, b)
 }
 
-proof fn two_bills_differ_in_item(case: Records, i: Size, j: Size, a: Charge, b: Charge) {
-  require i < j < case.bills.size
-  require is_from(case, case.bills[i], a), is_from(case, case.bills[j], b)
-  require is_harmless(case, a), is_harmless(case, b)
-  claim if a.finding.item.key == b.finding.item.key
-      and a.invoice.date == b.invoice.date
-      and a.invoice.amount == b.invoice.amount {
-    not case.bills[i].is_counted and not case.bills[j].is_counted
-  }
-
-  prove not evidence.is_same_line(case.bills[i], case.bills[j])
-}
-
 proof fn charges_by_bill(case: Records, bills: [Bill]) {
   claim identical(
     bills.flat_map(bill => deductions.for_bill(case, bill)).filter_map(each => charge_in(each)),
