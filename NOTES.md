@@ -30,7 +30,8 @@ None.
 The first five were open questions, and the owner has settled them.
 - A repair is charged in full, however old the item is, and even if it was replaced too.
 - An item that was damaged at move-in is never replaced at the tenant's cost.
-- Two findings on one item may each have replacement lines, since they may be parts and labor.
+- Two findings on one item may each have replacement lines, since they may be parts and labor, unless
+  the rows are copies.
 - Any invoice date from the day of move-in on is accepted. The statement shows it.
 - Twins that only a counted number tells apart are both flagged, even if they're real lines, such as $50
   of parts and $50 of labor.
@@ -65,8 +66,8 @@ The first five were open questions, and the owner has settled them.
 - A life ends on the same day of the month as it began, or on the last day of a shorter month. One
   that would end after the year 9999 is flagged.
 - Every file but jobs.csv has to be there, though any but tenancy.csv may have just its header. Columns
-  may come in any order, and extra columns and empty rows are ignored. A column that's read can't be
-  there twice, and any other row has as many cells as the header.
+  may come in any order, and empty rows are ignored. So are extra columns, but for the `line` rule in
+  README.md. A column that's read can't be there twice, and any other row has as many cells as the header.
 - If several headings begin with `line` and none is `line`, the mistake quotes the first. That's so even
   if there's nothing under it.
 - A repeated finding id, installed item or lifespan kind is a mistake in the input. So is a negative

@@ -142,23 +142,41 @@ Otherwise it's left off the statement if the tenant pays nothing for that work. 
 to hold is a mistake in the input.
 
 ## Slips that go unnoticed
-- A room that's left out of a job, or a line of work that's left out of an invoice. Either can raise the
-  tenant's share. A line whose vendor or number is misspelled or blank is left out of its invoice.
-- A room that's twice in a job with two different sizes, which raises the tenant's share. If just one of
-  its findings is charged, the extra size lowers every share.
-- A tax or fee that's entered twice, with a different line number written on each.
+**Entered twice**
+- A copy of work, a tax or a fee, if you wrote a different line number on each, whatever their dates.
+- One line that's entered for each of an item's findings, if you numbered both rows differently, or put
+  them on two invoices and numbered both.
 - A copy of a row whose `line` is counted, if it differs in its item or amount, or is a tax that's
   entered again as a fee or the reverse. It's taken for another line.
-- A copy with another date, if you wrote a different number on each, or if it's under another vendor or
-  invoice number.
+- A copy with its vendor or number respelled, if it also differs in its item, date or amount.
+- The same work in two forms: a quote and then its invoice, or a job's line and a row for one room's share.
+- Waived work that's entered twice, even with one line number. It counts twice in its invoice's work,
+  which lowers the tenant's share of the tax.
+- A room that's twice in a job with two different sizes, which raises the tenant's share. If only one of
+  the two is charged, the extra size lowers that share and all the others.
+
+**Left out**
+- A room that's left out of a job, or whose job is misspelled, or a line of work that's left out of an
+  invoice. Any of these can raise the tenant's share. A line whose vendor or number is misspelled or
+  blank is left out of its invoice.
+- A row that's swallowed by a stray `"`, such as a ditto mark, in a file that's typed by hand. All that's
+  between two such quotes is one cell. That can hide old damage, or raise the tenant's share of a tax.
+- A tax or fee on work that cost nothing, such as a trip fee for a warranty repair. The owner pays it.
+
+**Numbers, dates and names**
 - Rows with a blank `line` that are out of the paper's order, or follow one that was left out. Their
   numbers won't match the paper.
 - Line numbers under a heading that doesn't begin with `line`, such as `No.`, or in another column beside
   a blank `line`. They're ignored, and the rows are counted.
-- A slip in an item's name that spells another listed item's name.
+- Two invoices with one vendor and number, if they have one date or you numbered their rows differently.
+  They're taken for one invoice, and share their tax and fees.
+- A note with a digit, such as `pending 1/5`. It's taken for an invoice number.
+- A wrong invoice date from the day of move-in on, even in 2207, unless it's a second date on an invoice
+  with a counted line.
 - A wrong installation date that's on or before move-in, or is confirmed by `yes`.
-- A copy of an invoice line with its vendor or number respelled, if it also differs in its finding,
-  written line number, date or amount.
+- An item that's replaced twice. It has one installation date, so both replacements are prorated by it.
+- A slip in an item's name that spells another listed item's name. One item that's listed under two
+  names is two items to every check.
 
 ## What's proved
 These hold for any records, once they're read. The proofs can't see the paper, so "a line" here is a
