@@ -1,107 +1,51 @@
 // Whole statements for flats whose invoices have jobs, tax and fees, as the owner worked them out.
-import server/scenarios { run_command, write_file }
-import ./main
-
-table header(sheet: Str) -> Str {
-  "tenancy"   => "tenant,address,moved_in,moved_out,deposit"
-  "move-in"   => "item,condition,notes"
-  "move-out"  => "finding,item,condition,notes"
-  "invoices"  => "invoice,line,vendor,date,finding,work,amount,description"
-  "installed" => "item,kind,installed"
-  "lifespans" => "kind,life"
-  else        => "job,finding,size,unit"
-}
-
-pub fn write_rows(sheet: Str, rows: Str) {
-  write_file("flat/{sheet}.csv", "{header(sheet)}\n{rows}\n")
-}
-
-pub fn with_flat(deposit: Str, scene: fn()) {
-  scenarios.run(main.main, autostart: false, () => {
-    write_rows("tenancy", "Dana Whitfield,418 Alder Street,2024-01-01,2026-12-31,{deposit}")
-    write_rows("installed", "")
-    write_rows("lifespans", "carpet,8 years\npaint,36 months")
-    scene()
-  })
-}
-
-pub const heading = """
-  SECURITY DEPOSIT STATEMENT
-
-  Tenant:    Dana Whitfield
-  Address:   418 Alder Street
-  Tenancy:   2024-01-01 to 2026-12-31
-
-  DEDUCTIONS
-
-
-  """
+import server/scenarios { run_command }
+import ./command/folder { heading, with_folder, write_rows, write_tenancy }
 
 fn write_carpets() {
-  write_rows(
-    "move-in",
-    """
-      Living room carpet,good,
-      Bedroom carpet,good,
-      Hall carpet,good,
-      """,
-  )
-  write_rows(
-    "move-out",
-    """
-      F1,Living room carpet,damage,Pet stains
-      F2,Bedroom carpet,damage,Iron burn
-      F3,Hall carpet,wear,Flattened
-      """,
-  )
-  write_rows(
-    "installed",
-    """
-      Living room carpet,carpet,2021-03-01
-      Bedroom carpet,carpet,2016-06-15
-      """,
-  )
-  write_rows(
-    "jobs",
-    """
-      Carpet,F1,240,sq ft
-      Carpet,F2,160,sq ft
-      Carpet,F3,220,sq ft
-      """,
-  )
-  write_rows(
-    "invoices",
-    """
-      2207,1,Ace Floors,2027-01-04,Carpet,replacement,2060.00,Carpet and pad
-      2207,2,Ace Floors,2027-01-04,,tax,169.95,Sales tax
-      """,
-  )
+  write_rows(:move_in, """
+    Living room carpet,good,
+    Bedroom carpet,good,
+    Hall carpet,good,
+    """)
+  write_rows(:move_out, """
+    F1,Living room carpet,damage,Pet stains
+    F2,Bedroom carpet,damage,Iron burn
+    F3,Hall carpet,wear,Flattened
+    """)
+  write_rows(:installed, """
+    Living room carpet,carpet,2021-03-01
+    Bedroom carpet,carpet,2016-06-15
+    """)
+  write_rows(:jobs, """
+    Carpet,F1,240,sq ft
+    Carpet,F2,160,sq ft
+    Carpet,F3,220,sq ft
+    """)
+  write_rows(:invoices, """
+    2207,1,Ace Floors,2027-01-04,Carpet,replacement,2060.00,Carpet and pad
+    2207,2,Ace Floors,2027-01-04,,tax,169.95,Sales tax
+    """)
 }
 
 fn write_doors() {
-  write_rows(
-    "move-in",
-    """
-      Bedroom door,good,
-      Bathroom door,damage,Split panel
-      Closet door,good,
-      """,
-  )
-  write_rows(
-    "move-out",
-    """
-      F1,Bedroom door,damage,Hole
-      F2,Bathroom door,damage,Split panel
-      F3,Closet door,damage,Gouge
-      """,
-  )
+  write_rows(:move_in, """
+    Bedroom door,good,
+    Bathroom door,damage,Split panel
+    Closet door,good,
+    """)
+  write_rows(:move_out, """
+    F1,Bedroom door,damage,Hole
+    F2,Bathroom door,damage,Split panel
+    F3,Closet door,damage,Gouge
+    """)
 }
 
 test "one carpet for three rooms, with tax" with scenarios {
-  with_flat("1500.00", () => {
+  with_folder(() => {
     write_carpets()
 
-    ran = run_command("flat")
+    ran = run_command("unit")
     expect ran.exit_code == 0 and ran.stderr == ""
     expect ran.stdout == heading + """
       1. Living room carpet, replacement                                     $215.86
@@ -158,27 +102,22 @@ test "one carpet for three rooms, with tax" with scenarios {
 }
 
 test "parts and labor for three doors, with a fee and tax" with scenarios {
-  with_flat("250.00", () => {
+  with_folder(() => {
+    write_tenancy(deposit: "250.00")
     write_doors()
-    write_rows(
-      "jobs",
-      """
-        Doors,F3,1,doors
-        Doors,F2,1,doors
-        Doors,F1,1,doors
-        """,
-    )
-    write_rows(
-      "invoices",
-      """
-        88,1,Ortiz Repairs,2027-01-05,,fee,60.00,Call-out
-        88,2,Ortiz Repairs,2027-01-05,doors,repair,100.00,Parts
-        88,3,Ortiz Repairs,2027-01-05,DOORS,repair,200.00,Labor
-        88,4,Ortiz Repairs,2027-01-05,,Tax,29.70,
-        """,
-    )
+    write_rows(:jobs, """
+      Doors,F3,1,doors
+      Doors,F2,1,doors
+      Doors,F1,1,doors
+      """)
+    write_rows(:invoices, """
+      88,1,Ortiz Repairs,2027-01-05,,fee,60.00,Call-out
+      88,2,Ortiz Repairs,2027-01-05,doors,repair,100.00,Parts
+      88,3,Ortiz Repairs,2027-01-05,DOORS,repair,200.00,Labor
+      88,4,Ortiz Repairs,2027-01-05,,Tax,29.70,
+      """)
 
-    ran = run_command("flat")
+    ran = run_command("unit")
     expect ran.exit_code == 0 and ran.stderr == ""
     expect ran.stdout == heading + """
       1. Closet door, repair                                                  $33.33
@@ -261,26 +200,20 @@ test "parts and labor for three doors, with a fee and tax" with scenarios {
 }
 
 test "flagged shares don't raise the tenant's share, or their tax" with scenarios {
-  with_flat("1500.00", () => {
+  with_folder(() => {
     write_carpets()
-    write_rows("installed", "Living room carpet,carpet,2021-03-01")
-    write_rows(
-      "jobs",
-      """
-        Carpet,F1,1000,sq ft
-        Carpet,F2,400,sq ft
-        Carpet,F9,200,sq ft
-        """,
-    )
-    write_rows(
-      "invoices",
-      """
-        2207,1,Ace Floors,2027-01-04,Carpet,replacement,4800.00,Carpet and pad
-        2207,2,Ace Floors,2027-01-04,,tax,396.00,Sales tax
-        """,
-    )
+    write_rows(:installed, "Living room carpet,carpet,2021-03-01")
+    write_rows(:jobs, """
+      Carpet,F1,1000,sq ft
+      Carpet,F2,400,sq ft
+      Carpet,F9,200,sq ft
+      """)
+    write_rows(:invoices, """
+      2207,1,Ace Floors,2027-01-04,Carpet,replacement,4800.00,Carpet and pad
+      2207,2,Ace Floors,2027-01-04,,tax,396.00,Sales tax
+      """)
 
-    ran = run_command("flat")
+    ran = run_command("unit")
     expect ran.exit_code == 1 and ran.stderr.contains("F2")
     expect ran.stdout == heading + """
       1. Living room carpet, replacement                                     $812.11
@@ -323,27 +256,21 @@ test "flagged shares don't raise the tenant's share, or their tax" with scenario
 }
 
 test "a job's line is a copy of one for any of its findings" with scenarios {
-  with_flat("1500.00", () => {
+  with_folder(() => {
     write_doors()
-    write_rows(
-      "jobs",
-      """
-        Doors,F1,1,doors
-        Doors,F2,1,doors
-        Doors,F3,1,doors
-        """,
-    )
-    write_rows(
-      "invoices",
-      """
-        88,1,Ortiz Repairs,2027-01-05,Doors,repair,300.00,Patch
-        0088,1,Ortiz Repairs,2027-01-05,F1,repair,$300,Patch
-        88,2,Ortiz Repairs,2027-01-05,F3,repair,50.00,Hinge
-        88,3,Ortiz Repairs,2027-01-05,,tax,28.00,Sales tax
-        """,
-    )
+    write_rows(:jobs, """
+      Doors,F1,1,doors
+      Doors,F2,1,doors
+      Doors,F3,1,doors
+      """)
+    write_rows(:invoices, """
+      88,1,Ortiz Repairs,2027-01-05,Doors,repair,300.00,Patch
+      0088,1,Ortiz Repairs,2027-01-05,F1,repair,$300,Patch
+      88,2,Ortiz Repairs,2027-01-05,F3,repair,50.00,Hinge
+      88,3,Ortiz Repairs,2027-01-05,,tax,28.00,Sales tax
+      """)
 
-    ran = run_command("flat")
+    ran = run_command("unit")
     expect ran.exit_code == 1 and ran.stderr.contains("invoices.csv:3")
     expect ran.stdout == heading + """
       1. Closet door, repair                                                  $50.00
@@ -383,40 +310,28 @@ test "a job's line is a copy of one for any of its findings" with scenarios {
 }
 
 test "two vendors' invoices have one number, and a finding is in two jobs" with scenarios {
-  with_flat("1500.00", () => {
-    write_rows(
-      "move-in",
-      """
-        Kitchen paint,damage,Grease stain
-        Hall paint,good,
-        """,
-    )
-    write_rows(
-      "move-out",
-      """
-        F1,Kitchen paint,separate,Hole by the door
-        F2,Hall paint,good,
-        """,
-    )
-    write_rows(
-      "jobs",
-      """
-        Paint,F1,2,walls
-        Paint,F2,4,walls
-        Patching,F1,1,holes
-        """,
-    )
-    write_rows(
-      "invoices",
-      """
-        40,1,Lee Painting,2027-01-04,Paint,replacement,900.00,Repaint
-        40,2,Lee Painting,2027-01-04,,tax,72.00,Sales tax
-        40,1,Ortiz Repairs,2027-01-05,F1,repair,80.00,Fill the hole
-        40,2,Ortiz Repairs,2027-01-05,,fee,10.00,Call-out
-        """,
-    )
+  with_folder(() => {
+    write_rows(:move_in, """
+      Kitchen paint,damage,Grease stain
+      Hall paint,good,
+      """)
+    write_rows(:move_out, """
+      F1,Kitchen paint,separate,Hole by the door
+      F2,Hall paint,good,
+      """)
+    write_rows(:jobs, """
+      Paint,F1,2,walls
+      Paint,F2,4,walls
+      Patching,F1,1,holes
+      """)
+    write_rows(:invoices, """
+      40,1,Lee Painting,2027-01-04,Paint,replacement,900.00,Repaint
+      40,2,Lee Painting,2027-01-04,,tax,72.00,Sales tax
+      40,1,Ortiz Repairs,2027-01-05,F1,repair,80.00,Fill the hole
+      40,2,Ortiz Repairs,2027-01-05,,fee,10.00,Call-out
+      """)
 
-    ran = run_command("flat")
+    ran = run_command("unit")
     expect ran.exit_code == 0 and ran.stderr == ""
     expect ran.stdout == heading + """
       1. Kitchen paint, repair                                                $80.00
@@ -463,26 +378,20 @@ test "two vendors' invoices have one number, and a finding is in two jobs" with 
 }
 
 test "tax is flagged if its work has no amount, and a fee if it has no work" with scenarios {
-  with_flat("1500.00", () => {
+  with_folder(() => {
     write_doors()
-    write_rows(
-      "move-out",
-      """
-        F1,Bedroom door,damage,Hole
-        F2,Bathroom door,damage,Split panel
-        """,
-    )
-    write_rows(
-      "invoices",
-      """
-        88,1,Ortiz Repairs,2027-01-05,F1,repair,145.00,Patch
-        88,2,Ortiz Repairs,2027-01-05,F2,repair,,Glue
-        88,3,Ortiz Repairs,2027-01-05,,tax,20.00,Sales tax
-        89,1,Ortiz Repairs,2027-01-05,,fee,60.00,Call-out
-        """,
-    )
+    write_rows(:move_out, """
+      F1,Bedroom door,damage,Hole
+      F2,Bathroom door,damage,Split panel
+      """)
+    write_rows(:invoices, """
+      88,1,Ortiz Repairs,2027-01-05,F1,repair,145.00,Patch
+      88,2,Ortiz Repairs,2027-01-05,F2,repair,,Glue
+      88,3,Ortiz Repairs,2027-01-05,,tax,20.00,Sales tax
+      89,1,Ortiz Repairs,2027-01-05,,fee,60.00,Call-out
+      """)
 
-    ran = run_command("flat")
+    ran = run_command("unit")
     expect ran.exit_code == 1 and ran.stderr.contains("invoices.csv:4")
     expect ran.stdout == heading + """
       1. Bedroom door, repair                                                $145.00
@@ -513,35 +422,29 @@ test "tax is flagged if its work has no amount, and a fee if it has no work" wit
 }
 
 test "a job with two units is a mistake" with scenarios {
-  with_flat("1500.00", () => {
+  with_folder(() => {
     write_carpets()
-    write_rows(
-      "jobs",
-      """
-        Carpet,F1,240,sq ft
-        Carpet,F2,160,sq ft
-        Carpet,F3,24,sq yd
-        """,
-    )
+    write_rows(:jobs, """
+      Carpet,F1,240,sq ft
+      Carpet,F2,160,sq ft
+      Carpet,F3,24,sq yd
+      """)
 
-    ran = run_command("flat")
+    ran = run_command("unit")
     expect ran.exit_code == 2 and ran.stderr.contains("jobs.csv")
     expect ran.stdout == ""
   })
 }
 
 test "tax that cites a finding is a mistake" with scenarios {
-  with_flat("1500.00", () => {
+  with_folder(() => {
     write_carpets()
-    write_rows(
-      "invoices",
-      """
-        2207,1,Ace Floors,2027-01-04,Carpet,replacement,2060.00,Carpet and pad
-        2207,2,Ace Floors,2027-01-04,F1,tax,169.95,Sales tax
-        """,
-    )
+    write_rows(:invoices, """
+      2207,1,Ace Floors,2027-01-04,Carpet,replacement,2060.00,Carpet and pad
+      2207,2,Ace Floors,2027-01-04,F1,tax,169.95,Sales tax
+      """)
 
-    ran = run_command("flat")
+    ran = run_command("unit")
     expect ran.exit_code == 2 and ran.stderr.contains("invoices.csv:3")
     expect ran.stdout == ""
   })

@@ -1,26 +1,10 @@
 // These tests run the real main on a simulated machine, whose folder `unit` holds the example.
-import server/scenarios { CommandResult, run_command, start_command, write_file }
-
-const example = embed "../example/"
-
-fn example_text(name: Str) -> Text {
-  (_, bytes) = example.first_where(file => file.0 == name) else panic("the example has that file")
-  bytes.utf8() else panic("the example is UTF-8")
-}
-
-fn with_example(scene: fn()) {
-  scenarios.run(main, autostart: false, () => {
-    for (name, bytes) in example { write_file("unit/{name}", bytes) }
-    scene()
-  })
-}
-
-fn refusal(message: Str) -> CommandResult {
-  CommandResult { exit_code: 2, stderr: "deposit: {message}\n" }
-}
+import server/scenarios { CommandResult, run_command, start_command, write_file, remove_file }
+import ./command/folder { example_text, refusal, with_folder, words, write_example, write_rows }
 
 test "the example prints its statement and its flags" with scenarios {
-  with_example(() => {
+  with_folder(() => {
+    write_example()
     expect run_command("unit") == CommandResult {
       exit_code: 1,
       stdout: example_text("statement.txt"),
@@ -30,7 +14,8 @@ test "the example prints its statement and its flags" with scenarios {
 }
 
 test "once the evidence is supplied, the deductions count and nothing is flagged" with scenarios {
-  with_example(() => {
+  with_folder(() => {
+    write_example()
     mirror = "G-1,,City Glass,2027-01-05,F6,repair,\"$1,100.00\",\n"
     write_file("unit/invoices.csv", example_text("invoices.csv") + mirror)
     write_file(
@@ -50,7 +35,8 @@ fn invisible_character() -> Text { each("\u{200b}", "\u{ad}", "\u{200e}", "\u{7f
 
 test "an invisible character doesn't hide damage that was recorded at move-in" with scenarios {
   row = "Bedroom door{invisible_character()},damage,Hole\n"
-  with_example(() => {
+  with_folder(() => {
+    write_example()
     write_file("unit/move-in.csv", example_text("move-in.csv") + row)
     expect run_command("unit").stdout.ends_with(" $1,175.16\n")  // The door's $145 isn't charged.
   })
@@ -58,7 +44,8 @@ test "an invisible character doesn't hide damage that was recorded at move-in" w
 
 test "an invisible character doesn't make a second invoice line, or a vendor" with scenarios {
   mark = invisible_character()
-  with_example(() => {
+  with_folder(() => {
+    write_example()
     repeated = "88{mark},1,Ortiz Repairs,2027-01-05,F3,repair,145.00,\n"
     no_vendor = "G-1,1,{mark},2027-01-05,F6,repair,60.00,\n"
     write_file("unit/invoices.csv", example_text("invoices.csv") + repeated + no_vendor)
@@ -69,7 +56,8 @@ test "an invisible character doesn't make a second invoice line, or a vendor" wi
 }
 
 test "a hyphen pasted from a PDF doesn't get an invoice line charged twice" with scenarios {
-  with_example(() => {
+  with_folder(() => {
+    write_example()
     typed = "G-1,1,City Glass,2027-01-05,F6,repair,60.00,\n"
     pasted = typed.replace("G-1", "G\u{2011}1")
     write_file("unit/invoices.csv", example_text("invoices.csv") + typed + pasted)
@@ -82,7 +70,8 @@ test "a hyphen pasted from a PDF doesn't get an invoice line charged twice" with
 test "autocorrect doesn't hide damage that was recorded at move-in" with scenarios {
   (typed, corrected) =
     each(("Door - hall", "Door \u{2013} hall"), (`"30"" door"`, "30\u{201d} door"))
-  with_example(() => {
+  with_folder(() => {
+    write_example()
     write_file("unit/move-out.csv", example_text("move-out.csv").replace("Bedroom door", typed))
     move_in = example_text("move-in.csv").replace("Bedroom door", typed)
     write_file("unit/move-in.csv", "{move_in}{corrected},damage,Hole\n")
@@ -92,7 +81,8 @@ test "autocorrect doesn't hide damage that was recorded at move-in" with scenari
 
 test "a note in place of an invoice number isn't taken for an invoice" with scenarios {
   note = each("pending", "N/A", "none", "-", "?", "#REF!")
-  with_example(() => {
+  with_folder(() => {
+    write_example()
     quote = "{note},,City Glass,2027-01-05,F6,repair,60.00,\n"
     write_file("unit/invoices.csv", example_text("invoices.csv") + quote)
     ran = run_command("unit")
@@ -102,7 +92,9 @@ test "a note in place of an invoice number isn't taken for an invoice" with scen
 }
 
 test "the new carpet's date isn't taken for the old one's, even before move-out" with scenarios {
-  with_example(() => {
+  with_folder(() => {
+    write_example()
+
     // The carpet was bought, laid two days later, and the labor was billed two days after that.
     labor = "31,1,Lay It,2026-12-22,F1,replacement,400.00,Labor\n"
     invoices = example_text("invoices.csv").replace("2027-01-04,F1", "2026-12-18,F1")
@@ -123,38 +115,26 @@ fn unmatched(line: Int, item: Str) -> Text {
 }
 
 test "misspelled damage at move-in stops the statement" with scenarios {
-  with_example(() => {
+  with_folder(() => {
+    write_example()
     write_file("unit/move-in.csv", example_text("move-in.csv") + "Bedrom door,damage,hole\n")
     expect run_command("unit")
       == CommandResult { exit_code: 2, stderr: unmatched(10, "Bedrom door") }
   })
 }
 
-// Runs the example's tenancy with these rows in place of its own. `installed` has its own header.
-fn run_rows(
-  move_in: Str,
-  move_out: Str,
-  invoices: Str,
-  installed: Str = "item,kind,installed\n",
-) -> CommandResult {
-  invoice_columns = "invoice,line,vendor,date,finding,work,amount,description"
-  write_file("unit/move-in.csv", "item,condition,notes\n{move_in}")
-  write_file("unit/move-out.csv", "finding,item,condition,notes\n{move_out}")
-  write_file("unit/invoices.csv", "{invoice_columns}\n{invoices}")
-  write_file("unit/installed.csv", installed)
-  write_file("unit/lifespans.csv", "kind,life\ncarpet,8 years\npaint,5 years\n")
-  run_command("unit")
-}
-
 const door_repair = "88,1,Ortiz Repairs,2027-01-05,F1,repair,145.00,Patch\n"
 
 test "every damage row that move-out doesn't name is reported in one run" with scenarios {
-  with_example(() => {
-    ran = run_rows(
+  with_folder(() => {
+    write_rows(
+      :move_in,
       "Bedroom door,good,\nCounter,damage,Chip\nBedrom door,damage,Hole\n\ncounter,damage,Burn\n",
-      "F1,Bedroom door,damage,Hole\n",
-      door_repair,
     )
+    write_rows(:move_out, "F1,Bedroom door,damage,Hole\n")
+    write_rows(:invoices, door_repair)
+
+    ran = run_command("unit")
     expect ran == CommandResult {
       exit_code: 2,
       stderr: unmatched(3, "Counter") + unmatched(4, "Bedrom door") + unmatched(6, "counter"),
@@ -164,29 +144,28 @@ test "every damage row that move-out doesn't name is reported in one run" with s
 
 test "move-out may name old damage in any condition, and leave out other items" with scenarios {
   condition = each("good", "wear", "damage", "worse")
-  with_example(() => {
-    ran = run_rows(
+  with_folder(() => {
+    write_rows(
+      :move_in,
       "Bedroom door,good,\nbedroom  DOOR,damage,Hole\nCounter,damage,Chip\nOven,good,\n"
         + "Hall paint,wear,Scuffs\n",
-      "F1,Bedroom door,damage,Hole\nF2,Counter,{condition},\n",
-      door_repair,
     )
+    write_rows(:move_out, "F1,Bedroom door,damage,Hole\nF2,Counter,{condition},\n")
+    write_rows(:invoices, door_repair)
+
+    ran = run_command("unit")
     expect ran.exit_code == 0 and ran.stderr == ""
     expect ran.stdout.contains("DEDUCTIONS\n\nNone.\n\nNOT CHARGED\n\n-  Bedroom door\n")
     expect ran.stdout.ends_with(" $1,500.00\n")
   })
 }
 
-// The text with its layout taken out.
-fn words(text: Str) -> Text {
-  text.words().filter(word => not word.starts_with("---")).join(" ")
-}
-
 const unconfirmed = "The date in installed.csv is after move-in. Give the old item's date, or put "
   + "\"yes\" under \"renewed\" if the damaged item was itself put in during the tenancy."
 
 test "the new carpet's date isn't taken for the old one's, even before its invoice" with scenarios {
-  with_example(() => {
+  with_folder(() => {
+    write_example()
     installed = example_text("installed.csv").replace("2021-03-01", "2026-12-20")
     write_file("unit/installed.csv", installed)
 
@@ -200,28 +179,39 @@ test "the new carpet's date isn't taken for the old one's, even before its invoi
 }
 
 test "a file with no renewed column confirms nothing" with scenarios {
-  with_example(() => {
-    ran = run_rows(
-      "Carpet,good,\nDoor,good,\n",
-      "F1,Carpet,damage,Stains\nF2,Door,damage,Hole\n",
+  with_folder(() => {
+    write_rows(:move_in, "Carpet,good,\nDoor,good,\n")
+    write_rows(:move_out, "F1,Carpet,damage,Stains\nF2,Door,damage,Hole\n")
+    write_rows(
+      :invoices,
       "2207,1,Ace Floors,2027-01-04,F1,replacement,1200.00,Carpet\n"
         + "88,1,Ortiz Repairs,2027-01-05,F2,repair,145.00,Patch\n",
-      "item,kind,installed\nCarpet,carpet,2026-12-20\n",
     )
+    write_rows(:installed, "Carpet,carpet,2026-12-20\n")
+
+    ran = run_command("unit")
     expect ran.exit_code == 1 and ran.stdout.ends_with(" $1,355.00\n")
     expect words(ran.stderr).ends_with("(invoices.csv:2) {unconfirmed}")
   })
 }
 
 test "an item that was renewed, or put in on the day of move-in, is prorated" with scenarios {
-  with_example(() => {
-    ran = run_rows(
-      "Carpet,good,\nHall paint,good,\n",
-      "F1,Carpet,damage,Stains\nF2,Hall paint,damage,Crayon\n",
+  with_folder(() => {
+    write_rows(:move_in, "Carpet,good,\nHall paint,good,\n")
+    write_rows(:move_out, "F1,Carpet,damage,Stains\nF2,Hall paint,damage,Crayon\n")
+    write_rows(
+      :invoices,
       "2207,1,Ace Floors,2027-01-04,F1,replacement,1200.00,Carpet\n"
         + "88,1,Ortiz Repairs,2027-01-05,F2,replacement,310.00,Repaint\n",
-      "item,kind,installed,renewed\nCarpet,carpet,2025-01-01,Yes\nHall paint,paint,2024-01-01,\n",
     )
+    write_rows(
+      :installed,
+      "Carpet,carpet,2025-01-01,Yes\nHall paint,paint,2024-01-01,\n",
+      header: "item,kind,installed,renewed",
+    )
+    write_rows(:lifespans, "carpet,8 years\npaint,5 years\n")
+
+    ran = run_command("unit")
     expect ran.exit_code == 0 and ran.stderr == ""
     expect ran.stdout.contains("$1,200.00 x 2,193 / 2,922 days = $900.61\n")
     expect ran.stdout.contains("$310.00 x 732 / 1,827 days = $124.20\n")
@@ -230,16 +220,26 @@ test "an item that was renewed, or put in on the day of move-in, is prorated" wi
 }
 
 test "yes lifts no other flag, no doesn't confirm, and a repair needs neither" with scenarios {
-  with_example(() => {
-    ran = run_rows(
-      "Carpet,good,\nHall paint,good,\nDoor,good,\n",
+  with_folder(() => {
+    write_rows(:move_in, "Carpet,good,\nHall paint,good,\nDoor,good,\n")
+    write_rows(
+      :move_out,
       "F1,Carpet,damage,Stains\nF2,Hall paint,damage,Crayon\nF3,Door,damage,Hole\n",
+    )
+    write_rows(
+      :invoices,
       "2207,1,Ace Floors,2026-12-18,F1,replacement,1200.00,Carpet\n"
         + "88,2,Ortiz Repairs,2027-01-05,F2,replacement,310.00,Repaint\n"
         + "88,1,Ortiz Repairs,2027-01-05,F3,repair,145.00,Patch\n",
-      "item,kind,installed,renewed\nCarpet,carpet,2026-12-20,yes\n"
-        + "Hall paint,paint,2024-01-02,no\nDoor,door,2025-06-01,\n",
     )
+    write_rows(
+      :installed,
+      "Carpet,carpet,2026-12-20,yes\nHall paint,paint,2024-01-02,no\nDoor,door,2025-06-01,\n",
+      header: "item,kind,installed,renewed",
+    )
+    write_rows(:lifespans, "carpet,8 years\npaint,5 years\n")
+
+    ran = run_command("unit")
     expect ran.exit_code == 1
     expect words(ran.stdout).contains("SUMMARY 1. Door, repair $145.00 Total deductions $145.00")
     expect words(ran.stderr)
@@ -253,7 +253,8 @@ const retyped = "Another row has the same finding, line number, date and amount.
 
 test "a line that's retyped under another number or vendor isn't charged twice" with scenarios {
   source = each("0088,1,Ortiz Repairs", "88,1,Ortiz Repairs Inc.")
-  with_example(() => {
+  with_folder(() => {
+    write_example()
     again = "{source},2027-01-05,F3,repair,145.00,Patch and refinish\n"
     write_file("unit/invoices.csv", example_text("invoices.csv") + again)
 
@@ -266,15 +267,17 @@ test "a line that's retyped under another number or vendor isn't charged twice" 
 }
 
 test "copies are found by their values, however those are written" with scenarios {
-  with_example(() => {
-    ran = run_rows(
-      "Door,good,\nMirror,good,\n",
-      "F1,Door,damage,Hole\nF2,Mirror,damage,Cracked\n",
+  with_folder(() => {
+    write_door_and_mirror()
+    write_rows(
+      :invoices,
       door_repair
         + "0088,,Ortiz Repairs,2027-01-05,F1,repair,$145,Patch\n"
         + "31,1,Ace Inc,2027-01-05,F2,repair,60.00,Glass\n"
         + "31,1,Ace Inc.,2027-01-05,F2,repair,60.00,New glass\n",
     )
+
+    ran = run_command("unit")
     expect ran.exit_code == 1 and ran.stdout.ends_with(" $1,500.00\n")
     for row in 2..=5 {
       expect words(ran.stderr).contains("(invoices.csv:{row}) {retyped}")
@@ -283,16 +286,18 @@ test "copies are found by their values, however those are written" with scenario
 }
 
 test "lines that differ in finding, line number, date or amount are each charged" with scenarios {
-  with_example(() => {
-    ran = run_rows(
-      "Door,good,\nMirror,good,\n",
-      "F1,Door,damage,Hole\nF2,Mirror,damage,Cracked\n",
+  with_folder(() => {
+    write_door_and_mirror()
+    write_rows(
+      :invoices,
       door_repair
         + "88,2,Ortiz Repairs,2027-01-05,F1,repair,145.00,Refinish\n"
         + "89,1,Ortiz Repairs,2027-01-06,F1,repair,145.00,Rehang\n"
         + "90,1,Ortiz Repairs,2027-01-05,F2,repair,145.00,Glass\n"
         + "91,1,Ortiz Repairs,2027-01-05,F1,repair,145.01,Lock\n",
     )
+
+    ran = run_command("unit")
     expect ran.exit_code == 0 and ran.stderr == ""
     expect words(ran.stdout)
       .ends_with("Total deductions $725.01 Deposit held $1,500.00 REFUND DUE TO TENANT $774.99")
@@ -303,13 +308,9 @@ const looks_alike =
   "Another row looks like this one, and a blank line number can't tell them apart. "
     + "Remove the copies, or if they're different lines, give each its own line number."
 
-// Runs these invoice rows for a damaged door, F1, and a damaged mirror, F2.
-fn run_repairs(invoices: Str) -> CommandResult {
-  run_rows(
-    "Door,good,\nMirror,good,\n",
-    "F1,Door,damage,Hole\nF2,Mirror,damage,Cracked\n",
-    invoices,
-  )
+fn write_door_and_mirror() {
+  write_rows(:move_in, "Door,good,\nMirror,good,\n")
+  write_rows(:move_out, "F1,Door,damage,Hole\nF2,Mirror,damage,Cracked\n")
 }
 
 test "counting doesn't get a row that's entered twice charged twice" with scenarios {
@@ -320,12 +321,15 @@ test "counting doesn't get a row that's entered twice charged twice" with scenar
     ("88,,Ortiz", "0088,,Ortiz"),
     ("88,,Ortiz", "88,1,Ortiz Inc."),
   )
-  with_example(() => {
-    ran = run_repairs(
+  with_folder(() => {
+    write_door_and_mirror()
+    write_rows(
+      :invoices,
       "88,,Ortiz,2027-01-05,F1,repair,145.00,Patch\n"
         + "{first},2027-01-05,F2,repair,60.00,Glass\n"
-        + "{second},2027-01-05,F2,repair,$60,New glass\n"
+        + "{second},2027-01-05,F2,repair,$60,New glass\n",
     )
+    ran = run_command("unit")
     expect ran.exit_code == 1 and ran.stdout.ends_with(" $1,355.00\n")  // Only the door is charged.
     for row in [3, 4] {
       expect words(ran.stderr).contains("(invoices.csv:{row}) {looks_alike}")
@@ -336,39 +340,42 @@ test "counting doesn't get a row that's entered twice charged twice" with scenar
 test "counting doesn't get a tax, a fee or a whole invoice charged twice" with scenarios {
   work = "88,,Ortiz,2027-01-05,F1,repair,145.00,Patch\n88,,Ortiz,2027-01-05,F2,repair,60.00,Glass\n"
   extra = "88,,Ortiz,2027-01-05,,{each("tax", "fee")},16.40,\n"
-  with_example(() => {
-    ran = run_repairs(work + extra + extra)
+  with_folder(() => {
+    write_door_and_mirror()
+    write_rows(:invoices, work + extra + extra)
+    ran = run_command("unit")
     expect ran.exit_code == 1 and ran.stdout.ends_with(" $1,295.00\n")  // Only the work is charged.
     expect words(ran.stderr).count(looks_alike) == 2
 
-    pasted = run_repairs((work + extra).repeat(2))
+    write_rows(:invoices, (work + extra).repeat(2))
+    pasted = run_command("unit")
     expect pasted.exit_code == 1 and pasted.stdout.ends_with(" $1,500.00\n")
     expect words(pasted.stderr).count(looks_alike) == 6
   })
 }
 
-fn write_jobs(rows: Str) { write_file("unit/jobs.csv", "job,finding,size,unit\n{rows}") }
-
 test "a job that no invoice line cites does nothing" with scenarios {
-  with_example(() => {
+  with_folder(() => {
+    write_example()
     without = run_command("unit")
-    write_jobs(each("", "Glass,F6,1,panes\nGlass,F99,1,panes\n"))
+    write_rows(:jobs, each("", "Glass,F6,1,panes\nGlass,F99,1,panes\n"))
     expect run_command("unit") == without
   })
 }
 
 test "a line that cites a job is split, and each share is charged, waived or flagged"
     with scenarios {
-  with_example(() => {
-    write_jobs(
-      "Carpet,F1,1000,sq ft\nCarpet,F2,400,sq ft\nCarpet,F9,50,sq ft\nCarpet,F3,150,sq ft\n"
+  with_folder(() => {
+    write_rows(
+      :jobs,
+      "Carpet,F1,1000,sq ft\nCarpet,F2,400,sq ft\nCarpet,F9,50,sq ft\nCarpet,F3,150,sq ft\n",
     )
-    ran = run_rows(
-      "Den,good,\nBedroom,good,\nHall,good,\n",
-      "F1,Den,damage,\nF2,Bedroom,damage,\nF3,Hall,wear,\n",
-      "2207,1,Ace,2027-01-04,carpet,replacement,4800.00,Pad\n",
-      "item,kind,installed\nDen,carpet,2021-03-01\n",
-    )
+    write_rows(:move_in, "Den,good,\nBedroom,good,\nHall,good,\n")
+    write_rows(:move_out, "F1,Den,damage,\nF2,Bedroom,damage,\nF3,Hall,wear,\n")
+    write_rows(:invoices, "2207,1,Ace,2027-01-04,carpet,replacement,4800.00,Pad\n")
+    write_rows(:installed, "Den,carpet,2021-03-01\n")
+
+    ran = run_command("unit")
     expect ran.exit_code == 1 and ran.stdout.ends_with(" $687.89\n")
     expect words(ran.stdout).contains(
       "for $4,800.00: Pad Share: 1,000 of 1,600 sq ft: $4,800.00 x 1,000 / 1,600 = $3,000.00 Life:"
@@ -388,13 +395,13 @@ test "a line that cites a job is split, and each share is charged, waived or fla
 }
 
 test "a job's line that's retyped for one finding is held back for all of them" with scenarios {
-  with_example(() => {
-    write_jobs("Doors,F1,1,doors\nDoors,F2,1,doors\n")
-    ran = run_rows(
-      "Door,good,\nGate,good,\n",
-      "F1,Door,damage,\nF2,Gate,damage,\n",
-      door_repair.replace("F1", "Doors") + "00{door_repair}",
-    )
+  with_folder(() => {
+    write_rows(:jobs, "Doors,F1,1,doors\nDoors,F2,1,doors\n")
+    write_rows(:move_in, "Door,good,\nGate,good,\n")
+    write_rows(:move_out, "F1,Door,damage,\nF2,Gate,damage,\n")
+    write_rows(:invoices, door_repair.replace("F1", "Doors") + "00{door_repair}")
+
+    ran = run_command("unit")
     expect ran.exit_code == 1 and ran.stdout.ends_with(" $1,500.00\n")
     expect words(ran.stderr).count("(invoices.csv:2) {retyped}") == 2
     expect words(ran.stderr).count("(invoices.csv:3) {retyped}") == 1
@@ -402,8 +409,9 @@ test "a job's line that's retyped for one finding is held back for all of them" 
 }
 
 test "a mistake in jobs.csv prints no statement" with scenarios {
-  with_example(() => {
-    write_jobs("Carpet,F1,240,sq ft\nCarpet,F2,160,sq ft\nCarpet,F3,24,sq yd\n")
+  with_folder(() => {
+    write_example()
+    write_rows(:jobs, "Carpet,F1,240,sq ft\nCarpet,F2,160,sq ft\nCarpet,F3,24,sq yd\n")
     expect run_command("unit")
       == refusal(`unit/jobs.csv:4: job "Carpet" has two units, "sq ft" and "sq yd"`)
 
@@ -413,7 +421,8 @@ test "a mistake in jobs.csv prints no statement" with scenarios {
 }
 
 test "--lifespans replaces the folder's table" with scenarios {
-  with_example(() => {
+  with_folder(() => {
+    write_example()
     write_file("unit/lifespans.csv", "unreadable")
     write_file("shared.csv", "kind,life\ncarpet,5 years\n")
     expect run_command("unit --lifespans shared.csv").stdout.ends_with(" $1,355.00\n")
@@ -421,7 +430,8 @@ test "--lifespans replaces the folder's table" with scenarios {
 }
 
 test "bad input prints no statement" with scenarios {
-  with_example(() => {
+  with_folder(() => {
+    write_example()
     expect run_command("other") == refusal("other/tenancy.csv: no such file or folder")
     expect run_command("").exit_code == 2
 
@@ -452,17 +462,16 @@ test "bad input prints no statement" with scenarios {
 
 test "a missing file isn't taken for an empty one" with scenarios {
   missing = each("tenancy", "move-in", "move-out", "invoices", "installed", "lifespans")
-  scenarios.run(main, autostart: false, () => {
-    for (name, bytes) in example {
-      if name != "{missing}.csv" { write_file("unit/{name}", bytes) }
-    }
-
+  with_folder(() => {
+    write_example()
+    remove_file("unit/{missing}.csv")
     expect run_command("unit") == refusal("unit/{missing}.csv: no such file or folder")
   })
 }
 
 test "a statement that can't be written is reported" with scenarios {
-  with_example(() => {
+  with_folder(() => {
+    write_example()
     process = start_command("unit")
     process.close_output()
     expect process.wait_for_exit(1m) == 3

@@ -1,7 +1,7 @@
 // Compares the whole command with a plain model that's written from README.md. The model calls none
 // of the program's code, or its calendar: it reads what's printed for the files of a made-up world.
 import server/scenarios { CommandResult, run_command }
-import ./main
+import ./command/folder { with_folder, words }
 import ./worlds { Found, JobRow, Line, World, plain, some_worlds, write_world }
 
 fn month_length(year: Int, month: Int) -> Int {
@@ -543,11 +543,6 @@ fn everything_printed(world: World) -> Text {
   if mistakes(world) != "" { mistakes(world) } else { statement(world) + manager_report(world) }
 }
 
-// The text with its layout taken out.
-fn words(text: Str) -> Text {
-  text.words().filter(word => not word.starts_with("---")).join(" ")
-}
-
 // The amounts at the ends of the lines that have one, without their commas.
 fn figures(text: Str) -> List<Text> {
   text.lines().filter_map(line => line.cut_last('$').1.map(figure => figure.replace(",", "")))
@@ -582,7 +577,7 @@ fn check(world: World) {
 }
 
 test "every word that's printed agrees with a plain model" (seed: Int) with scenarios {
-  scenarios.run(main.main, autostart: false, () => {
+  with_folder(() => {
     for world in some_worlds(seed, 25) { check(world) }
   })
 }

@@ -1,16 +1,11 @@
-import unicode
+import ./command/folder { words }
 import ./records { Bill, MoveInCondition, MoveOutCondition, Name, Observation }
 import ./samples { burned_carpet }
 
-// The statement's words, with its layout taken out.
-fn words(case: Records) -> Text {
-  unicode.words(text(case, settlement.settle(case)))
-    .filter(word => not word.starts_with("---"))
-    .join(" ")
-}
+fn wording(case: Records) -> Text { words(text(case, settlement.settle(case))) }
 
 test "a deduction cites its finding and invoice, and shows its arithmetic" {
-  expect words(burned_carpet())
+  expect wording(burned_carpet())
     == "SECURITY DEPOSIT STATEMENT "
       + "Tenant: Ann Lee Address: 1 Elm St Tenancy: 2024-01-01 to 2026-12-31 "
       + "DEDUCTIONS 1. Hall carpet, replacement $324.84 "
@@ -34,7 +29,7 @@ test "tax comes after the other deductions, and shows which of them it's on" {
     description: "",
   })
 
-  expect words(case).contains(
+  expect wording(case).contains(
     "days = $324.84 2. Ace Floors invoice A-7, tax $26.79 "
       + "Invoice: Ace Floors invoice A-7, line 2, dated 2027-01-04, for $99.00 "
       + "Share: You pay $324.84 of this invoice's $1,200.00 of work (deduction 1). "
@@ -47,20 +42,20 @@ test "tax comes after the other deductions, and shows which of them it's on" {
 test "it ends with the balance owed if the deposit falls short" {
   var case = burned_carpet()
   case.bills[0].work = :repair
-  expect words(case).ends_with("$1,200.00 Deposit held $1,000.00 BALANCE OWED BY TENANT $200.00")
+  expect wording(case).ends_with("$1,200.00 Deposit held $1,000.00 BALANCE OWED BY TENANT $200.00")
 }
 
 test "an item with no life left is shown at no cost" {
   var case = burned_carpet()
   case.lifespans[1].months = 30
-  expect words(case).contains("30 months, until 2023-09-01. It had no life left at move-out")
-  expect words(case).contains("$1,200.00 x 0 / 914 days = $0.00")
+  expect wording(case).contains("30 months, until 2023-09-01. It had no life left at move-out")
+  expect wording(case).contains("$1,200.00 x 0 / 914 days = $0.00")
 }
 
 test "what isn't charged is listed with its reason" {
   var case = burned_carpet()
   case.move_in[0].condition = :damage
-  expect words(case).contains(
+  expect wording(case).contains(
     "DEDUCTIONS None. NOT CHARGED - Hall carpet Move-in: damage "
       + "Move-out: damage (finding F1): Burned Work: replacement for $1,200.00: New carpet "
       + "Reason: Damage that was recorded at move-in is never charged. SUMMARY"
@@ -78,7 +73,7 @@ test "all of an item's move-in rows are quoted, in order, and no other item's" {
 
   // The repair is a deduction, and the replacement is waived.
   case.bills[0].work = each(:repair, :replacement)
-  expect words(case).contains(
+  expect wording(case).contains(
     " Move-in: good Move-in: damage: Stain Move-in: ordinary wear "
       + "Move-out: new, separate damage (finding F1): Burned "
   )
@@ -88,7 +83,7 @@ test "wear with no invoice is listed as not charged" {
   var case = burned_carpet()
   case.bills = []
   case.move_out[0].condition = :wear
-  expect words(case).contains(
+  expect wording(case).contains(
     "NOT CHARGED - Hall carpet Move-in: good Move-out: ordinary wear (finding F1): Burned "
       + "Reason: Ordinary wear is never charged. SUMMARY"
   )
@@ -98,7 +93,7 @@ fn printed_reason(before: MoveInCondition, now: MoveOutCondition) -> Text {
   var case = burned_carpet()
   case.move_in[0].condition = before
   case.move_out[0].condition = now
-  statement = words(case)
+  statement = wording(case)
   (_, some(rest)) = statement.cut_text(" Reason: ") else panic("the replacement is waived")
   rest.cut_text(" SUMMARY ").0
 }
@@ -116,7 +111,7 @@ test "what's flagged, or in good order with no work done, isn't mentioned" {
   var case = burned_carpet()
   case.bills = []
   case.move_out[0].condition = each(:damage, :good)
-  expect words(case).ends_with(
+  expect wording(case).ends_with(
     "2026-12-31 DEDUCTIONS None. SUMMARY Total deductions $0.00 Deposit held $1,000.00 "
       + "REFUND DUE TO TENANT $1,000.00"
   )

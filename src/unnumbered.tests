@@ -1,43 +1,19 @@
 // Whole statements for invoices that have no line numbers, as the owner worked them out.
-import server/scenarios { run_command, write_file }
-import ./flats { write_rows }
-import ./main
-
-fn with_flat(scene: fn()) {
-  scenarios.run(main.main, autostart: false, () => {
-    write_rows("tenancy", "Dana Reyes,14 Birch St,2024-01-01,2026-12-31,1800.00")
-    write_rows("installed", "")
-    write_rows("lifespans", "carpet,8 years")
-    scene()
-  })
-}
-
-const heading = """
-  SECURITY DEPOSIT STATEMENT
-
-  Tenant:    Dana Reyes
-  Address:   14 Birch St
-  Tenancy:   2024-01-01 to 2026-12-31
-
-  DEDUCTIONS
-
-
-  """
+import server/scenarios { run_command }
+import ./command/folder { heading, with_folder, write_rows, write_tenancy }
 
 test "two repairs and their tax are lines 1, 2 and 3" with scenarios {
-  with_flat(() => {
-    write_rows("move-in", "Bedroom door,good,\nWindow,good,")
-    write_rows("move-out", "F1,Bedroom door,damage,hole\nF2,Window,damage,cracked")
-    write_rows(
-      "invoices",
-      """
-        88,,Ortiz,2027-01-05,F1,repair,145.00,Patch
-        88,,Ortiz,2027-01-05,F2,repair,60.00,Glass
-        88,,Ortiz,2027-01-05,,tax,16.40,Sales tax
-        """,
-    )
+  with_folder(() => {
+    write_tenancy(deposit: "1800.00")
+    write_rows(:move_in, "Bedroom door,good,\nWindow,good,")
+    write_rows(:move_out, "F1,Bedroom door,damage,hole\nF2,Window,damage,cracked")
+    write_rows(:invoices, """
+      88,,Ortiz,2027-01-05,F1,repair,145.00,Patch
+      88,,Ortiz,2027-01-05,F2,repair,60.00,Glass
+      88,,Ortiz,2027-01-05,,tax,16.40,Sales tax
+      """)
 
-    ran = run_command("flat")
+    ran = run_command("unit")
     expect ran.exit_code == 0 and ran.stderr == ""
     expect ran.stdout == heading + """
       1. Bedroom door, repair                                                $145.00
@@ -75,28 +51,23 @@ test "two repairs and their tax are lines 1, 2 and 3" with scenarios {
 }
 
 test "counting goes around the numbers that are written" with scenarios {
-  with_flat(() => {
-    write_rows("move-in", "Bedroom door,good,\nWindow,good,\nBlinds,good,\nTub,good,")
-    write_rows(
-      "move-out",
-      """
-        F1,Bedroom door,damage,hole
-        F2,Window,damage,cracked
-        F3,Blinds,damage,broken slats
-        F4,Tub,damage,chipped
-        """,
-    )
-    write_rows(
-      "invoices",
-      """
-        88,,Ortiz,2027-01-05,F1,repair,145.00,Patch
-        88,1,Ortiz,2027-01-05,F2,repair,60.00,Glass
-        88,,Ortiz,2027-01-05,F3,repair,35.00,Slats
-        88,3,Ortiz,2027-01-05,F4,repair,220.00,Refinish
-        """,
-    )
+  with_folder(() => {
+    write_tenancy(deposit: "1800.00")
+    write_rows(:move_in, "Bedroom door,good,\nWindow,good,\nBlinds,good,\nTub,good,")
+    write_rows(:move_out, """
+      F1,Bedroom door,damage,hole
+      F2,Window,damage,cracked
+      F3,Blinds,damage,broken slats
+      F4,Tub,damage,chipped
+      """)
+    write_rows(:invoices, """
+      88,,Ortiz,2027-01-05,F1,repair,145.00,Patch
+      88,1,Ortiz,2027-01-05,F2,repair,60.00,Glass
+      88,,Ortiz,2027-01-05,F3,repair,35.00,Slats
+      88,3,Ortiz,2027-01-05,F4,repair,220.00,Refinish
+      """)
 
-    ran = run_command("flat")
+    ran = run_command("unit")
     expect ran.exit_code == 0 and ran.stderr == ""
     expect ran.stdout == heading + """
       1. Bedroom door, repair                                                $145.00
@@ -141,28 +112,23 @@ test "counting goes around the numbers that are written" with scenarios {
 }
 
 test "each invoice is counted apart, and its rows needn't be together" with scenarios {
-  with_flat(() => {
-    write_rows("move-in", "Bedroom door,good,\nWindow,good,\nBlinds,good,\nTub,good,")
-    write_rows(
-      "move-out",
-      """
-        F1,Bedroom door,damage,hole
-        F2,Window,damage,cracked
-        F3,Blinds,damage,broken slats
-        F4,Tub,damage,chipped
-        """,
-    )
-    write_rows(
-      "invoices",
-      """
-        88,,Ortiz,2027-01-05,F1,repair,145.00,Patch
-        88,,Ace Glass,2027-01-04,F2,repair,60.00,Glass
-        89,,Ortiz,2027-01-06,F3,repair,35.00,Slats
-        88,,ORTIZ,2027-01-05,F4,repair,220.00,Refinish
-        """,
-    )
+  with_folder(() => {
+    write_tenancy(deposit: "1800.00")
+    write_rows(:move_in, "Bedroom door,good,\nWindow,good,\nBlinds,good,\nTub,good,")
+    write_rows(:move_out, """
+      F1,Bedroom door,damage,hole
+      F2,Window,damage,cracked
+      F3,Blinds,damage,broken slats
+      F4,Tub,damage,chipped
+      """)
+    write_rows(:invoices, """
+      88,,Ortiz,2027-01-05,F1,repair,145.00,Patch
+      88,,Ace Glass,2027-01-04,F2,repair,60.00,Glass
+      89,,Ortiz,2027-01-06,F3,repair,35.00,Slats
+      88,,ORTIZ,2027-01-05,F4,repair,220.00,Refinish
+      """)
 
-    ran = run_command("flat")
+    ran = run_command("unit")
     expect ran.exit_code == 0 and ran.stderr == ""
     expect ran.stdout == heading + """
       1. Bedroom door, repair                                                $145.00
@@ -208,39 +174,34 @@ test "each invoice is counted apart, and its rows needn't be together" with scen
 }
 
 test "with no line column, a fee, a job and waived work each take one number" with scenarios {
-  with_flat(() => {
+  with_folder(() => {
+    write_tenancy(deposit: "1800.00")
+    write_rows(:move_in, """
+      Living room carpet,good,
+      Hall carpet,good,
+      Kitchen floor,good,
+      Threshold,good,
+      """)
+    write_rows(:move_out, """
+      F1,Living room carpet,damage,pet stains
+      F2,Hall carpet,wear,
+      F3,Kitchen floor,wear,scuffs
+      F4,Threshold,damage,split
+      """)
+    write_rows(:installed, "Living room carpet,carpet,2021-03-01")
+    write_rows(:jobs, "Carpet,F1,300,sq ft\nCarpet,F2,100,sq ft")
     write_rows(
-      "move-in",
+      :invoices,
       """
-        Living room carpet,good,
-        Hall carpet,good,
-        Kitchen floor,good,
-        Threshold,good,
-        """,
-    )
-    write_rows(
-      "move-out",
-      """
-        F1,Living room carpet,damage,pet stains
-        F2,Hall carpet,wear,
-        F3,Kitchen floor,wear,scuffs
-        F4,Threshold,damage,split
-        """,
-    )
-    write_rows("installed", "Living room carpet,carpet,2021-03-01")
-    write_rows("jobs", "Carpet,F1,300,sq ft\nCarpet,F2,100,sq ft")
-    write_file(
-      "flat/invoices.csv",
-      """
-        invoice,vendor,date,finding,work,amount,description
         2207,Ace Floors,2027-01-04,,fee,90.00,Haul away
         2207,Ace Floors,2027-01-04,Carpet,replacement,1200.00,Carpet and pad
         2207,Ace Floors,2027-01-04,F3,repair,80.00,Buff
         2207,Ace Floors,2027-01-04,F4,repair,50.00,Glue
         """,
+      header: "invoice,vendor,date,finding,work,amount,description",
     )
 
-    ran = run_command("flat")
+    ran = run_command("unit")
     expect ran.exit_code == 0 and ran.stderr == ""
     expect ran.stdout == heading + """
       1. Living room carpet, replacement                                     $243.63
@@ -299,19 +260,17 @@ test "with no line column, a fee, a job and waived work each take one number" wi
 }
 
 test "parts and labor for one finding are both charged" with scenarios {
-  with_flat(() => {
-    write_rows("move-in", "Bedroom door,good,\nWindow,good,")
-    write_rows("move-out", "F1,Bedroom door,damage,hole\nF2,Window,damage,cracked")
-    write_rows(
-      "invoices",
-      """
-        88,,Ortiz,2027-01-05,F1,repair,40.00,Parts
-        88,,Ortiz,2027-01-05,F1,repair,105.00,Labor
-        88,,Ortiz,2027-01-05,F2,repair,60.00,Glass
-        """,
-    )
+  with_folder(() => {
+    write_tenancy(deposit: "1800.00")
+    write_rows(:move_in, "Bedroom door,good,\nWindow,good,")
+    write_rows(:move_out, "F1,Bedroom door,damage,hole\nF2,Window,damage,cracked")
+    write_rows(:invoices, """
+      88,,Ortiz,2027-01-05,F1,repair,40.00,Parts
+      88,,Ortiz,2027-01-05,F1,repair,105.00,Labor
+      88,,Ortiz,2027-01-05,F2,repair,60.00,Glass
+      """)
 
-    ran = run_command("flat")
+    ran = run_command("unit")
     expect ran.exit_code == 0 and ran.stderr == ""
     expect ran.stdout == heading + """
       1. Bedroom door, repair                                                 $40.00
@@ -348,19 +307,17 @@ test "parts and labor for one finding are both charged" with scenarios {
 }
 
 test "a flagged row takes its number, and two findings may cost the same" with scenarios {
-  with_flat(() => {
-    write_rows("move-in", "Kitchen blinds,good,\nBedroom blinds,good,")
-    write_rows("move-out", "F1,Kitchen blinds,damage,broken slats\nF2,Bedroom blinds,damage,bent")
-    write_rows(
-      "invoices",
-      """
-        88,,Ortiz,2027-01-05,F9,repair,70.00,Screen
-        88,,Ortiz,2027-01-05,F1,repair,35.00,Slats
-        88,,Ortiz,2027-01-05,F2,repair,35.00,Slats
-        """,
-    )
+  with_folder(() => {
+    write_tenancy(deposit: "1800.00")
+    write_rows(:move_in, "Kitchen blinds,good,\nBedroom blinds,good,")
+    write_rows(:move_out, "F1,Kitchen blinds,damage,broken slats\nF2,Bedroom blinds,damage,bent")
+    write_rows(:invoices, """
+      88,,Ortiz,2027-01-05,F9,repair,70.00,Screen
+      88,,Ortiz,2027-01-05,F1,repair,35.00,Slats
+      88,,Ortiz,2027-01-05,F2,repair,35.00,Slats
+      """)
 
-    ran = run_command("flat")
+    ran = run_command("unit")
     expect ran.exit_code == 1 and ran.stderr.contains("invoices.csv:2")
     expect ran.stdout == heading + """
       1. Kitchen blinds, repair                                               $35.00
@@ -390,26 +347,21 @@ test "a flagged row takes its number, and two findings may cost the same" with s
 }
 
 test "a number that's written twice is still a copy, and isn't counted again" with scenarios {
-  with_flat(() => {
-    write_rows("move-in", "Bedroom door,good,\nWindow,good,\nBlinds,good,")
-    write_rows(
-      "move-out",
-      """
-        F1,Bedroom door,damage,hole
-        F2,Window,damage,cracked
-        F3,Blinds,damage,broken slats
-        """,
-    )
-    write_rows(
-      "invoices",
-      """
-        88,1,Ortiz,2027-01-05,F1,repair,145.00,Patch
-        88,1,Ortiz,2027-01-05,F2,repair,60.00,Glass
-        88,,Ortiz,2027-01-05,F3,repair,35.00,Slats
-        """,
-    )
+  with_folder(() => {
+    write_tenancy(deposit: "1800.00")
+    write_rows(:move_in, "Bedroom door,good,\nWindow,good,\nBlinds,good,")
+    write_rows(:move_out, """
+      F1,Bedroom door,damage,hole
+      F2,Window,damage,cracked
+      F3,Blinds,damage,broken slats
+      """)
+    write_rows(:invoices, """
+      88,1,Ortiz,2027-01-05,F1,repair,145.00,Patch
+      88,1,Ortiz,2027-01-05,F2,repair,60.00,Glass
+      88,,Ortiz,2027-01-05,F3,repair,35.00,Slats
+      """)
 
-    ran = run_command("flat")
+    ran = run_command("unit")
     expect ran.exit_code == 1 and ran.stderr.contains("invoices.csv:3")
     expect ran.stdout == heading + """
       1. Blinds, repair                                                       $35.00

@@ -1,7 +1,7 @@
 // Makes up tenancies for the model, and writes their files. It calls none of the program's
 // code.
 import random
-import server/scenarios { write_file }
+import ./command/folder { write_rows }
 
 // A cell that's blank in the files is "" or none here.
 pub data Seen { item: Text, condition: Text, notes: Text }
@@ -290,10 +290,6 @@ fn Dice.world(edit self) -> World {
 
 pub fn plain(cents: Int) -> Text { "{cents / 100}.{(cents % 100).zero_pad(2)}" }
 
-fn write_sheet(name: Str, header: Str, rows: [Text]) {
-  write_file("unit/{name}", header + "\n" + rows.join("\n"))
-}
-
 fn invoice_row(line: Line) -> Text {
   number = line.number.map(number => "{number}") else ""
   amount = line.cents.map(cents => plain(cents)) else ""
@@ -302,33 +298,26 @@ fn invoice_row(line: Line) -> Text {
 }
 
 pub fn write_world(world: World) {
-  write_sheet("tenancy.csv", "tenant,address,moved_in,moved_out,deposit", [
-    "Ann,Elm St,{world.moved_in},{world.moved_out},{plain(world.deposit)}",
-  ])
-  write_sheet(
-    "move-in.csv",
-    "item,condition,notes",
-    world.move_in.map(seen => "{seen.item},{seen.condition},{seen.notes}"),
+  write_rows(:tenancy, "Ann,Elm St,{world.moved_in},{world.moved_out},{plain(world.deposit)}")
+  write_rows(
+    :move_in,
+    world.move_in.map(seen => "{seen.item},{seen.condition},{seen.notes}").join("\n"),
   )
-  write_sheet(
-    "move-out.csv",
-    "finding,item,condition,notes",
-    world.move_out.map(found => "{found.id},{found.item},{found.condition},{found.notes}"),
+  write_rows(
+    :move_out,
+    world.move_out
+      .map(found => "{found.id},{found.item},{found.condition},{found.notes}")
+      .join("\n"),
   )
-  write_sheet(
-    "invoices.csv",
-    "invoice,line,vendor,date,finding,work,amount,description",
-    world.lines.map(line => invoice_row(line)),
+  write_rows(:invoices, world.lines.map(line => invoice_row(line)).join("\n"))
+  write_rows(
+    :installed,
+    world.installed.map(each => "{each.item},{each.kind},{each.date},{each.renewed}").join("\n"),
+    header: "item,kind,installed,renewed",
   )
-  write_sheet(
-    "installed.csv",
-    "item,kind,installed,renewed",
-    world.installed.map(each => "{each.item},{each.kind},{each.date},{each.renewed}"),
-  )
-  write_sheet("lifespans.csv", "kind,life", world.spans.map(span => "{span.kind},{span.text}"))
-  write_sheet(
-    "jobs.csv",
-    "job,finding,size,unit",
-    world.jobs.map(row => "{row.job},{row.finding},{row.size},{row.unit}"),
+  write_rows(:lifespans, world.spans.map(span => "{span.kind},{span.text}").join("\n"))
+  write_rows(
+    :jobs,
+    world.jobs.map(row => "{row.job},{row.finding},{row.size},{row.unit}").join("\n"),
   )
 }
