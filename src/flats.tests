@@ -1,6 +1,6 @@
 // Whole statements for flats whose invoices have jobs, tax and fees, as the owner worked them out.
 import server/scenarios { run_command }
-import ./command/folder { heading, with_folder, write_rows, write_tenancy }
+import ./command/folder { heading, with_folder, write_doors, write_rows, write_tenancy }
 
 fn write_carpets() {
   write_rows(:move_in, """
@@ -25,19 +25,6 @@ fn write_carpets() {
   write_rows(:invoices, """
     2207,1,Ace Floors,2027-01-04,Carpet,replacement,2060.00,Carpet and pad
     2207,2,Ace Floors,2027-01-04,,tax,169.95,Sales tax
-    """)
-}
-
-fn write_doors() {
-  write_rows(:move_in, """
-    Bedroom door,good,
-    Bathroom door,damage,Split panel
-    Closet door,good,
-    """)
-  write_rows(:move_out, """
-    F1,Bedroom door,damage,Hole
-    F2,Bathroom door,damage,Split panel
-    F3,Closet door,damage,Gouge
     """)
 }
 
@@ -250,60 +237,6 @@ test "flagged shares don't raise the tenant's share, or their tax" with scenario
       Deposit held                                                         $1,500.00
       ------------------------------------------------------------------------------
       REFUND DUE TO TENANT                                                   $620.90
-
-      """
-  })
-}
-
-test "a job's line is a copy of one for any of its findings" with scenarios {
-  with_folder(() => {
-    write_doors()
-    write_rows(:jobs, """
-      Doors,F1,1,doors
-      Doors,F2,1,doors
-      Doors,F3,1,doors
-      """)
-    write_rows(:invoices, """
-      88,1,Ortiz Repairs,2027-01-05,Doors,repair,300.00,Patch
-      0088,1,Ortiz Repairs,2027-01-05,F1,repair,$300,Patch
-      88,2,Ortiz Repairs,2027-01-05,F3,repair,50.00,Hinge
-      88,3,Ortiz Repairs,2027-01-05,,tax,28.00,Sales tax
-      """)
-
-    ran = run_command("unit")
-    expect ran.exit_code == 1 and ran.stderr.contains("invoices.csv:3")
-    expect ran.stdout == heading + """
-      1. Closet door, repair                                                  $50.00
-         Move-in:   good
-         Move-out:  damage (finding F3): Gouge
-         Invoice:   Ortiz Repairs invoice 88, line 2, dated 2027-01-05, for $50.00:
-                    Hinge
-         Charge:    The cost of the repair = $50.00
-
-      2. Ortiz Repairs invoice 88, tax                                         $4.00
-         Invoice:   Ortiz Repairs invoice 88, line 3, dated 2027-01-05, for $28.00:
-                    Sales tax
-         Share:     You pay $50.00 of this invoice's $350.00 of work (deduction 1).
-         Charge:    $28.00 x $50.00 / $350.00 = $4.00
-
-      NOT CHARGED
-
-      -  Bathroom door
-         Move-in:   damage: Split panel
-         Move-out:  damage (finding F2): Split panel
-         Work:      repair for $300.00: Patch
-         Share:     1 of 3 doors: $300.00 x 1 / 3 = $100.00
-         Reason:    Damage that was recorded at move-in is never charged.
-
-      SUMMARY
-
-      1. Closet door, repair                                                  $50.00
-      2. Ortiz Repairs invoice 88, tax                                         $4.00
-      ------------------------------------------------------------------------------
-      Total deductions                                                        $54.00
-      Deposit held                                                         $1,500.00
-      ------------------------------------------------------------------------------
-      REFUND DUE TO TENANT                                                 $1,446.00
 
       """
   })

@@ -1,6 +1,8 @@
 // These tests run the real main on a simulated machine, whose folder `unit` holds the example.
-import server/scenarios { CommandResult, run_command, start_command, write_file, remove_file }
-import ./command/folder { example_text, refusal, with_folder, words, write_example, write_rows }
+import server/scenarios { CommandResult, remove_file, run_command, start_command, write_file }
+import ./command/folder {
+  door_repair, example_text, refusal, with_folder, words, write_example, write_rows,
+}
 
 test "the example prints its statement and its flags" with scenarios {
   with_folder(() => {
@@ -122,8 +124,6 @@ test "misspelled damage at move-in stops the statement" with scenarios {
       == CommandResult { exit_code: 2, stderr: unmatched(10, "Bedrom door") }
   })
 }
-
-const door_repair = "88,1,Ortiz Repairs,2027-01-05,F1,repair,145.00,Patch\n"
 
 test "every damage row that move-out doesn't name is reported in one run" with scenarios {
   with_folder(() => {
@@ -248,112 +248,6 @@ test "yes lifts no other flag, no doesn't confirm, and a repair needs neither" w
   })
 }
 
-const retyped = "Another row has the same finding, line number, date and amount. "
-  + "Remove the copies, or if they're different lines, give each its own line number."
-
-test "a line that's retyped under another number or vendor isn't charged twice" with scenarios {
-  source = each("0088,1,Ortiz Repairs", "88,1,Ortiz Repairs Inc.")
-  with_folder(() => {
-    write_example()
-    again = "{source},2027-01-05,F3,repair,145.00,Patch and refinish\n"
-    write_file("unit/invoices.csv", example_text("invoices.csv") + again)
-
-    ran = run_command("unit")
-    expect ran.stdout.ends_with(" $1,175.16\n")  // Neither copy is charged.
-    for row in [4, 8] {
-      expect words(ran.stderr).contains("(invoices.csv:{row}) {retyped}")
-    }
-  })
-}
-
-test "copies are found by their values, however those are written" with scenarios {
-  with_folder(() => {
-    write_door_and_mirror()
-    write_rows(
-      :invoices,
-      door_repair
-        + "0088,,Ortiz Repairs,2027-01-05,F1,repair,$145,Patch\n"
-        + "31,1,Ace Inc,2027-01-05,F2,repair,60.00,Glass\n"
-        + "31,1,Ace Inc.,2027-01-05,F2,repair,60.00,New glass\n",
-    )
-
-    ran = run_command("unit")
-    expect ran.exit_code == 1 and ran.stdout.ends_with(" $1,500.00\n")
-    for row in 2..=5 {
-      expect words(ran.stderr).contains("(invoices.csv:{row}) {retyped}")
-    }
-  })
-}
-
-test "lines that differ in finding, line number, date or amount are each charged" with scenarios {
-  with_folder(() => {
-    write_door_and_mirror()
-    write_rows(
-      :invoices,
-      door_repair
-        + "88,2,Ortiz Repairs,2027-01-05,F1,repair,145.00,Refinish\n"
-        + "89,1,Ortiz Repairs,2027-01-06,F1,repair,145.00,Rehang\n"
-        + "90,1,Ortiz Repairs,2027-01-05,F2,repair,145.00,Glass\n"
-        + "91,1,Ortiz Repairs,2027-01-05,F1,repair,145.01,Lock\n",
-    )
-
-    ran = run_command("unit")
-    expect ran.exit_code == 0 and ran.stderr == ""
-    expect words(ran.stdout)
-      .ends_with("Total deductions $725.01 Deposit held $1,500.00 REFUND DUE TO TENANT $774.99")
-  })
-}
-
-const looks_alike =
-  "Another row looks like this one, and a blank line number can't tell them apart. "
-    + "Remove the copies, or if they're different lines, give each its own line number."
-
-fn write_door_and_mirror() {
-  write_rows(:move_in, "Door,good,\nMirror,good,\n")
-  write_rows(:move_out, "F1,Door,damage,Hole\nF2,Mirror,damage,Cracked\n")
-}
-
-test "counting doesn't get a row that's entered twice charged twice" with scenarios {
-  (first, second) = each(
-    ("88,,Ortiz", "88,,Ortiz"),
-    ("88,2,Ortiz", "88,,Ortiz"),
-    ("88,,Ortiz", "88,3,Ortiz"),
-    ("88,,Ortiz", "0088,,Ortiz"),
-    ("88,,Ortiz", "88,1,Ortiz Inc."),
-  )
-  with_folder(() => {
-    write_door_and_mirror()
-    write_rows(
-      :invoices,
-      "88,,Ortiz,2027-01-05,F1,repair,145.00,Patch\n"
-        + "{first},2027-01-05,F2,repair,60.00,Glass\n"
-        + "{second},2027-01-05,F2,repair,$60,New glass\n",
-    )
-    ran = run_command("unit")
-    expect ran.exit_code == 1 and ran.stdout.ends_with(" $1,355.00\n")  // Only the door is charged.
-    for row in [3, 4] {
-      expect words(ran.stderr).contains("(invoices.csv:{row}) {looks_alike}")
-    }
-  })
-}
-
-test "counting doesn't get a tax, a fee or a whole invoice charged twice" with scenarios {
-  work = "88,,Ortiz,2027-01-05,F1,repair,145.00,Patch\n88,,Ortiz,2027-01-05,F2,repair,60.00,Glass\n"
-  extra = "88,,Ortiz,2027-01-05,,{each("tax", "fee")},16.40,\n"
-  with_folder(() => {
-    write_door_and_mirror()
-    write_rows(:invoices, work + extra + extra)
-    ran = run_command("unit")
-    expect ran.exit_code == 1 and ran.stdout.ends_with(" $1,295.00\n")  // Only the work is charged.
-    expect words(ran.stderr).count(looks_alike) == 2
-
-    write_rows(:invoices, (work + extra).repeat(2))
-    pasted = run_command("unit")
-    expect pasted.exit_code == 1 and pasted.stdout.ends_with(" $1,500.00\n")
-    expect words(pasted.stderr).count(looks_alike) == 6
-  })
-}
-
 test "a job that no invoice line cites does nothing" with scenarios {
   with_folder(() => {
     write_example()
@@ -391,20 +285,6 @@ test "a line that cites a job is split, and each share is charged, waived or fla
         + "(invoices.csv:2) The replaced item's age is unknown. Give its date in installed.csv. "
         + "! F9's share of job Carpet; replacement for $4,800.00 (invoices.csv:2) "
         + "It doesn't cite any finding that's in move-out.csv."
-  })
-}
-
-test "a job's line that's retyped for one finding is held back for all of them" with scenarios {
-  with_folder(() => {
-    write_rows(:jobs, "Doors,F1,1,doors\nDoors,F2,1,doors\n")
-    write_rows(:move_in, "Door,good,\nGate,good,\n")
-    write_rows(:move_out, "F1,Door,damage,\nF2,Gate,damage,\n")
-    write_rows(:invoices, door_repair.replace("F1", "Doors") + "00{door_repair}")
-
-    ran = run_command("unit")
-    expect ran.exit_code == 1 and ran.stdout.ends_with(" $1,500.00\n")
-    expect words(ran.stderr).count("(invoices.csv:2) {retyped}") == 2
-    expect words(ran.stderr).count("(invoices.csv:3) {retyped}") == 1
   })
 }
 

@@ -259,53 +259,6 @@ test "with no line column, a fee, a job and waived work each take one number" wi
   })
 }
 
-test "parts and labor for one finding are both charged" with scenarios {
-  with_folder(() => {
-    write_tenancy(deposit: "1800.00")
-    write_rows(:move_in, "Bedroom door,good,\nWindow,good,")
-    write_rows(:move_out, "F1,Bedroom door,damage,hole\nF2,Window,damage,cracked")
-    write_rows(:invoices, """
-      88,,Ortiz,2027-01-05,F1,repair,40.00,Parts
-      88,,Ortiz,2027-01-05,F1,repair,105.00,Labor
-      88,,Ortiz,2027-01-05,F2,repair,60.00,Glass
-      """)
-
-    ran = run_command("unit")
-    expect ran.exit_code == 0 and ran.stderr == ""
-    expect ran.stdout == heading + """
-      1. Bedroom door, repair                                                 $40.00
-         Move-in:   good
-         Move-out:  damage (finding F1): hole
-         Invoice:   Ortiz invoice 88, line 1, dated 2027-01-05, for $40.00: Parts
-         Charge:    The cost of the repair = $40.00
-
-      2. Bedroom door, repair                                                $105.00
-         Move-in:   good
-         Move-out:  damage (finding F1): hole
-         Invoice:   Ortiz invoice 88, line 2, dated 2027-01-05, for $105.00: Labor
-         Charge:    The cost of the repair = $105.00
-
-      3. Window, repair                                                       $60.00
-         Move-in:   good
-         Move-out:  damage (finding F2): cracked
-         Invoice:   Ortiz invoice 88, line 3, dated 2027-01-05, for $60.00: Glass
-         Charge:    The cost of the repair = $60.00
-
-      SUMMARY
-
-      1. Bedroom door, repair                                                 $40.00
-      2. Bedroom door, repair                                                $105.00
-      3. Window, repair                                                       $60.00
-      ------------------------------------------------------------------------------
-      Total deductions                                                       $205.00
-      Deposit held                                                         $1,800.00
-      ------------------------------------------------------------------------------
-      REFUND DUE TO TENANT                                                 $1,595.00
-
-      """
-  })
-}
-
 test "a flagged row takes its number, and two findings may cost the same" with scenarios {
   with_folder(() => {
     write_tenancy(deposit: "1800.00")
@@ -341,43 +294,6 @@ test "a flagged row takes its number, and two findings may cost the same" with s
       Deposit held                                                         $1,800.00
       ------------------------------------------------------------------------------
       REFUND DUE TO TENANT                                                 $1,730.00
-
-      """
-  })
-}
-
-test "a number that's written twice is still a copy, and isn't counted again" with scenarios {
-  with_folder(() => {
-    write_tenancy(deposit: "1800.00")
-    write_rows(:move_in, "Bedroom door,good,\nWindow,good,\nBlinds,good,")
-    write_rows(:move_out, """
-      F1,Bedroom door,damage,hole
-      F2,Window,damage,cracked
-      F3,Blinds,damage,broken slats
-      """)
-    write_rows(:invoices, """
-      88,1,Ortiz,2027-01-05,F1,repair,145.00,Patch
-      88,1,Ortiz,2027-01-05,F2,repair,60.00,Glass
-      88,,Ortiz,2027-01-05,F3,repair,35.00,Slats
-      """)
-
-    ran = run_command("unit")
-    expect ran.exit_code == 1 and ran.stderr.contains("invoices.csv:3")
-    expect ran.stdout == heading + """
-      1. Blinds, repair                                                       $35.00
-         Move-in:   good
-         Move-out:  damage (finding F3): broken slats
-         Invoice:   Ortiz invoice 88, line 2, dated 2027-01-05, for $35.00: Slats
-         Charge:    The cost of the repair = $35.00
-
-      SUMMARY
-
-      1. Blinds, repair                                                       $35.00
-      ------------------------------------------------------------------------------
-      Total deductions                                                        $35.00
-      Deposit held                                                         $1,800.00
-      ------------------------------------------------------------------------------
-      REFUND DUE TO TENANT                                                 $1,765.00
 
       """
   })

@@ -62,6 +62,23 @@ pub fn example_text(name: Str) -> Text {
   bytes.utf8() else panic("the example is UTF-8")
 }
 
+// F1 and F3 are new damage to two doors, and F2 is old damage to a third.
+pub fn write_doors() {
+  write_rows(:move_in, """
+    Bedroom door,good,
+    Bathroom door,damage,Split panel
+    Closet door,good,
+    """)
+  write_rows(:move_out, """
+    F1,Bedroom door,damage,Hole
+    F2,Bathroom door,damage,Split panel
+    F3,Closet door,damage,Gouge
+    """)
+}
+
+// A row of invoices.csv that has all its evidence.
+pub const door_repair = "88,1,Ortiz Repairs,2027-01-05,F1,repair,145.00,Patch\n"
+
 pub fn refusal(message: Str) -> CommandResult {
   CommandResult { exit_code: 2, stderr: "deposit: {message}\n" }
 }
