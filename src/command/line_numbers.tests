@@ -1,6 +1,6 @@
-// Whole statements for invoices that have no line numbers, as the owner worked them out.
+// Blank lines are counted, and the numbers that the manager wrote are kept.
 import server/scenarios { run_command }
-import ./command/folder { heading, with_folder, write_rows, write_tenancy }
+import ./folder { heading, with_folder, write_rows, write_tenancy }
 
 test "two repairs and their tax are lines 1, 2 and 3" with scenarios {
   with_folder(() => {
@@ -296,5 +296,79 @@ test "a flagged row takes its number, and two findings may cost the same" with s
       REFUND DUE TO TENANT                                                 $1,730.00
 
       """
+  })
+}
+
+test "an invisible character in the heading doesn't lose the line numbers" with scenarios {
+  with_folder(() => {
+    write_rows(:move_in, "Door,good,\nWindow,good,\nBlinds,good,")
+    write_rows(:move_out, """
+      F1,Door,damage,Hole
+      F2,Window,damage,Cracked
+      F3,Blinds,damage,Bent
+      """)
+    write_rows(
+      :invoices,
+      """
+        88,3,Ortiz,2027-01-05,F1,repair,145.00,Patch,145.00
+        88,3,Ortiz,2027-01-05,F1,repair,154.00,Patch,154.00
+        88,7,Ortiz,2027-01-05,F2,repair,60.00,Glass,60.00
+        88,4,Ortiz,2027-01-05,F3,repair,35.00,Slats,35.00
+        """,
+      header: "invoice,line\u{200b},vendor,date,finding,work,amount,description,Line total",
+    )
+
+    ran = run_command("unit")
+    expect ran.exit_code == 1 and ran.stderr.contains("invoices.csv:3")
+    expect ran.stderr.count("entered more than once") == 2
+    expect ran.stdout == heading + """
+      1. Window, repair                                                       $60.00
+         Move-in:   good
+         Move-out:  damage (finding F2): Cracked
+         Invoice:   Ortiz invoice 88, line 7, dated 2027-01-05, for $60.00: Glass
+         Charge:    The cost of the repair = $60.00
+
+      2. Blinds, repair                                                       $35.00
+         Move-in:   good
+         Move-out:  damage (finding F3): Bent
+         Invoice:   Ortiz invoice 88, line 4, dated 2027-01-05, for $35.00: Slats
+         Charge:    The cost of the repair = $35.00
+
+      SUMMARY
+
+      1. Window, repair                                                       $60.00
+      2. Blinds, repair                                                       $35.00
+      ------------------------------------------------------------------------------
+      Total deductions                                                        $95.00
+      Deposit held                                                         $1,500.00
+      ------------------------------------------------------------------------------
+      REFUND DUE TO TENANT                                                 $1,405.00
+
+      """
+  })
+}
+
+test "a heading that may mean the line numbers is a mistake" with scenarios {
+  with_folder(() => {
+    write_rows(:move_in, "Door,good,\nWindow,good,\nBlinds,good,")
+    write_rows(:move_out, """
+      F1,Door,damage,Hole
+      F2,Window,damage,Cracked
+      F3,Blinds,damage,Bent
+      """)
+    write_rows(
+      :invoices,
+      """
+        88,3,Ortiz,2027-01-05,F1,repair,145.00,Patch
+        88,3,Ortiz,2027-01-05,F1,repair,154.00,Patch
+        88,7,Ortiz,2027-01-05,F2,repair,60.00,Glass
+        88,4,Ortiz,2027-01-05,F3,repair,35.00,Slats
+        """,
+      header: "invoice,Line #,vendor,date,finding,work,amount,description",
+    )
+
+    ran = run_command("unit")
+    expect ran.exit_code == 2 and ran.stderr.contains("Line #")
+    expect ran.stdout == ""
   })
 }
