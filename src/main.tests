@@ -248,58 +248,6 @@ test "yes lifts no other flag, no doesn't confirm, and a repair needs neither" w
   })
 }
 
-test "a job that no invoice line cites does nothing" with scenarios {
-  with_folder(() => {
-    write_example()
-    without = run_command("unit")
-    write_rows(:jobs, each("", "Glass,F6,1,panes\nGlass,F99,1,panes\n"))
-    expect run_command("unit") == without
-  })
-}
-
-test "a line that cites a job is split, and each share is charged, waived or flagged"
-    with scenarios {
-  with_folder(() => {
-    write_rows(
-      :jobs,
-      "Carpet,F1,1000,sq ft\nCarpet,F2,400,sq ft\nCarpet,F9,50,sq ft\nCarpet,F3,150,sq ft\n",
-    )
-    write_rows(:move_in, "Den,good,\nBedroom,good,\nHall,good,\n")
-    write_rows(:move_out, "F1,Den,damage,\nF2,Bedroom,damage,\nF3,Hall,wear,\n")
-    write_rows(:invoices, "2207,1,Ace,2027-01-04,carpet,replacement,4800.00,Pad\n")
-    write_rows(:installed, "Den,carpet,2021-03-01\n")
-
-    ran = run_command("unit")
-    expect ran.exit_code == 1 and ran.stdout.ends_with(" $687.89\n")
-    expect words(ran.stdout).contains(
-      "for $4,800.00: Pad Share: 1,000 of 1,600 sq ft: $4,800.00 x 1,000 / 1,600 = $3,000.00 Life:"
-    )
-    expect words(ran.stdout).contains("Charge: $3,000.00 x 791 / 2,922 days = $812.11")
-    expect words(ran.stdout).contains(
-      "Work: replacement for $4,800.00: Pad "
-        + "Share: 150 of 1,600 sq ft: $4,800.00 x 150 / 1,600 = $450.00 Reason:"
-    )
-    expect words(ran.stderr)
-      == "FOR THE MANAGER: 2 items are left out of the statement and its total. "
-        + "! Bedroom, finding F2; F2's share of job Carpet; replacement for $4,800.00 "
-        + "(invoices.csv:2) The replaced item's age is unknown. Give its date in installed.csv. "
-        + "! F9's share of job Carpet; replacement for $4,800.00 (invoices.csv:2) "
-        + "It doesn't cite any finding that's in move-out.csv."
-  })
-}
-
-test "a mistake in jobs.csv prints no statement" with scenarios {
-  with_folder(() => {
-    write_example()
-    write_rows(:jobs, "Carpet,F1,240,sq ft\nCarpet,F2,160,sq ft\nCarpet,F3,24,sq yd\n")
-    expect run_command("unit")
-      == refusal(`unit/jobs.csv:4: job "Carpet" has two units, "sq ft" and "sq yd"`)
-
-    write_file("unit/jobs.csv", [u8(0xe9)])
-    expect run_command("unit").stderr.ends_with(" (save it as CSV UTF-8)\n")
-  })
-}
-
 test "--lifespans replaces the folder's table" with scenarios {
   with_folder(() => {
     write_example()

@@ -79,6 +79,33 @@ pub fn write_doors() {
 // A row of invoices.csv that has all its evidence.
 pub const door_repair = "88,1,Ortiz Repairs,2027-01-05,F1,repair,145.00,Patch\n"
 
+// One taxed line replaces three carpets. F1 is stained, F2 had no life left and F3 is only worn.
+pub fn write_carpets() {
+  write_rows(:move_in, """
+    Living room carpet,good,
+    Bedroom carpet,good,
+    Hall carpet,good,
+    """)
+  write_rows(:move_out, """
+    F1,Living room carpet,damage,Pet stains
+    F2,Bedroom carpet,damage,Iron burn
+    F3,Hall carpet,wear,Flattened
+    """)
+  write_rows(:installed, """
+    Living room carpet,carpet,2021-03-01
+    Bedroom carpet,carpet,2016-06-15
+    """)
+  write_rows(:jobs, """
+    Carpet,F1,240,sq ft
+    Carpet,F2,160,sq ft
+    Carpet,F3,220,sq ft
+    """)
+  write_rows(:invoices, """
+    2207,1,Ace Floors,2027-01-04,Carpet,replacement,2060.00,Carpet and pad
+    2207,2,Ace Floors,2027-01-04,,tax,169.95,Sales tax
+    """)
+}
+
 pub fn refusal(message: Str) -> CommandResult {
   CommandResult { exit_code: 2, stderr: "deposit: {message}\n" }
 }

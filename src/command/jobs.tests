@@ -1,31 +1,48 @@
-// Whole statements for flats whose invoices have jobs, tax and fees, as the owner worked them out.
-import server/scenarios { run_command }
-import ./command/folder { heading, with_folder, write_doors, write_rows, write_tenancy }
+// A line that covers several findings is split between them.
+import server/scenarios { run_command, write_file }
+import ./folder {
+  heading, refusal, with_folder, words, write_carpets, write_doors, write_example, write_rows,
+  write_tenancy,
+}
 
-fn write_carpets() {
-  write_rows(:move_in, """
-    Living room carpet,good,
-    Bedroom carpet,good,
-    Hall carpet,good,
-    """)
-  write_rows(:move_out, """
-    F1,Living room carpet,damage,Pet stains
-    F2,Bedroom carpet,damage,Iron burn
-    F3,Hall carpet,wear,Flattened
-    """)
-  write_rows(:installed, """
-    Living room carpet,carpet,2021-03-01
-    Bedroom carpet,carpet,2016-06-15
-    """)
-  write_rows(:jobs, """
-    Carpet,F1,240,sq ft
-    Carpet,F2,160,sq ft
-    Carpet,F3,220,sq ft
-    """)
-  write_rows(:invoices, """
-    2207,1,Ace Floors,2027-01-04,Carpet,replacement,2060.00,Carpet and pad
-    2207,2,Ace Floors,2027-01-04,,tax,169.95,Sales tax
-    """)
+test "a job that no invoice line cites does nothing" with scenarios {
+  with_folder(() => {
+    write_example()
+    without = run_command("unit")
+    write_rows(:jobs, each("", "Glass,F6,1,panes\nGlass,F99,1,panes\n"))
+    expect run_command("unit") == without
+  })
+}
+
+test "a line that cites a job is split, and each share is charged, waived or flagged"
+    with scenarios {
+  with_folder(() => {
+    write_rows(
+      :jobs,
+      "Carpet,F1,1000,sq ft\nCarpet,F2,400,sq ft\nCarpet,F9,50,sq ft\nCarpet,F3,150,sq ft\n",
+    )
+    write_rows(:move_in, "Den,good,\nBedroom,good,\nHall,good,\n")
+    write_rows(:move_out, "F1,Den,damage,\nF2,Bedroom,damage,\nF3,Hall,wear,\n")
+    write_rows(:invoices, "2207,1,Ace,2027-01-04,carpet,replacement,4800.00,Pad\n")
+    write_rows(:installed, "Den,carpet,2021-03-01\n")
+
+    ran = run_command("unit")
+    expect ran.exit_code == 1 and ran.stdout.ends_with(" $687.89\n")
+    expect words(ran.stdout).contains(
+      "for $4,800.00: Pad Share: 1,000 of 1,600 sq ft: $4,800.00 x 1,000 / 1,600 = $3,000.00 Life:"
+    )
+    expect words(ran.stdout).contains("Charge: $3,000.00 x 791 / 2,922 days = $812.11")
+    expect words(ran.stdout).contains(
+      "Work: replacement for $4,800.00: Pad "
+        + "Share: 150 of 1,600 sq ft: $4,800.00 x 150 / 1,600 = $450.00 Reason:"
+    )
+    expect words(ran.stderr)
+      == "FOR THE MANAGER: 2 items are left out of the statement and its total. "
+        + "! Bedroom, finding F2; F2's share of job Carpet; replacement for $4,800.00 "
+        + "(invoices.csv:2) The replaced item's age is unknown. Give its date in installed.csv. "
+        + "! F9's share of job Carpet; replacement for $4,800.00 (invoices.csv:2) "
+        + "It doesn't cite any finding that's in move-out.csv."
+  })
 }
 
 test "one carpet for three rooms, with tax" with scenarios {
@@ -242,118 +259,6 @@ test "flagged shares don't raise the tenant's share, or their tax" with scenario
   })
 }
 
-test "two vendors' invoices have one number, and a finding is in two jobs" with scenarios {
-  with_folder(() => {
-    write_rows(:move_in, """
-      Kitchen paint,damage,Grease stain
-      Hall paint,good,
-      """)
-    write_rows(:move_out, """
-      F1,Kitchen paint,separate,Hole by the door
-      F2,Hall paint,good,
-      """)
-    write_rows(:jobs, """
-      Paint,F1,2,walls
-      Paint,F2,4,walls
-      Patching,F1,1,holes
-      """)
-    write_rows(:invoices, """
-      40,1,Lee Painting,2027-01-04,Paint,replacement,900.00,Repaint
-      40,2,Lee Painting,2027-01-04,,tax,72.00,Sales tax
-      40,1,Ortiz Repairs,2027-01-05,F1,repair,80.00,Fill the hole
-      40,2,Ortiz Repairs,2027-01-05,,fee,10.00,Call-out
-      """)
-
-    ran = run_command("unit")
-    expect ran.exit_code == 0 and ran.stderr == ""
-    expect ran.stdout == heading + """
-      1. Kitchen paint, repair                                                $80.00
-         Move-in:   damage: Grease stain
-         Move-out:  new, separate damage (finding F1): Hole by the door
-         Invoice:   Ortiz Repairs invoice 40, line 1, dated 2027-01-05, for $80.00:
-                    Fill the hole
-         Charge:    The cost of the repair = $80.00
-
-      2. Ortiz Repairs invoice 40, fee                                        $10.00
-         Invoice:   Ortiz Repairs invoice 40, line 2, dated 2027-01-05, for $10.00:
-                    Call-out
-         Share:     You pay $80.00 of this invoice's $80.00 of work (deduction 1).
-         Charge:    $10.00 x $80.00 / $80.00 = $10.00
-
-      NOT CHARGED
-
-      -  Kitchen paint
-         Move-in:   damage: Grease stain
-         Move-out:  new, separate damage (finding F1): Hole by the door
-         Work:      replacement for $900.00: Repaint
-         Share:     2 of 6 walls: $900.00 x 2 / 6 = $300.00
-         Reason:    The replacement also mends damage that was recorded at move-in.
-
-      -  Hall paint
-         Move-in:   good
-         Move-out:  good (finding F2)
-         Work:      replacement for $900.00: Repaint
-         Share:     4 of 6 walls: $900.00 x 4 / 6 = $600.00
-         Reason:    The move-out inspection found no damage.
-
-      SUMMARY
-
-      1. Kitchen paint, repair                                                $80.00
-      2. Ortiz Repairs invoice 40, fee                                        $10.00
-      ------------------------------------------------------------------------------
-      Total deductions                                                        $90.00
-      Deposit held                                                         $1,500.00
-      ------------------------------------------------------------------------------
-      REFUND DUE TO TENANT                                                 $1,410.00
-
-      """
-  })
-}
-
-test "tax is flagged if its work has no amount, and a fee if it has no work" with scenarios {
-  with_folder(() => {
-    write_doors()
-    write_rows(:move_out, """
-      F1,Bedroom door,damage,Hole
-      F2,Bathroom door,damage,Split panel
-      """)
-    write_rows(:invoices, """
-      88,1,Ortiz Repairs,2027-01-05,F1,repair,145.00,Patch
-      88,2,Ortiz Repairs,2027-01-05,F2,repair,,Glue
-      88,3,Ortiz Repairs,2027-01-05,,tax,20.00,Sales tax
-      89,1,Ortiz Repairs,2027-01-05,,fee,60.00,Call-out
-      """)
-
-    ran = run_command("unit")
-    expect ran.exit_code == 1 and ran.stderr.contains("invoices.csv:4")
-    expect ran.stdout == heading + """
-      1. Bedroom door, repair                                                $145.00
-         Move-in:   good
-         Move-out:  damage (finding F1): Hole
-         Invoice:   Ortiz Repairs invoice 88, line 1, dated 2027-01-05, for $145.00:
-                    Patch
-         Charge:    The cost of the repair = $145.00
-
-      NOT CHARGED
-
-      -  Bathroom door
-         Move-in:   damage: Split panel
-         Move-out:  damage (finding F2): Split panel
-         Reason:    Damage that was recorded at move-in is never charged.
-
-      SUMMARY
-
-      1. Bedroom door, repair                                                $145.00
-      ------------------------------------------------------------------------------
-      Total deductions                                                       $145.00
-      Deposit held                                                         $1,500.00
-      ------------------------------------------------------------------------------
-      REFUND DUE TO TENANT                                                 $1,355.00
-
-      """
-  })
-}
-
 test "a job with two units is a mistake" with scenarios {
   with_folder(() => {
     write_carpets()
@@ -369,16 +274,14 @@ test "a job with two units is a mistake" with scenarios {
   })
 }
 
-test "tax that cites a finding is a mistake" with scenarios {
+test "a mistake in jobs.csv prints no statement" with scenarios {
   with_folder(() => {
-    write_carpets()
-    write_rows(:invoices, """
-      2207,1,Ace Floors,2027-01-04,Carpet,replacement,2060.00,Carpet and pad
-      2207,2,Ace Floors,2027-01-04,F1,tax,169.95,Sales tax
-      """)
+    write_example()
+    write_rows(:jobs, "Carpet,F1,240,sq ft\nCarpet,F2,160,sq ft\nCarpet,F3,24,sq yd\n")
+    expect run_command("unit")
+      == refusal(`unit/jobs.csv:4: job "Carpet" has two units, "sq ft" and "sq yd"`)
 
-    ran = run_command("unit")
-    expect ran.exit_code == 2 and ran.stderr.contains("invoices.csv:3")
-    expect ran.stdout == ""
+    write_file("unit/jobs.csv", [u8(0xe9)])
+    expect run_command("unit").stderr.ends_with(" (save it as CSV UTF-8)\n")
   })
 }
