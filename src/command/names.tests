@@ -1,6 +1,55 @@
-// Slips of entry that could overcharge the tenant, and the statements that the owner expects.
-import server/scenarios { run_command }
-import ./command/folder { heading, with_folder, write_rows }
+// A difference that a person can't see, or one of style, doesn't make another name.
+import server/scenarios { run_command, write_file }
+import ./folder { example_text, heading, with_folder, write_example, write_rows }
+
+// These are a zero-width space, a soft hyphen, a direction mark and a control character.
+fn invisible_character() -> Text { each("\u{200b}", "\u{ad}", "\u{200e}", "\u{7f}") }
+
+test "an invisible character doesn't hide damage that was recorded at move-in" with scenarios {
+  row = "Bedroom door{invisible_character()},damage,Hole\n"
+  with_folder(() => {
+    write_example()
+    write_file("unit/move-in.csv", example_text("move-in.csv") + row)
+    expect run_command("unit").stdout.ends_with(" $1,175.16\n")  // The door's $145 isn't charged.
+  })
+}
+
+test "an invisible character doesn't make a second invoice line, or a vendor" with scenarios {
+  mark = invisible_character()
+  with_folder(() => {
+    write_example()
+    repeated = "88{mark},1,Ortiz Repairs,2027-01-05,F3,repair,145.00,\n"
+    no_vendor = "G-1,1,{mark},2027-01-05,F6,repair,60.00,\n"
+    write_file("unit/invoices.csv", example_text("invoices.csv") + repeated + no_vendor)
+    ran = run_command("unit")
+    expect ran.stdout.ends_with(" $1,175.16\n")
+    expect ran.stderr.count("entered more than once") == 2 and ran.stderr.contains("has no vendor")
+  })
+}
+
+test "a hyphen pasted from a PDF doesn't get an invoice line charged twice" with scenarios {
+  with_folder(() => {
+    write_example()
+    typed = "G-1,1,City Glass,2027-01-05,F6,repair,60.00,\n"
+    pasted = typed.replace("G-1", "G\u{2011}1")
+    write_file("unit/invoices.csv", example_text("invoices.csv") + typed + pasted)
+    ran = run_command("unit")
+    expect ran.stdout.ends_with(" $1,030.16\n")  // Neither copy is charged.
+    expect ran.stderr.count("entered more than once") == 2
+  })
+}
+
+test "autocorrect doesn't hide damage that was recorded at move-in" with scenarios {
+  (typed, corrected) =
+    each(("Door - hall", "Door \u{2013} hall"), (`"30"" door"`, "30\u{201d} door"))
+  with_folder(() => {
+    write_example()
+    write_file("unit/move-out.csv", example_text("move-out.csv").replace("Bedroom door", typed))
+    move_in = example_text("move-in.csv").replace("Bedroom door", typed)
+    write_file("unit/move-in.csv", "{move_in}{corrected},damage,Hole\n")
+    expect run_command("unit").stdout.ends_with(" $1,175.16\n")  // The door's $145 isn't charged.
+  })
+}
 
 test "the style of a fraction or a quote doesn't make another name" with scenarios {
   with_folder(() => {
