@@ -1,6 +1,8 @@
 // A replacement is prorated by the old item's age, and never by the new one's.
 import server/scenarios { run_command, write_file }
-import ./folder { example_text, with_folder, words, write_example, write_rows }
+import ./folder {
+  example_text, heading, with_folder, words, write_example, write_rows, write_tenancy,
+}
 
 test "the new carpet's date isn't taken for the old one's, even before move-out" with scenarios {
   with_folder(() => {
@@ -105,5 +107,72 @@ test "yes lifts no other flag, no doesn't confirm, and a repair needs neither" w
     expect words(ran.stderr)
       .contains("(invoices.csv:2) The date in installed.csv isn't before the replacement was")
     expect words(ran.stderr).ends_with("(invoices.csv:3) {unconfirmed}")
+  })
+}
+
+test "a life may end in a short month, or on the day of move-out" with scenarios {
+  with_folder(() => {
+    write_tenancy(moved_in: "2024-03-01", moved_out: "2026-02-27")
+    write_rows(:move_in, "Hall paint,good,\nBlinds,good,\nCarpet,good,")
+    write_rows(:move_out, """
+      F1,Hall paint,damage,Crayon
+      F2,Blinds,damage,Bent
+      F3,Carpet,damage,Burn
+      """)
+    write_rows(:invoices, """
+      40,1,Lee,2026-03-02,F1,replacement,730.00,Repaint
+      40,2,Lee,2026-03-02,F2,replacement,95.00,Blinds
+      40,3,Lee,2026-03-02,F3,replacement,1200.00,Carpet
+      """)
+    write_rows(:installed, """
+      Hall paint,paint,2024-02-29
+      Blinds,blinds,2023-08-31
+      Carpet,carpet,2018-02-27
+      """)
+    write_rows(:lifespans, "paint,2 years\nblinds,30 months\ncarpet,8 years")
+
+    ran = run_command("unit")
+    expect ran.exit_code == 0 and ran.stderr == ""
+    expect ran.stdout
+      == heading.replace("2024-01-01 to 2026-12-31", "2024-03-01 to 2026-02-27") + """
+        1. Hall paint, replacement                                               $1.00
+           Move-in:   good
+           Move-out:  damage (finding F1): Crayon
+           Invoice:   Lee invoice 40, line 1, dated 2026-03-02, for $730.00: Repaint
+           Life:      The old one was installed on 2024-02-29 and expected to last 2
+                      years, until 2026-02-28. At move-out it had 1 of its 730 days
+                      left. You pay that share, rounded down to the cent.
+           Charge:    $730.00 x 1 / 730 days = $1.00
+
+        2. Blinds, replacement                                                   $0.10
+           Move-in:   good
+           Move-out:  damage (finding F2): Bent
+           Invoice:   Lee invoice 40, line 2, dated 2026-03-02, for $95.00: Blinds
+           Life:      The old one was installed on 2023-08-31 and expected to last 30
+                      months, until 2026-02-28. At move-out it had 1 of its 912 days
+                      left. You pay that share, rounded down to the cent.
+           Charge:    $95.00 x 1 / 912 days = $0.10
+
+        3. Carpet, replacement                                                   $0.00
+           Move-in:   good
+           Move-out:  damage (finding F3): Burn
+           Invoice:   Lee invoice 40, line 3, dated 2026-03-02, for $1,200.00: Carpet
+           Life:      The old one was installed on 2018-02-27 and expected to last 8
+                      years, until 2026-02-27. It had no life left at move-out, so you
+                      pay nothing.
+           Charge:    $1,200.00 x 0 / 2,922 days = $0.00
+
+        SUMMARY
+
+        1. Hall paint, replacement                                               $1.00
+        2. Blinds, replacement                                                   $0.10
+        3. Carpet, replacement                                                   $0.00
+        ------------------------------------------------------------------------------
+        Total deductions                                                         $1.10
+        Deposit held                                                         $1,500.00
+        ------------------------------------------------------------------------------
+        REFUND DUE TO TENANT                                                 $1,498.90
+
+        """
   })
 }

@@ -263,6 +263,55 @@ test "parts and labor for one finding are both charged" with scenarios {
   })
 }
 
+test "counted parts and labor of one price are copies, but a tax and a fee aren't" with scenarios {
+  with_folder(() => {
+    write_rows(:move_in, "Door,good,\nWindow,good,")
+    write_rows(:move_out, "F1,Door,damage,Hole\nF2,Window,damage,Cracked")
+    write_rows(:invoices, """
+      88,,Ortiz,2027-01-05,F1,repair,50.00,Parts
+      88,,Ortiz,2027-01-05,F1,repair,50.00,Labor
+      88,,Ortiz,2027-01-05,F2,repair,60.00,Glass
+      88,,Ortiz,2027-01-05,,tax,12.80,Sales tax
+      88,,Ortiz,2027-01-05,,fee,12.80,Disposal
+      """)
+
+    ran = run_command("unit")
+    expect ran.exit_code == 1
+    expect words(ran.stderr).contains("(invoices.csv:2) {looks_alike}")
+    expect words(ran.stderr).contains("(invoices.csv:3) {looks_alike}")
+    expect ran.stdout == heading + """
+      1. Window, repair                                                       $60.00
+         Move-in:   good
+         Move-out:  damage (finding F2): Cracked
+         Invoice:   Ortiz invoice 88, line 3, dated 2027-01-05, for $60.00: Glass
+         Charge:    The cost of the repair = $60.00
+
+      2. Ortiz invoice 88, tax                                                 $4.80
+         Invoice:   Ortiz invoice 88, line 4, dated 2027-01-05, for $12.80: Sales
+                    tax
+         Share:     You pay $60.00 of this invoice's $160.00 of work (deduction 1).
+         Charge:    $12.80 x $60.00 / $160.00 = $4.80
+
+      3. Ortiz invoice 88, fee                                                 $4.80
+         Invoice:   Ortiz invoice 88, line 5, dated 2027-01-05, for $12.80: Disposal
+         Share:     You pay $60.00 of this invoice's $160.00 of work (deduction 1).
+         Charge:    $12.80 x $60.00 / $160.00 = $4.80
+
+      SUMMARY
+
+      1. Window, repair                                                       $60.00
+      2. Ortiz invoice 88, tax                                                 $4.80
+      3. Ortiz invoice 88, fee                                                 $4.80
+      ------------------------------------------------------------------------------
+      Total deductions                                                        $69.60
+      Deposit held                                                         $1,500.00
+      ------------------------------------------------------------------------------
+      REFUND DUE TO TENANT                                                 $1,430.40
+
+      """
+  })
+}
+
 test "one line that's entered for each of an item's findings is flagged twice" with scenarios {
   with_folder(() => {
     write_rows(:move_in, "Living room carpet,good,\nDoor,good,")
@@ -296,6 +345,55 @@ test "one line that's entered for each of an item's findings is flagged twice" w
       Deposit held                                                         $1,500.00
       ------------------------------------------------------------------------------
       REFUND DUE TO TENANT                                                 $1,355.00
+
+      """
+  })
+}
+
+test "a job's row that copies waived work on one item is flagged for all its items" with scenarios {
+  with_folder(() => {
+    write_rows(:move_in, "Door,good,\nGate,good,\nWindow,good,")
+    write_rows(:move_out, """
+      F1,Door,damage,Hole
+      F2,Door,wear,Faded
+      F3,Gate,damage,Split
+      F4,Window,damage,Cracked
+      """)
+    write_rows(:invoices, """
+      88,,Ortiz,2027-01-05,Doors,repair,300.00,Patch
+      88,,Ortiz,2027-01-05,F2,repair,300.00,Refinish
+      88,3,Ortiz,2027-01-06,F4,repair,60.00,Glass
+      """)
+    write_rows(:jobs, "Doors,F1,1,doors\nDoors,F3,1,doors")
+
+    ran = run_command("unit")
+    expect ran.exit_code == 1
+    expect words(ran.stderr)
+        .count("(invoices.csv:2) Another row has the same item, date and amount")
+      == 2
+    expect ran.stdout == heading + """
+      1. Window, repair                                                       $60.00
+         Move-in:   good
+         Move-out:  damage (finding F4): Cracked
+         Invoice:   Ortiz invoice 88, line 3, dated 2027-01-06, for $60.00: Glass
+         Charge:    The cost of the repair = $60.00
+
+      NOT CHARGED
+
+      -  Door
+         Move-in:   good
+         Move-out:  ordinary wear (finding F2): Faded
+         Work:      repair for $300.00: Refinish
+         Reason:    Ordinary wear is never charged.
+
+      SUMMARY
+
+      1. Window, repair                                                       $60.00
+      ------------------------------------------------------------------------------
+      Total deductions                                                        $60.00
+      Deposit held                                                         $1,500.00
+      ------------------------------------------------------------------------------
+      REFUND DUE TO TENANT                                                 $1,440.00
 
       """
   })
