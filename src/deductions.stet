@@ -1,5 +1,5 @@
 // Decides what becomes of one invoice line and its shares, or of a finding that has no line.
-import ./evidence { Gap, Invoice, InvoiceCheck }
+import ./evidence { Gap, InvoiceLine, InvoiceCheck }
 import ./jobs { Share }
 import ./liability { Excuse }
 import ./life { Life }
@@ -9,7 +9,7 @@ import ./records { Bill, Finding, Records }
 // `share` is none unless the line cites a job, and `life` is none for a repair.
 pub data Charge {
   finding: Finding,
-  invoice: Invoice,
+  line: InvoiceLine,
   description: Text,
   share: Share?,
   life: Life?,
@@ -63,23 +63,16 @@ fn price(
   share: Share?,
   check: InvoiceCheck?,
 ) -> Charge {
-  invoice = match check {
-    none => evidence.invoice_for(case, bill)
+  line = match check {
+    none => evidence.line_for(case, bill)
     some(:complete(known)) => known
     some(:lacking(gap)) => fail gap
   }
 
   if evidence.has_twin_share(case, finding, bill, share) { fail Gap.share_repeated }
 
-  cost = jobs.cost_of(share, invoice.amount)
-  charge = Charge {
-    finding,
-    invoice,
-    description: bill.description,
-    share,
-    life: none,
-    amount: cost,
-  }
+  cost = jobs.cost_of(share, line.amount)
+  charge = Charge { finding, line, description: bill.description, share, life: none, amount: cost }
 
   match bill.work {
     :repair => charge
@@ -177,8 +170,8 @@ spec fn has_evidence(case: Records, finding: Finding, bill: Bill, share: Share?)
 }
 
 spec fn is_priced_right(case: Records, bill: Bill, charge: Charge) -> Bool {
-  cost = jobs.cost_of(charge.share, charge.invoice.amount)
-  evidence.is_invoice_of(charge.invoice, bill) and match bill.work {
+  cost = jobs.cost_of(charge.share, charge.line.amount)
+  evidence.is_line_of(charge.line, bill) and match bill.work {
     :repair => charge.life is none and charge.amount == cost
     :replacement => charge.life is some(old_life)
       and evidence.is_recorded_life(case, charge.finding.item, old_life)

@@ -11,7 +11,7 @@ pub type Gap =
   | no_finding
   | inspections(Doubt)
   | not_billed
-  | no_invoice
+  | no_invoice_number
   | not_an_invoice_number
   | no_vendor
   | no_invoice_date
@@ -32,10 +32,11 @@ pub type Gap =
   | no_work
   | work_without_amount
 
-// An invoice line with nothing missing.
-pub data Invoice {
-  number: Name,
-  line: Int,
+// A bill's evidence, with nothing missing. `invoice` is the invoice's number, and `number` is the
+// line's.
+pub data InvoiceLine {
+  invoice: Name,
+  number: Int,
   is_counted: Bool,
   vendor: Name,
   date: Date,
@@ -68,13 +69,13 @@ pub spec fn is_for(bill: Bill, id: Name) -> Bool {
   any part in job.parts { part.finding.key == id.key }
 }
 
-pub fn invoice_for(case: Records, bill: Bill) -> Invoice {
+pub fn line_for(case: Records, bill: Bill) -> InvoiceLine {
   claim succeeds == is_invoiced(case, bill)
-  claim if succeeds { is_invoice_of(result, bill) }
+  claim if succeeds { is_line_of(result, bill) }
   claim if fails Gap(gap) { is_invoice_gap(case, bill, gap) }
 
-  number = bill.invoice else fail Gap.no_invoice
-  if not has_digit(number) { fail Gap.not_an_invoice_number }
+  invoice = bill.invoice else fail Gap.no_invoice_number
+  if not has_digit(invoice) { fail Gap.not_an_invoice_number }
   vendor = bill.vendor else fail Gap.no_vendor
   date = bill.date else fail Gap.no_invoice_date
   amount = bill.amount else fail Gap.no_amount
@@ -101,21 +102,21 @@ pub fn invoice_for(case: Records, bill: Bill) -> Invoice {
   if has_twin and has_twin_for_item(case, bill) { fail Gap.repeated_for_item }
   if has_two_dates { fail Gap.dates_differ }
 
-  Invoice { number, line: bill.line, is_counted: bill.is_counted, vendor, date, amount }
+  InvoiceLine { invoice, number: bill.line, is_counted: bill.is_counted, vendor, date, amount }
 }
 
 // What `invoice_for` made of a line, kept for all of its shares.
-pub type InvoiceCheck = complete(Invoice) | lacking(Gap)
+pub type InvoiceCheck = complete(InvoiceLine) | lacking(Gap)
 
 pub fn check_invoice(case: Records, bill: Bill) -> InvoiceCheck {
   claim is_check_of(case, bill, result)
 
-  :complete(invoice_for(case, bill) catch gap { return :lacking(gap) })
+  :complete(line_for(case, bill) catch gap { return :lacking(gap) })
 }
 
 pub spec fn is_check_of(case: Records, bill: Bill, check: InvoiceCheck) -> Bool {
   match check {
-    :complete(invoice) => is_invoiced(case, bill) and is_invoice_of(invoice, bill)
+    :complete(line) => is_invoiced(case, bill) and is_line_of(line, bill)
     :lacking(gap) => not is_invoiced(case, bill) and is_invoice_gap(case, bill, gap)
   }
 }
@@ -326,13 +327,13 @@ pub spec fn is_invoiced(case: Records, bill: Bill) -> Bool {
     and not case.bills.any(other => is_misdated(bill, other))
 }
 
-pub spec fn is_invoice_of(invoice: Invoice, bill: Bill) -> Bool {
-  bill.invoice == invoice.number
-    and bill.line == invoice.line
-    and bill.is_counted == invoice.is_counted
-    and bill.vendor == invoice.vendor
-    and bill.date == invoice.date
-    and bill.amount == invoice.amount
+pub spec fn is_line_of(line: InvoiceLine, bill: Bill) -> Bool {
+  bill.invoice == line.invoice
+    and bill.line == line.number
+    and bill.is_counted == line.is_counted
+    and bill.vendor == line.vendor
+    and bill.date == line.date
+    and bill.amount == line.amount
 }
 
 spec fn installation_of(case: Records, item: Name) -> Installation? {
@@ -377,7 +378,7 @@ pub spec fn is_true_gap(
 
 pub spec fn is_invoice_gap(case: Records, bill: Bill, gap: Gap) -> Bool {
   match gap {
-    :no_invoice => bill.invoice is none
+    :no_invoice_number => bill.invoice is none
     :not_an_invoice_number => bill.invoice is some(number) and not has_digit(number)
     :no_vendor => bill.vendor is none
     :no_invoice_date => bill.date is none

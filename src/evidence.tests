@@ -10,19 +10,19 @@ test "a bill's finding is the one that it cites" {
 test "an invoice needs a number, a vendor, an amount and a date no earlier than move-in" {
   case = burned_carpet()
   bill = case.bills[0]
-  expect invoice_for(case, Bill { ..bill, date: date("2024-01-01") }).amount == 1200
-  expect invoice_for(case, Bill { ..bill, date: date("2023-12-31") }) fails :invoiced_before_move_in
-  expect invoice_for(case, Bill { ..bill, invoice: none }) fails :no_invoice
-  expect invoice_for(case, Bill { ..bill, vendor: none }) fails :no_vendor
-  expect invoice_for(case, Bill { ..bill, date: none }) fails :no_invoice_date
-  expect invoice_for(case, Bill { ..bill, amount: none }) fails :no_amount
+  expect line_for(case, Bill { ..bill, date: date("2024-01-01") }).amount == 1200
+  expect line_for(case, Bill { ..bill, date: date("2023-12-31") }) fails :invoiced_before_move_in
+  expect line_for(case, Bill { ..bill, invoice: none }) fails :no_invoice_number
+  expect line_for(case, Bill { ..bill, vendor: none }) fails :no_vendor
+  expect line_for(case, Bill { ..bill, date: none }) fails :no_invoice_date
+  expect line_for(case, Bill { ..bill, amount: none }) fails :no_amount
 }
 
 test "one digit of any script makes an invoice number" {
   case = burned_carpet()
   bill = case.bills[0]
-  expect invoice_for(case, Bill { ..bill, invoice: Name(each("0", "INV-9a", "\u{667}")) }) succeeds
-  expect invoice_for(case, Bill { ..bill, invoice: Name("INV-") }) fails :not_an_invoice_number
+  expect line_for(case, Bill { ..bill, invoice: Name(each("0", "INV-9a", "\u{667}")) }) succeeds
+  expect line_for(case, Bill { ..bill, invoice: Name("INV-") }) fails :not_an_invoice_number
 }
 
 test "an invoice line counts only if it's entered once" {
@@ -31,10 +31,10 @@ test "an invoice line counts only if it's entered once" {
   case.bills.push(Bill { ..bill, line: 2 })
   case.bills.push(Bill { ..bill, vendor: Name("Best Floors"), amount: 300 })
   case.bills.push(Bill { ..bill, invoice: Name("A-8"), amount: 400 })
-  expect invoice_for(case, bill) succeeds
+  expect line_for(case, bill) succeeds
 
   case.bills.push(Bill { ..bill, vendor: Name("ACE floors"), finding: Name("F2"), amount: 5 })
-  expect invoice_for(case, bill) fails :line_repeated
+  expect line_for(case, bill) fails :line_repeated
 }
 
 test "a line with the same four values is a copy, whatever else it has or lacks" {
@@ -49,7 +49,7 @@ test "a line with the same four values is a copy, whatever else it has or lacks"
     description: "Retyped",
   })
 
-  expect invoice_for(case, bill) fails :values_repeated
+  expect line_for(case, bill) fails :values_repeated
 }
 
 test "a blank finding, date or amount matches nothing, even another blank" {
@@ -73,19 +73,17 @@ test "copies are whole rows, so a row's shares aren't copies of each other or of
   var case = burned_carpet()
   half = Bill { ..case.bills[0], invoice: Name("A-8"), amount: 600 }
   case.bills = [for_job(case.bills[0], "Carpet", [("F1", 1), ("F2", 1)]), half]
-  expect invoice_for(case, case.bills[each(0, 1)]) succeeds
+  expect line_for(case, case.bills[each(0, 1)]) succeeds
 }
 
 test "a counted number doesn't tell apart two rows with the same finding, date and amount" {
   var case = burned_carpet()
   direct = Bill { ..case.bills[0], line: 2, invoice: Name(each("A-7", "A-07")) }
   case.bills.push(each(direct, for_job(direct, "Carpet", [("F2", 1), ("F1", 1)])))
-  expect case.bills.all(bill => invoice_for(case, bill).amount == 1200)
+  expect case.bills.all(bill => line_for(case, bill).amount == 1200)
 
   for at in each<List<Int>>([0], [1], [0, 1]) { case.bills[at].is_counted = true }
-  for bill in case.bills {
-    expect invoice_for(case, bill) fails :repeated_without_number
-  }
+  for bill in case.bills { expect line_for(case, bill) fails :repeated_without_number }
 }
 
 test "a counted row isn't a copy of one with another finding, date or amount" {
@@ -134,10 +132,10 @@ test "a counted number doesn't tell apart two rows with the same item, date and 
     each(first, for_job(first, "Carpet", [("F9", 1), ("F1", 1)])),
     each(second, for_job(second, "Padding", [("F3", 1), ("F2", 1)])),
   ]
-  expect case.bills.all(bill => invoice_for(case, bill).amount == 1200)
+  expect case.bills.all(bill => line_for(case, bill).amount == 1200)
 
   for at in each<List<Int>>([0], [1], [0, 1]) { case.bills[at].is_counted = true }
-  for bill in case.bills { expect invoice_for(case, bill) fails :repeated_for_item }
+  for bill in case.bills { expect line_for(case, bill) fails :repeated_for_item }
 }
 
 test "a counted row isn't a copy of itself, or of one with another item, date or amount" {
@@ -152,7 +150,7 @@ test "a counted row isn't a copy of itself, or of one with another item, date or
       Bill { ..next, amount: 1200.01 },
     ),
   ]
-  expect invoice_for(case, case.bills[each(0, 1)]) succeeds
+  expect line_for(case, case.bills[each(0, 1)]) succeeds
 }
 
 test "a counted row is held back if its invoice has two dates, and a written one isn't" {
@@ -160,10 +158,10 @@ test "a counted row is held back if its invoice has two dates, and a written one
   written = Bill { ..case.bills[0], date: date(each("2023-12-31", "2027-01-05")), amount: 5 }
   counted = Bill { ..case.bills[0], line: 2, is_counted: true, finding: none }
   case.bills = [written, Bill { ..counted, work: each(:repair, :replacement, :tax, :fee) }]
-  expect invoice_for(case, case.bills[1]) fails :dates_differ
+  expect line_for(case, case.bills[1]) fails :dates_differ
 
   case.bills[1].is_counted = false
-  expect invoice_for(case, case.bills[1]) succeeds
+  expect line_for(case, case.bills[1]) succeeds
 }
 
 test "a blank date isn't a second date, and nor is another invoice's" {
@@ -177,7 +175,7 @@ test "a blank date isn't a second date, and nor is another invoice's" {
       Bill { ..other, invoice: Name("A-8") },
     )
   )
-  expect invoice_for(case, case.bills[0]) succeeds
+  expect line_for(case, case.bills[0]) succeeds
 }
 
 fn days_left(

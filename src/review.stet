@@ -46,7 +46,7 @@ fn advice(gap: Gap) -> Text {
     :not_billed =>
       "There's no invoice for it. It needs a row in invoices.csv with an invoice number. "
         + "If one line covers both this and another finding on its item, merge the two findings."
-    :no_invoice =>
+    :no_invoice_number =>
       "There's no invoice for it. " + "It needs a row in invoices.csv with an invoice number."
     :not_an_invoice_number => "The invoice number has no digit, so it's taken for a note."
     :no_vendor => "The invoice has no vendor."

@@ -226,8 +226,8 @@ spec fn is_harmless(case: Records, charge: Charge) -> Bool {
   finding = charge.finding
   case.move_out.has(finding)
     and finding.condition is not :good | :wear | :worse
-    and charge.invoice.number.key.chars.any(char => unicode.is_digit(char))
-    and charge.amount <= charge.invoice.amount
+    and charge.line.invoice.key.chars.any(char => unicode.is_digit(char))
+    and charge.amount <= charge.line.amount
     and (if charge.life is some(life) and life.ends <= case.tenancy.moved_out {
       charge.amount == 0
     })
@@ -259,24 +259,24 @@ spec fn is_confirmed_renewed(case: Records, finding: Finding) -> Bool {
 
 // The cents of every deduction that quotes this bill's vendor, invoice number and line number.
 spec fn paid_from(bill: Bill, charges: [Charge], added: [Surcharge]) -> Int {
-  charges.sum(charge => if quotes(charge.invoice, bill) { charge.amount.units } else { 0 })
-    + added.sum(each => if quotes(each.invoice, bill) { each.amount.units } else { 0 })
+  charges.sum(charge => if quotes(charge.line, bill) { charge.amount.units } else { 0 })
+    + added.sum(each => if quotes(each.line, bill) { each.amount.units } else { 0 })
 }
 
-spec fn quotes(invoice: evidence.Invoice, bill: Bill) -> Bool {
-  bill.vendor?.key == invoice.vendor.key
-    and bill.invoice?.key == invoice.number.key
-    and bill.line == invoice.line
+spec fn quotes(line: evidence.InvoiceLine, bill: Bill) -> Bool {
+  bill.vendor?.key == line.vendor.key
+    and bill.invoice?.key == line.invoice.key
+    and bill.line == line.number
 }
 
 spec fn is_within_share(bill: Bill, charge: Charge) -> Bool {
-  evidence.is_invoice_of(charge.invoice, bill)
+  evidence.is_line_of(charge.line, bill)
     and evidence.is_for(bill, charge.finding.id)
     and if bill.job is some(job) {
       any part in job.parts {
         part.finding.key == charge.finding.id.key
           and charge.amount.units * job.parts.sum(each => each.size)
-            <= charge.invoice.amount.units * part.size
+            <= charge.line.amount.units * part.size
       }
     }
 }
@@ -289,9 +289,9 @@ spec fn is_in_proportion(
 ) -> Bool {
   (paid, billed) = (surcharges.paid_on(charges, tax), surcharges.billed_on(case.bills, tax))
   tax.work is :tax | :fee
-    and evidence.is_invoice_of(surcharge.invoice, tax)
+    and evidence.is_line_of(surcharge.line, tax)
     and 0 < paid <= billed
-    and surcharge.amount.units * billed <= surcharge.invoice.amount.units * paid
+    and surcharge.amount.units * billed <= surcharge.line.amount.units * paid
 }
 
 spec fn are_distinct(charges: [Charge]) -> Bool {
@@ -302,9 +302,9 @@ spec fn are_distinct(charges: [Charge]) -> Bool {
 
 spec fn look_alike(a: Charge, b: Charge) -> Bool {
   a.finding.id.key == b.finding.id.key
-    and (a.invoice.line == b.invoice.line or a.invoice.is_counted or b.invoice.is_counted)
-    and a.invoice.date == b.invoice.date
-    and a.invoice.amount == b.invoice.amount
+    and (a.line.number == b.line.number or a.line.is_counted or b.line.is_counted)
+    and a.line.date == b.line.date
+    and a.line.amount == b.line.amount
 }
 
 // No invoice line is charged twice, however the bills are entered.
@@ -312,9 +312,9 @@ pub proof fn no_line_is_charged_twice(case: Records, i: Size, j: Size) {
   require i < j < case.bills.size
   claim every a in charges_of(case, case.bills[i]) {
     every b in charges_of(case, case.bills[j]) {
-      a.invoice.vendor.key != b.invoice.vendor.key
-        or a.invoice.number.key != b.invoice.number.key
-        or a.invoice.line != b.invoice.line
+      a.line.vendor.key != b.line.vendor.key
+        or a.line.invoice.key != b.line.invoice.key
+        or a.line.number != b.line.number
     }
   }
 

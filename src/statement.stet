@@ -1,6 +1,6 @@
 // Writes the tenant's statement. It leaves out what's flagged, which is for the manager.
 import ./deductions { Charge, Waiver }
-import ./evidence { Invoice }
+import ./evidence { InvoiceLine }
 import ./jobs { Share }
 import ./layout { field, with_figure }
 import ./liability { Excuse }
@@ -82,14 +82,14 @@ fn heading(tenancy: Tenancy) -> Text {
 fn deduction(case: Records, number: Int, charge: Charge) -> Text {
   claim result.contains(inspections(case, charge.finding))
 
-  invoice = charge.invoice
+  line = charge.line
   var block = deduction_title(number, charge)
     + inspections(case, charge.finding)
-    + invoice_row(invoice, charge.description)
-    + share_row(charge.share, invoice.amount)
+    + invoice_row(line, charge.description)
+    + share_row(charge.share, line.amount)
 
   if charge.life is some(life) {
-    cost = dollars(jobs.cost_of(charge.share, invoice.amount))
+    cost = dollars(jobs.cost_of(charge.share, line.amount))
     share = "{life.days_left.with_commas()} / {life.days.with_commas()}"
     block += field(3, "Life", life_story(life))
     block += field(3, "Charge", "{cost} x {share} days = {dollars(charge.amount)}")
@@ -100,9 +100,9 @@ fn deduction(case: Records, number: Int, charge: Charge) -> Text {
   block
 }
 
-fn invoice_row(invoice: Invoice, description: Str) -> Text {
-  source = "{invoice.vendor.text} invoice {invoice.number.text}, line {invoice.line}"
-  billed = "{source}, dated {invoice.date}, for {dollars(invoice.amount)}"
+fn invoice_row(line: InvoiceLine, description: Str) -> Text {
+  source = "{line.vendor.text} invoice {line.invoice.text}, line {line.number}"
+  billed = "{source}, dated {line.date}, for {dollars(line.amount)}"
   field(3, "Invoice", with_notes(billed, description))
 }
 
@@ -123,16 +123,16 @@ fn tax_or_fee(number: Int, surcharge: Surcharge) -> Text {
   (paid, billed) = (dollars(surcharge.work_paid), dollars(surcharge.work_billed))
   noun = if surcharge.deduction_numbers.size == 1 { "deduction" } else { "deductions" }
   numbers = surcharge.deduction_numbers.map(each => "{each}").join(", ")
-  arithmetic = "{dollars(surcharge.invoice.amount)} x {paid} / {billed}"
+  arithmetic = "{dollars(surcharge.line.amount)} x {paid} / {billed}"
   surcharge_title(number, surcharge)
-    + invoice_row(surcharge.invoice, surcharge.description)
+    + invoice_row(surcharge.line, surcharge.description)
     + field(3, "Share", "You pay {paid} of this invoice's {billed} of work ({noun} {numbers}).")
     + field(3, "Charge", "{arithmetic} = {dollars(surcharge.amount)}")
 }
 
 fn surcharge_title(number: Int, surcharge: Surcharge) -> Text {
-  invoice = surcharge.invoice
-  title = "{invoice.vendor.text} invoice {invoice.number.text}, {surcharge.kind.name}"
+  line = surcharge.line
+  title = "{line.vendor.text} invoice {line.invoice.text}, {surcharge.kind.name}"
   with_figure("{number}. ", title, dollars(surcharge.amount))
 }
 

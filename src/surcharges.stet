@@ -1,13 +1,13 @@
 // Decides what becomes of a tax or a fee. The tenant pays the same part of it as of its invoice's
 // work.
 import ./deductions { Charge, Flag }
-import ./evidence { Gap, Invoice }
+import ./evidence { Gap, InvoiceLine }
 import ./money { Amount }
 import ./records { Bill, Records, Work }
 
 pub data Surcharge {
   kind: Work,
-  invoice: Invoice,
+  line: InvoiceLine,
   description: Text,
   work_billed: Amount,
   work_paid: Amount,
@@ -36,12 +36,12 @@ fn for_bill(case: Records, bill: Bill, charges: [Charge]) -> Outcome {
   claim fails == is_too_large(case, bill)
   claim if succeeds { is_right(case, bill, charges, result) }
 
-  invoice = evidence.invoice_for(case, bill) catch gap { return flag(bill, gap) }
-  rows = case.bills.filter(each => is_work_on(invoice, each))
+  line = evidence.line_for(case, bill) catch gap { return flag(bill, gap) }
+  rows = case.bills.filter(each => is_work_on(line, each))
   if rows.is_empty() { return flag(bill, :no_work) }
   if rows.any(row => row.amount is none) { return flag(bill, :work_without_amount) }
 
-  proof work_adds_up(case.bills, bill, invoice)
+  proof work_adds_up(case.bills, bill, line)
   work_billed = money.total(rows.filter_map(row => row.amount))
     else fail WorkTooLarge { row: bill.row }
 
@@ -49,7 +49,7 @@ fn for_bill(case: Records, bill: Bill, charges: [Charge]) -> Outcome {
   for at, charge in charges {
     invariant work_paid.units == paid_on(charges[..at], bill)
 
-    if not is_charge_on(invoice, charge) { continue }
+    if not is_charge_on(line, charge) { continue }
     work_paid += charge.amount
     deduction_numbers.push(at + 1)
   }
@@ -57,28 +57,27 @@ fn for_bill(case: Records, bill: Bill, charges: [Charge]) -> Outcome {
   if work_paid == 0 { return :left_off }
   :charged(Surcharge {
     kind: bill.work,
-    invoice,
+    line,
     description: bill.description,
     work_billed,
     work_paid,
     deduction_numbers,
-    amount: invoice.amount.mul_div_decimal(work_paid, work_billed, :down) else never,
+    amount: line.amount.mul_div_decimal(work_paid, work_billed, :down) else never,
   })
 }
 
 fn flag(bill: Bill, gap: Gap) -> Outcome { :flagged(Flag { finding: none, bill, gap }) }
 
-fn is_work_on(invoice: Invoice, bill: Bill) -> Bool {
+fn is_work_on(line: InvoiceLine, bill: Bill) -> Bool {
   not bill.work.is_surcharge
     and bill.invoice is some(number)
-    and number.key == invoice.number.key
+    and number.key == line.invoice.key
     and bill.vendor is some(vendor)
-    and vendor.key == invoice.vendor.key
+    and vendor.key == line.vendor.key
 }
 
-fn is_charge_on(invoice: Invoice, charge: Charge) -> Bool {
-  charge.invoice.number.key == invoice.number.key
-    and charge.invoice.vendor.key == invoice.vendor.key
+fn is_charge_on(line: InvoiceLine, charge: Charge) -> Bool {
+  charge.line.invoice.key == line.invoice.key and charge.line.vendor.key == line.vendor.key
 }
 
 pub spec fn rows_in(case: Records) -> [Bill] { case.bills.filter(bill => bill.work is :tax | :fee) }
@@ -102,8 +101,8 @@ pub spec fn billed_on(bills: [Bill], tax: Bill) -> Int {
 // The cents that the tenant pays for that work.
 pub spec fn paid_on(charges: [Charge], tax: Bill) -> Int {
   charges.sum(
-    charge => if tax.vendor?.key == charge.invoice.vendor.key
-        and tax.invoice?.key == charge.invoice.number.key {
+    charge => if tax.vendor?.key == charge.line.vendor.key
+        and tax.invoice?.key == charge.line.invoice.key {
       charge.amount.units
     } else {
       0
@@ -138,12 +137,12 @@ pub spec fn is_right(case: Records, tax: Bill, charges: [Charge], outcome: Outco
 
   outcome is :charged(surcharge)
     and surcharge.kind == tax.work
-    and evidence.is_invoice_of(surcharge.invoice, tax)
+    and evidence.is_line_of(surcharge.line, tax)
     and surcharge.description == tax.description
     and surcharge.work_paid.units == paid
     and surcharge.work_billed.units == billed
     and surcharge.amount.units * billed
-      <= surcharge.invoice.amount.units * paid
+      <= surcharge.line.amount.units * paid
       < (surcharge.amount.units + 1) * billed
 }
 
@@ -157,15 +156,15 @@ pub spec fn owed_for(case: Records, tax: Bill, charges: [Charge]) -> Int {
   }
 }
 
-proof fn work_adds_up(bills: [Bill], tax: Bill, invoice: Invoice) {
-  require evidence.is_invoice_of(invoice, tax)
+proof fn work_adds_up(bills: [Bill], tax: Bill, line: InvoiceLine) {
+  require evidence.is_line_of(line, tax)
   claim bills
-      .filter(each => is_work_on(invoice, each))
+      .filter(each => is_work_on(line, each))
       .filter_map(row => row.amount)
       .sum(amount => amount.units)
     == billed_on(bills, tax)
 
-  if bills.size > 0 { work_adds_up(bills[..bills.size - 1], tax, invoice) }
+  if bills.size > 0 { work_adds_up(bills[..bills.size - 1], tax, line) }
 }
 
 // A tax or fee that's entered twice is flagged, unless the manager gave each its own line number.

@@ -51,7 +51,7 @@ test "a tax needs what any invoice line does, even if the tenant pays for none o
   case.move_out[0].condition = each(:damage, :wear)
   tax = case.bills[1]
   (spoiled, gap) = each<(Bill, Gap)>(
-    (Bill { ..tax, invoice: none }, :no_invoice),
+    (Bill { ..tax, invoice: none }, :no_invoice_number),
     (Bill { ..tax, invoice: Name("pending") }, :not_an_invoice_number),
     (Bill { ..tax, vendor: none }, :no_vendor),
     (Bill { ..tax, date: none }, :no_invoice_date),

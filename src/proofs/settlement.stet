@@ -5,7 +5,7 @@ part of settlement
 spec fn is_from(case: Records, bill: Bill, charge: Charge) -> Bool {
   not bill.work.is_surcharge
     and evidence.is_invoiced(case, bill)
-    and evidence.is_invoice_of(charge.invoice, bill)
+    and evidence.is_line_of(charge.line, bill)
     and evidence.is_for(bill, charge.finding.id)
 }
 
@@ -22,9 +22,9 @@ proof fn share_is_sound(case: Records, bill: Bill, share: Share?, outcome: Outco
   claim if outcome is :charged(charge) {
     is_harmless(case, charge)
       and evidence.is_invoiced(case, bill)
-      and evidence.is_invoice_of(charge.invoice, bill)
+      and evidence.is_line_of(charge.line, bill)
       and (share?.finding.key else bill.finding?.key) == charge.finding.id.key
-      and charge.amount <= jobs.cost_of(share, charge.invoice.amount)
+      and charge.amount <= jobs.cost_of(share, charge.line.amount)
   }
 
   claim every finding in case.move_out {
@@ -177,12 +177,12 @@ proof fn tax_is_as_owed(case: Records, tax: Bill, charges: [Charge], outcome: su
 proof fn outcome_is_within_share(case: Records, bill: Bill, at: Size) {
   require at < deductions.for_bill(case, bill).size
   claim if deductions.for_bill(case, bill)[at] is :charged(charge) {
-    bill.amount == charge.invoice.amount
-      and charge.amount <= charge.invoice.amount
+    bill.amount == charge.line.amount
+      and charge.amount <= charge.line.amount
       and if bill.job is some(job) {
         job.parts[at].finding.key == charge.finding.id.key
           and charge.amount.units * job.parts.sum(each => each.size)
-            <= charge.invoice.amount.units * job.parts[at].size
+            <= charge.line.amount.units * job.parts[at].size
       }
   }
 
