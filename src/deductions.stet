@@ -1,4 +1,5 @@
 // Decides what becomes of one invoice line and its shares, or of a finding that has no line.
+import ./ages
 import ./evidence { Gap, InvoiceLine, InvoiceCheck }
 import ./jobs { Share }
 import ./liability { Excuse }
@@ -77,7 +78,7 @@ fn price(
   match bill.work {
     :repair => charge
     :replacement => {
-      old_life = evidence.life_for(case, finding)
+      old_life = ages.life_for(case, finding)
       Charge { ..charge, life: old_life, amount: old_life.share_of(cost) }
     }
     :tax | :fee => never
@@ -143,7 +144,7 @@ pub spec fn is_right_for_share(case: Records, bill: Bill, share: Share?, outcome
       and flag.bill == bill
       and flag.share == share
       and flag.finding == finding
-      and evidence.is_true_gap(case, finding, bill, share, flag.gap)
+      and is_true_gap(case, finding, bill, share, flag.gap)
   }
 }
 
@@ -166,7 +167,19 @@ pub spec fn is_right_for_unbilled(case: Records, finding: Finding, outcome: Outc
 spec fn has_evidence(case: Records, finding: Finding, bill: Bill, share: Share?) -> Bool {
   evidence.is_invoiced(case, bill)
     and not evidence.is_share_repeated(case, finding, bill, share)
-    and (bill.work is :repair or evidence.has_known_life(case, finding))
+    and (bill.work is :repair or ages.has_known_life(case, finding))
+}
+
+// Whether a bill that cites this finding really has the gap, so that the manager isn't sent to mend
+// something that's already there.
+spec fn is_true_gap(case: Records, finding: Finding, bill: Bill, share: Share?, gap: Gap) -> Bool {
+  if gap is :inspections(doubt) { return liability.is_true_doubt(case.move_in, finding, doubt) }
+  if gap is :share_repeated {
+    return evidence.is_share_repeated(case, finding, bill, share)
+  }
+
+  evidence.is_invoice_gap(case, bill, gap)
+    or (bill.work is :replacement and ages.is_life_gap(case, finding, gap))
 }
 
 spec fn is_priced_right(case: Records, bill: Bill, charge: Charge) -> Bool {
@@ -174,7 +187,7 @@ spec fn is_priced_right(case: Records, bill: Bill, charge: Charge) -> Bool {
   evidence.is_line_of(charge.line, bill) and match bill.work {
     :repair => charge.life is none and charge.amount == cost
     :replacement => charge.life is some(old_life)
-      and evidence.is_recorded_life(case, charge.finding.item, old_life)
+      and ages.is_recorded_life(case, charge.finding.item, old_life)
       and life.is_share(charge.amount, cost, old_life)
     :tax | :fee => false
   }

@@ -1,11 +1,10 @@
-// Finds the evidence that a deduction needs, or fails with the gap in it.
+// Finds the finding and the invoice line that a deduction needs, and names each gap in evidence.
 import time { Date }
 import unicode
 import ./jobs { Share }
 import ./liability { Doubt }
-import ./life { Life }
 import ./money { Amount }
-import ./records { Bill, Finding, Installation, Lifespan, MoveOutCondition, Name, Records }
+import ./records { Bill, Finding, MoveOutCondition, Name, Records }
 
 pub type Gap =
   | no_finding
@@ -269,50 +268,6 @@ pub spec fn is_share_repeated(case: Records, finding: Finding, bill: Bill, share
   }
 }
 
-// The life of the item that was replaced.
-pub fn life_for(case: Records, finding: Finding) -> Life {
-  claim succeeds == has_known_life(case, finding)
-  claim if succeeds { is_recorded_life(case, finding.item, result) }
-  claim if fails Gap(gap) { is_life_gap(case, finding, gap) }
-
-  installation = case.installations.first_where(each => each.item.key == finding.item.key)
-    else fail Gap.no_installation_date
-  installed = installation.date else fail Gap.no_installation_date
-
-  // Such a date is probably the new item's, and would charge the tenant for the whole of it.
-  if installed >= case.tenancy.moved_out { fail Gap.installed_after_move_out }
-  if was_replaced_by(case, finding, installed) { fail Gap.installed_after_invoice }
-
-  lifespan = case.lifespans.first_where(each => is_same_name(installation.kind, each.kind))
-    else fail Gap.no_lifespan(installation.kind)
-  measured = life.measure(installed, lifespan.months, case.tenancy.moved_out)
-    else fail Gap.life_past_calendar
-
-  // This comes last, so that the manager isn't asked to confirm a date that's refused anyway.
-  if installed > case.tenancy.moved_in and not installation.is_renewed {
-    fail Gap.renewal_unconfirmed
-  }
-
-  measured
-}
-
-// Whether any part of the finding's replacement was billed between move-in and `day`, inclusive.
-fn was_replaced_by(case: Records, finding: Finding, day: Date) -> Bool {
-  claim result == any bill in case.bills {
-    is_for(bill, finding.id)
-      and bill.work is :replacement
-      and bill.date is some(date)
-      and case.tenancy.moved_in <= date <= day
-  }
-
-  case.bills.any(
-    bill => bill.work is :replacement
-      and bill.date is some(date)
-      and case.tenancy.moved_in <= date <= day
-      and cites(bill, finding.id)
-  )
-}
-
 pub spec fn is_invoiced(case: Records, bill: Bill) -> Bool {
   bill.invoice is some(number)
     and has_digit(number)
@@ -336,46 +291,6 @@ pub spec fn is_line_of(line: InvoiceLine, bill: Bill) -> Bool {
     and bill.amount == line.amount
 }
 
-spec fn installation_of(case: Records, item: Name) -> Installation? {
-  case.installations.first_where(each => each.item.key == item.key)
-}
-
-spec fn lifespan_of(case: Records, installation: Installation) -> Lifespan? {
-  case.lifespans.first_where(each => installation.kind is some(kind) and kind.key == each.kind.key)
-}
-
-pub spec fn has_known_life(case: Records, finding: Finding) -> Bool {
-  installation_of(case, finding.item) is some(installation)
-    and installation.date is some(installed)
-    and installed < case.tenancy.moved_out
-    and not was_replaced_by(case, finding, installed)
-    and lifespan_of(case, installation) is some(lifespan)
-    and installed.plus_months(lifespan.months) is not none
-    and (installed <= case.tenancy.moved_in or installation.is_renewed)
-}
-
-pub spec fn is_recorded_life(case: Records, item: Name, found: Life) -> Bool {
-  installation_of(case, item) is some(installation)
-    and installation.date is some(installed)
-    and lifespan_of(case, installation) is some(lifespan)
-    and life.is_life_of(found, installed, lifespan.months, case.tenancy.moved_out)
-}
-
-// Whether a bill that cites this finding really has the gap, so that the manager isn't sent to mend
-// something that's already there.
-pub spec fn is_true_gap(
-  case: Records,
-  finding: Finding,
-  bill: Bill,
-  share: Share?,
-  gap: Gap,
-) -> Bool {
-  if gap is :inspections(doubt) { return liability.is_true_doubt(case.move_in, finding, doubt) }
-  if gap is :share_repeated { return is_share_repeated(case, finding, bill, share) }
-
-  is_invoice_gap(case, bill, gap) or (bill.work is :replacement and is_life_gap(case, finding, gap))
-}
-
 pub spec fn is_invoice_gap(case: Records, bill: Bill, gap: Gap) -> Bool {
   match gap {
     :no_invoice_number => bill.invoice is none
@@ -389,20 +304,6 @@ pub spec fn is_invoice_gap(case: Records, bill: Bill, gap: Gap) -> Bool {
     :repeated_without_number => case.bills.any(other => is_counted_copy(bill, other))
     :repeated_for_item => case.bills.any(other => is_item_copy(case, bill, other))
     :dates_differ => case.bills.any(other => is_misdated(bill, other))
-    else => false
-  }
-}
-
-spec fn is_life_gap(case: Records, finding: Finding, gap: Gap) -> Bool {
-  installation = installation_of(case, finding.item) else return gap is :no_installation_date
-  installed = installation.date else return gap is :no_installation_date
-  match gap {
-    :installed_after_move_out => installed >= case.tenancy.moved_out
-    :installed_after_invoice => was_replaced_by(case, finding, installed)
-    :no_lifespan(kind) => kind == installation.kind and lifespan_of(case, installation) is none
-    :life_past_calendar => lifespan_of(case, installation) is some(lifespan)
-      and installed.plus_months(lifespan.months) is none
-    :renewal_unconfirmed => installed > case.tenancy.moved_in and not installation.is_renewed
     else => false
   }
 }
