@@ -4,7 +4,7 @@ import unicode
 import ./jobs { Share }
 import ./liability { Doubt }
 import ./money { Amount }
-import ./records { Bill, Finding, MoveOutCondition, Name, Records }
+import ./records { Bill, Finding, InvoiceKey, MoveOutCondition, Name, Records }
 
 pub type Gap =
   | no_finding
@@ -41,6 +41,8 @@ pub data InvoiceLine {
   date: Date,
   amount: Amount,
 }
+
+pub fn InvoiceLine.invoice_key(self) -> InvoiceKey { InvoiceKey(@invoice, @vendor) }
 
 // The finding that a share is for, or the one that the bill cites if it isn't split.
 pub fn finding_for(case: Records, bill: Bill, share: Share? = none) -> Finding? {
@@ -223,7 +225,7 @@ fn is_misdated(a: Bill, b: Bill) -> Bool {
 }
 
 fn is_same_invoice(a: Bill, b: Bill) -> Bool {
-  is_same_name(a.invoice, b.invoice) and is_same_name(a.vendor, b.vendor)
+  a.invoice_key() is some(key) and b.invoice_key() == key
 }
 
 fn have_same_date_and_amount(a: Bill, b: Bill) -> Bool {
@@ -233,10 +235,6 @@ fn have_same_date_and_amount(a: Bill, b: Bill) -> Bool {
 fn have_finding_in_common(a: Bill, b: Bill) -> Bool {
   job = b.job else return b.finding is some(id) and cites(a, id)
   job.parts.any(part => cites(a, part.finding))
-}
-
-fn is_same_name(a: Name?, b: Name?) -> Bool {
-  a is some(first) and b is some(second) and first.key == second.key
 }
 
 // Finds an item that's in a job at its full size for each of two findings that the tenant pays for.

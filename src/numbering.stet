@@ -1,14 +1,6 @@
 // Counts the lines of an invoice whose vendor didn't number them.
 import ./evidence
-import ./records { Bill }
-
-data InvoiceKey { vendor: Text?, number: Text? }
-
-fn invoice_key(bill: Bill) -> InvoiceKey {
-  claim result.vendor == bill.vendor?.key and result.number == bill.invoice?.key
-
-  InvoiceKey { vendor: bill.vendor?.key, number: bill.invoice?.key }
-}
+import ./records { Bill, InvoiceKey }
 
 // Gives each row that's to be counted the lowest number that its invoice has free.
 pub fn count_lines(bills: [Bill]) -> List<Bill> {
@@ -19,7 +11,7 @@ pub fn count_lines(bills: [Bill]) -> List<Bill> {
 
   claim every at, bill in result {
     if bill.is_counted {
-      is_lowest_free(bills, result[..at], invoice_key(bill), bill.line)
+      is_lowest_free(bills, result[..at], bill.invoice_key(), bill.line)
     }
   }
 
@@ -32,24 +24,24 @@ pub fn count_lines(bills: [Bill]) -> List<Bill> {
     }
   }
 
-  var written = Set<(InvoiceKey, Int)>()
+  var written = Set<(InvoiceKey?, Int)>()
   for at, bill in bills {
-    invariant every key: InvoiceKey, line: Int {
+    invariant every key: InvoiceKey?, line: Int {
       written.has((key, line)) == is_written(bills[..at], key, line)
     }
 
-    if not bill.is_counted { written.add((invoice_key(bill), bill.line)) }
+    if not bill.is_counted { written.add((bill.invoice_key(), bill.line)) }
   }
 
   // No number up to an invoice's last counted one is free, so the search carries on from there.
-  var last_counted = Map<InvoiceKey, Int>(), numbered = List<Bill>()
+  var last_counted = Map<InvoiceKey?, Int>(), numbered = List<Bill>()
   for at, bill in bills {
     invariant numbered.size == at
     invariant every before, row in numbered { is_kept(bills[before], row) }
     invariant every before, row in numbered {
       if row.is_counted {
-        is_lowest_free(bills, numbered[..before], invoice_key(row), row.line)
-          and row.line <= (last_counted.get(invoice_key(row)) else 0)
+        is_lowest_free(bills, numbered[..before], row.invoice_key(), row.line)
+          and row.line <= (last_counted.get(row.invoice_key()) else 0)
       }
     }
 
@@ -59,7 +51,7 @@ pub fn count_lines(bills: [Bill]) -> List<Bill> {
 
     var line = bill.line
     if bill.is_counted {
-      key = invoice_key(bill)
+      key = bill.invoice_key()
       line = (last_counted.get(key) else 0) + 1
       while written.has((key, line)) {
         invariant line > (last_counted.get(key) else 0)
@@ -81,17 +73,17 @@ spec fn is_kept(before: Bill, after: Bill) -> Bool {
   identical(after, if before.is_counted { Bill { ..before, line: after.line } } else { before })
 }
 
-spec fn is_written(bills: [Bill], key: InvoiceKey, line: Int) -> Bool {
-  bills.any(row => not row.is_counted and invoice_key(row) == key and row.line == line)
+spec fn is_written(bills: [Bill], key: InvoiceKey?, line: Int) -> Bool {
+  bills.any(row => not row.is_counted and row.invoice_key() == key and row.line == line)
 }
 
 // `earlier` is the rows before the one that's being counted, with their numbers.
-spec fn is_taken(bills: [Bill], earlier: [Bill], key: InvoiceKey, line: Int) -> Bool {
+spec fn is_taken(bills: [Bill], earlier: [Bill], key: InvoiceKey?, line: Int) -> Bool {
   is_written(bills, key, line)
-    or earlier.any(row => row.is_counted and invoice_key(row) == key and row.line == line)
+    or earlier.any(row => row.is_counted and row.invoice_key() == key and row.line == line)
 }
 
-spec fn is_lowest_free(bills: [Bill], earlier: [Bill], key: InvoiceKey, line: Int) -> Bool {
+spec fn is_lowest_free(bills: [Bill], earlier: [Bill], key: InvoiceKey?, line: Int) -> Bool {
   line >= 1
     and not is_taken(bills, earlier, key, line)
     and every lower in 1..line { is_taken(bills, earlier, key, lower) }

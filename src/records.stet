@@ -105,6 +105,22 @@ pub data Bill {
   description: Text,
 } where not work.is_surcharge or (finding is none and job is none)
 
+// Two lines are on the same invoice exactly when their keys are equal. The vendor is part of it,
+// since two vendors may use the same number.
+pub type InvoiceKey { pub readonly number: Str, pub readonly vendor: Str }
+
+pub fn InvoiceKey.new(number: Name, vendor: Name) -> InvoiceKey {
+  InvoiceKey { number: number.key, vendor: vendor.key }
+}
+
+// Returns none if the invoice's number or vendor is blank.
+pub fn Bill.invoice_key(self) -> InvoiceKey? {
+  claim (result is none) == (@invoice is none or @vendor is none)
+  claim if result is some(key) { @invoice?.key == key.number and @vendor?.key == key.vendor }
+
+  InvoiceKey(try @invoice, try @vendor)
+}
+
 // `is_renewed` is the manager's word that the damaged item was itself put in during the tenancy.
 pub data Installation { item: Name, kind: Name?, date: Date?, is_renewed: Bool = false }
 

@@ -3,7 +3,7 @@
 import ./deductions { Charge, Flag }
 import ./evidence { Gap, InvoiceLine }
 import ./money { Amount }
-import ./records { Bill, Records, Work }
+import ./records { Bill, InvoiceKey, Records, Work }
 
 pub data Surcharge {
   kind: Work,
@@ -37,7 +37,8 @@ fn for_bill(case: Records, bill: Bill, charges: [Charge]) -> Outcome {
   claim if succeeds { is_right(case, bill, charges, result) }
 
   line = evidence.line_for(case, bill) catch gap { return flag(bill, gap) }
-  rows = case.bills.filter(each => is_work_on(line, each))
+  invoice = line.invoice_key()
+  rows = case.bills.filter(each => is_work_on(invoice, each))
   if rows.is_empty() { return flag(bill, :no_work) }
   if rows.any(row => row.amount is none) { return flag(bill, :work_without_amount) }
 
@@ -49,7 +50,7 @@ fn for_bill(case: Records, bill: Bill, charges: [Charge]) -> Outcome {
   for at, charge in charges {
     invariant work_paid.units == paid_on(charges[..at], bill)
 
-    if not is_charge_on(line, charge) { continue }
+    if charge.line.invoice_key() != invoice { continue }
     work_paid += charge.amount
     deduction_numbers.push(at + 1)
   }
@@ -68,16 +69,8 @@ fn for_bill(case: Records, bill: Bill, charges: [Charge]) -> Outcome {
 
 fn flag(bill: Bill, gap: Gap) -> Outcome { :flagged(Flag { finding: none, bill, gap }) }
 
-fn is_work_on(line: InvoiceLine, bill: Bill) -> Bool {
-  not bill.work.is_surcharge
-    and bill.invoice is some(number)
-    and number.key == line.invoice.key
-    and bill.vendor is some(vendor)
-    and vendor.key == line.vendor.key
-}
-
-fn is_charge_on(line: InvoiceLine, charge: Charge) -> Bool {
-  charge.line.invoice.key == line.invoice.key and charge.line.vendor.key == line.vendor.key
+fn is_work_on(invoice: InvoiceKey, bill: Bill) -> Bool {
+  not bill.work.is_surcharge and bill.invoice_key() == invoice
 }
 
 pub spec fn rows_in(case: Records) -> [Bill] { case.bills.filter(bill => bill.work is :tax | :fee) }
@@ -159,7 +152,7 @@ pub spec fn owed_for(case: Records, tax: Bill, charges: [Charge]) -> Int {
 proof fn work_adds_up(bills: [Bill], tax: Bill, line: InvoiceLine) {
   require evidence.is_line_of(line, tax)
   claim bills
-      .filter(each => is_work_on(line, each))
+      .filter(each => is_work_on(line.invoice_key(), each))
       .filter_map(row => row.amount)
       .sum(amount => amount.units)
     == billed_on(bills, tax)
