@@ -1,8 +1,8 @@
 // Finds a replaced item's age and expected life in the records, or fails with the gap in them.
 import time { Date }
-import ./evidence { Gap, cites, is_for }
+import ./evidence { Gap }
 import ./life { Life }
-import ./records { Finding, Installation, Lifespan, Name, Records }
+import ./records { Finding, Installation, Lifespan, Name, Records, cites, is_for }
 
 // The life of the item that was replaced.
 pub fn life_for(case: Records, finding: Finding) -> Life {

@@ -6,6 +6,7 @@ import ./liability { Excuse }
 import ./life { Life }
 import ./money { Amount }
 import ./records { Bill, Finding, Records }
+import ./copies
 
 // `share` is none unless the line cites a job, and `life` is none for a repair.
 pub data Charge {
@@ -70,7 +71,7 @@ fn price(
     some(:lacking(gap)) => fail gap
   }
 
-  if evidence.has_twin_share(case, finding, bill, share) { fail Gap.share_repeated }
+  if copies.has_equal_share(case, finding, bill, share) { fail Gap.equal_share }
 
   cost = jobs.cost_of(share, line.amount)
   charge = Charge { finding, line, description: bill.description, share, life: none, amount: cost }
@@ -166,7 +167,7 @@ pub spec fn is_right_for_unbilled(case: Records, finding: Finding, outcome: Outc
 
 spec fn has_evidence(case: Records, finding: Finding, bill: Bill, share: Share?) -> Bool {
   evidence.is_invoiced(case, bill)
-    and not evidence.is_share_repeated(case, finding, bill, share)
+    and not copies.is_equal_share(case, finding, bill, share)
     and (bill.work is :repair or ages.has_known_life(case, finding))
 }
 
@@ -174,9 +175,7 @@ spec fn has_evidence(case: Records, finding: Finding, bill: Bill, share: Share?)
 // something that's already there.
 spec fn is_true_gap(case: Records, finding: Finding, bill: Bill, share: Share?, gap: Gap) -> Bool {
   if gap is :inspections(doubt) { return liability.is_true_doubt(case.move_in, finding, doubt) }
-  if gap is :share_repeated {
-    return evidence.is_share_repeated(case, finding, bill, share)
-  }
+  if gap is :equal_share { return copies.is_equal_share(case, finding, bill, share) }
 
   evidence.is_invoice_gap(case, bill, gap)
     or (bill.work is :replacement and ages.is_life_gap(case, finding, gap))

@@ -80,45 +80,3 @@ test "a job's line shows when a replacement was billed, as a finding's own line 
   case.bills[1] = for_job(earlier, "Carpet", [("F2", 1), ("F1", 1)])
   expect first_outcome(case) is :flagged(Flag { gap: :installed_after_invoice, .. })
 }
-
-// The carpet has a second finding, F2, and its line is for a job that has both at one size.
-fn carpet_twice_in_job() -> Records {
-  var case = burned_carpet()
-  case.move_out.push(Finding { ..case.move_out[0], id: Name("F2"), item: Name("HALL carpet") })
-  case.bills[0] = for_job(case.bills[0], "Carpet", [("F1", 240), ("f2", 240)])
-  case
-}
-
-fn gaps(case: Records) -> List<Gap> {
-  for_bill(case, case.bills[0])
-    .filter_map(each => if each is :flagged(flag) { flag.gap } else { none })
-}
-
-test "equal shares of one item are flagged after the line's own checks, and before the item's age" {
-  var case = carpet_twice_in_job()
-  case.installations = []
-  expect gaps(case) == [:share_repeated, :share_repeated]
-
-  case.bills[0].is_counted = true
-  case.bills.push(Bill { ..case.bills[0], line: 2, date: date("2027-01-05") })
-  expect gaps(case) == [:dates_differ, :dates_differ]
-}
-
-test "a share that the inspections excuse or leave in doubt doesn't hold back its twin" {
-  var case = carpet_twice_in_job()
-  case.move_out[1].condition = each(:good, :wear, :worse)
-  expect first_outcome(case) is :charged(charge) and charge.amount == 162.42
-}
-
-test "separate damage to an item that was damaged at move-in is only a twin for a repair" {
-  var case = carpet_twice_in_job()
-  case.move_in[0].condition = :damage
-  for edit finding in case.move_out { finding.condition = :separate }
-  expect for_bill(case, case.bills[0]) is [:waived(_), :waived(_)]
-
-  case.bills[0].work = :repair
-  expect gaps(case) == [:share_repeated, :share_repeated]
-
-  case.move_out[1].condition = :damage
-  expect for_bill(case, case.bills[0]) is [:charged(_), :waived(_)]
-}

@@ -1,5 +1,5 @@
 // Counts the lines of an invoice whose vendor didn't number them.
-import ./evidence
+import ./copies
 import ./records { Bill, InvoiceKey }
 
 // Gives each row that's to be counted the lowest number that its invoice has free.
@@ -19,7 +19,7 @@ pub fn count_lines(bills: [Bill]) -> List<Bill> {
   claim every j in 0..result.size {
     every i in 0..j {
       if result[i].is_counted or result[j].is_counted {
-        not evidence.is_same_line(result[i], result[j])
+        not copies.is_same_line(result[i], result[j])
       }
     }
   }

@@ -105,6 +105,18 @@ pub data Bill {
   description: Text,
 } where not work.is_surcharge or (finding is none and job is none)
 
+// Whether the bill is for the finding with this id, directly or through a job.
+pub fn cites(bill: Bill, id: Name) -> Bool {
+  claim result == is_for(bill, id)
+
+  if bill.job is some(job) { job.has(id) } else { bill.finding is some(own) and own.key == id.key }
+}
+
+pub spec fn is_for(bill: Bill, id: Name) -> Bool {
+  job = bill.job else return bill.finding?.key == id.key
+  any part in job.parts { part.finding.key == id.key }
+}
+
 // Two lines are on the same invoice exactly when their keys are equal. The vendor is part of it,
 // since two vendors may use the same number.
 pub type InvoiceKey { pub readonly number: Str, pub readonly vendor: Str }

@@ -53,20 +53,22 @@ fn advice(gap: Gap) -> Text {
     :no_invoice_date => "The invoice has no date."
     :no_amount => "The invoice has no amount."
     :invoiced_before_move_in => "The invoice is dated before the tenant moved in."
-    :line_repeated => "This invoice line is entered more than once. "
+    :entered_twice(:same_line) => "This invoice line is entered more than once. "
       + "Remove the copies, or if they're different lines, give each its own line number."
-    :values_repeated => "Another row has the same finding, line number, date and amount. "
-      + "Remove the copies, or if they're different lines, give each its own line number."
-    :repeated_without_number =>
+    :entered_twice(:retyped_line) =>
+      "Another row has the same finding, line number, date and amount. "
+        + "Remove the copies, or if they're different lines, give each its own line number."
+    :entered_twice(:counted_copy) =>
       "Another row looks like this one, and a blank line number can't tell them apart. "
         + "Remove the copies, or if they're different lines, give each its own line number."
-    :repeated_for_item =>
+    :entered_twice(:item_copy) =>
       "Another row has the same item, date and amount, and one of them has no line number. "
         + "If one line covers both findings, merge them and remove the copy. "
         + "If they're different lines, write both their line numbers."
-    :dates_differ => "This row has no line number, and its invoice's rows have more than one date. "
-      + "Remove the copies, correct the date, or write the line numbers."
-    :share_repeated => "Another share of this line has the same item and size. "
+    :entered_twice(:second_date) =>
+      "This row has no line number, and its invoice's rows have more than one date. "
+        + "Remove the copies, correct the date, or write the line numbers."
+    :equal_share => "Another share of this line has the same item and size. "
       + "In move-out.csv and jobs.csv, merge them into one finding, with the item's true size."
     :no_installation_date => "The replaced item's age is unknown. Give its date in installed.csv."
     :installed_after_move_out => "The date in installed.csv isn't before move-out. "

@@ -3,6 +3,7 @@ part proofs/settlement
 
 import time { Date }
 import unicode
+import ./copies
 import ./deductions { Charge, Flag, Outcome, Waiver }
 import ./evidence
 import ./jobs { Share }
@@ -201,9 +202,9 @@ spec fn is_accounted_for(finding: Finding, settled: Settlement) -> Bool {
 }
 
 fn is_billed(case: Records, finding: Finding) -> Bool {
-  claim result == any bill in case.bills { evidence.is_for(bill, finding.id) }
+  claim result == any bill in case.bills { records.is_for(bill, finding.id) }
 
-  case.bills.any(bill => evidence.cites(bill, finding.id))
+  case.bills.any(bill => records.cites(bill, finding.id))
 }
 
 fn charge_in(outcome: Outcome) -> Charge? {
@@ -246,7 +247,7 @@ spec fn is_harmless(case: Records, charge: Charge) -> Bool {
 // before any part of its replacement was billed.
 spec fn was_there_before_replacement(case: Records, finding: Finding, installed: Date) -> Bool {
   installed < case.tenancy.moved_out and every bill in case.bills {
-    if evidence.is_for(bill, finding.id) and bill.work is :replacement and bill.date is some(date) {
+    if records.is_for(bill, finding.id) and bill.work is :replacement and bill.date is some(date) {
       installed < date or date < case.tenancy.moved_in
     }
   }
@@ -271,7 +272,7 @@ spec fn quotes(line: evidence.InvoiceLine, bill: Bill) -> Bool {
 
 spec fn is_within_share(bill: Bill, charge: Charge) -> Bool {
   evidence.is_line_of(charge.line, bill)
-    and evidence.is_for(bill, charge.finding.id)
+    and records.is_for(bill, charge.finding.id)
     and if bill.job is some(job) {
       any part in job.parts {
         part.finding.key == charge.finding.id.key
@@ -330,7 +331,7 @@ pub proof fn no_item_is_charged_twice(case: Records, i: Size, j: Size, a: Findin
   spec (first, second) = (case.bills[i], case.bills[j])
 
   require case.move_out.has(a), case.move_out.has(b), a.item.key == b.item.key
-  require evidence.is_for(first, a.id), evidence.is_for(second, b.id)
+  require records.is_for(first, a.id), records.is_for(second, b.id)
   require (first.date, first.amount) == (second.date, second.amount)
   require first.is_counted or second.is_counted
 

@@ -66,7 +66,7 @@ test "a tax needs what any invoice line does, even if the tenant pays for none o
 test "a tax with the line number of another row is a copy, and so is that row" {
   var case = taxed_carpet()
   case.bills[1].line = 1
-  expect gaps(case) == [:line_repeated, :line_repeated]
+  expect gaps(case) == [:entered_twice(:same_line), :entered_twice(:same_line)]
 }
 
 test "work that's too large to add up is refused, if a tax needs it" {

@@ -6,7 +6,7 @@ spec fn is_from(case: Records, bill: Bill, charge: Charge) -> Bool {
   not bill.work.is_surcharge
     and evidence.is_invoiced(case, bill)
     and evidence.is_line_of(charge.line, bill)
-    and evidence.is_for(bill, charge.finding.id)
+    and records.is_for(bill, charge.finding.id)
 }
 
 spec fn is_about(outcome: Outcome, finding: Finding) -> Bool {
@@ -65,7 +65,7 @@ proof fn some_outcome_is_about(case: Records, finding: Finding) {
   require case.move_out.has(finding)
   claim outcomes_for(case).any(outcome => is_about(outcome, finding))
 
-  if case.bills.first_where(bill => evidence.is_for(bill, finding.id)) is some(bill) {
+  if case.bills.first_where(bill => records.is_for(bill, finding.id)) is some(bill) {
     at = bill.job.map(
       job => job.parts.find_where(part => part.finding.key == finding.id.key) else 0
     ) else 0
@@ -258,7 +258,7 @@ proof fn shares_add_up(case: Records, bill: Bill) {
 
 // The most that can be charged from the work rows, or the other rows, that share this bill's line.
 spec fn payable_from(case: Records, rows: [Bill], bill: Bill, is_surcharge: Bool) -> Int {
-  rows.sum(row => if row.work.is_surcharge == is_surcharge and evidence.is_same_line(row, bill) {
+  rows.sum(row => if row.work.is_surcharge == is_surcharge and copies.is_same_line(row, bill) {
     payable(case, row)
   } else {
     0
@@ -274,7 +274,7 @@ proof fn bill_is_not_overpaid(case: Records, row: Bill, bill: Bill) {
   charges = charges_of(case, row)
 
   prove paid_from(bill, charges, [])
-    == if not row.work.is_surcharge and evidence.is_same_line(row, bill) {
+    == if not row.work.is_surcharge and copies.is_same_line(row, bill) {
       charges.sum(charge => charge.amount.units)
     } else {
       0
@@ -344,7 +344,7 @@ proof fn tax_is_not_overpaid(
 proof fn rows_by_kind(case: Records, rows: [Bill], bill: Bill) {
   claim payable_from(case, rows, bill, false)
       + payable_from(case, rows.filter(row => row.work is :tax | :fee), bill, true)
-    == rows.sum(row => if evidence.is_same_line(row, bill) { payable(case, row) } else { 0 })
+    == rows.sum(row => if copies.is_same_line(row, bill) { payable(case, row) } else { 0 })
 
   if rows.size > 0 { rows_by_kind(case, rows[..rows.size - 1], bill) }
 }
@@ -352,7 +352,7 @@ proof fn rows_by_kind(case: Records, rows: [Bill], bill: Bill) {
 // Any other row with this bill's line is a copy, so nothing can be charged for it.
 proof fn copies_pay_nothing(case: Records, at: Size) {
   require at < case.bills.size
-  claim case.bills.sum(row => if evidence.is_same_line(row, case.bills[at]) {
+  claim case.bills.sum(row => if copies.is_same_line(row, case.bills[at]) {
     payable(case, row)
   } else {
     0
@@ -360,7 +360,7 @@ proof fn copies_pay_nothing(case: Records, at: Size) {
 
   bill = case.bills[at]
   prove every other, row in case.bills {
-    if other != at and evidence.is_same_line(row, bill) { payable(case, row) == 0 }
+    if other != at and copies.is_same_line(row, bill) { payable(case, row) == 0 }
   }
 }
 
