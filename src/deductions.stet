@@ -1,6 +1,6 @@
 // Decides what becomes of one invoice line and its shares, or of a finding that has no line.
 import ./ages
-import ./evidence { Gap, InvoiceLine, InvoiceCheck }
+import ./evidence { Gap, InvoiceLine }
 import ./jobs { Share }
 import ./liability { Excuse }
 import ./life { Life }
@@ -23,54 +23,57 @@ pub data Flag { finding: Finding?, bill: Bill?, share: Share? = none, gap: Gap }
 
 pub type Outcome = charged(Charge) | waived(Waiver) | flagged(Flag)
 
+// What the inspections make of a line or a share. One that's liable still needs its evidence.
+type Ruling = decided(Outcome) | liable(Finding, Share?)
+
 // A line that cites a job has an outcome for each of its shares, and other work has one. A tax or a
 // fee has none here, since it depends on all of these.
 pub fn for_bill(case: Records, bill: Bill) -> List<Outcome> {
   claim is_right_for_bill(case, bill, result)
 
   if bill.work.is_surcharge { return [] }
-  job = bill.job else return [for_share(case, bill, none, none)]
+  rulings = shares_of(bill).map(share => by_inspections(case, bill, share))
 
-  // Looking for copies of a large job's line is too slow to repeat for each share.
-  check = evidence.check_invoice(case, bill)
-  job.shares().map(share => for_share(case, bill, share, check))
+  // Checking a line reads every other row, so it's done once, and only if a share needs it.
+  if rulings.all(ruling => ruling is :decided(_)) { return decide(rulings, (_, _) => never) }
+  line = evidence.line_for(case, bill) catch gap {
+    return decide(rulings, (finding, share) => :flagged(Flag { finding, bill, share, gap }))
+  }
+
+  decide(rulings, (finding, share) => {
+    charge = price(case, finding, bill, share, line) catch gap {
+      return :flagged(Flag { finding, bill, share, gap })
+    }
+
+    :charged(charge)
+  })
 }
 
-// `share` and `check` are none for a line that isn't split.
-fn for_share(case: Records, bill: Bill, share: Share?, check: InvoiceCheck?) -> Outcome {
-  require not bill.work.is_surcharge
-  proved require if check is some(known) { evidence.is_check_of(case, bill, known) }
-  claim is_right_for_share(case, bill, share, result)
+// A line that isn't split has the one share `none`, which stands for all of it.
+fn shares_of(bill: Bill) -> List<Share?> {
+  job = bill.job else return [none]
+  job.shares().map(share => some(share))
+}
 
+fn by_inspections(case: Records, bill: Bill, share: Share?) -> Ruling {
   finding = evidence.finding_for(case, bill, share)
-    else return :flagged(Flag { finding: none, bill, share, gap: :no_finding })
+    else return :decided(:flagged(Flag { finding: none, bill, share, gap: :no_finding }))
 
   match liability.judge(case.move_in, finding, bill.work) {
-    :excused(excuse) => :waived(Waiver { finding, bill, share, excuse })
-    :unclear(doubt) => :flagged(Flag { finding, bill, share, gap: :inspections(doubt) })
-    :liable => {
-      charge = price(case, finding, bill, share, check) catch gap {
-        return :flagged(Flag { finding, bill, share, gap })
-      }
-
-      :charged(charge)
-    }
+    :excused(excuse) => :decided(:waived(Waiver { finding, bill, share, excuse }))
+    :unclear(doubt) => :decided(:flagged(Flag { finding, bill, share, gap: :inspections(doubt) }))
+    :liable => :liable(finding, share)
   }
 }
 
-fn price(
-  case: Records,
-  finding: Finding,
-  bill: Bill,
-  share: Share?,
-  check: InvoiceCheck?,
-) -> Charge {
-  line = match check {
-    none => evidence.line_for(case, bill)
-    some(:complete(known)) => known
-    some(:lacking(gap)) => fail gap
-  }
+fn decide(rulings: [Ruling], if_liable: fn(Finding, Share?) -> Outcome) -> List<Outcome> {
+  rulings.map(ruling => match ruling {
+    :decided(outcome) => outcome
+    :liable(finding, share) => if_liable(finding, share)
+  })
+}
 
+fn price(case: Records, finding: Finding, bill: Bill, share: Share?, line: InvoiceLine) -> Charge {
   if copies.has_equal_share(case, finding, bill, share) { fail Gap.equal_share }
 
   cost = jobs.cost_of(share, line.amount)

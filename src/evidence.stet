@@ -71,22 +71,6 @@ pub fn line_for(case: Records, bill: Bill) -> InvoiceLine {
   InvoiceLine { invoice, number: bill.line, is_counted: bill.is_counted, vendor, date, amount }
 }
 
-// What `invoice_for` made of a line, kept for all of its shares.
-pub type InvoiceCheck = complete(InvoiceLine) | lacking(Gap)
-
-pub fn check_invoice(case: Records, bill: Bill) -> InvoiceCheck {
-  claim is_check_of(case, bill, result)
-
-  :complete(line_for(case, bill) catch gap { return :lacking(gap) })
-}
-
-pub spec fn is_check_of(case: Records, bill: Bill, check: InvoiceCheck) -> Bool {
-  match check {
-    :complete(line) => is_invoiced(case, bill) and is_line_of(line, bill)
-    :lacking(gap) => not is_invoiced(case, bill) and is_invoice_gap(case, bill, gap)
-  }
-}
-
 // Tells an invoice number from a note such as "pending" or "N/A".
 pub fn has_digit(number: Name) -> Bool { number.key.chars.any(char => unicode.is_digit(char)) }
 
