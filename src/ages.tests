@@ -53,7 +53,7 @@ fn is_age_trusted(billed: Str, work: records.Work, finding: Str) -> Bool {
   case.installations[0].is_renewed = true
   case.bills.push(Bill {
     ..case.bills[0],
-    line: 2,
+    line: :written(2),
     date: date(billed),
     work,
     finding: Name(finding),

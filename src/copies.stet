@@ -72,9 +72,9 @@ pub fn is_same_line(a: Bill, b: Bill) -> Bool {
       and a.invoice is not none
       and a.vendor?.key == b.vendor?.key
       and a.invoice?.key == b.invoice?.key
-      and a.line == b.line)
+      and a.line.number() == b.line.number())
 
-  a.line == b.line and is_same_invoice(a, b)
+  a.line.number() == b.line.number() and is_same_invoice(a, b)
 }
 
 // Finds a line that was retyped with another spelling of its vendor or number.
@@ -83,18 +83,20 @@ fn is_retyped_line(a: Bill, b: Bill) -> Bool {
   claim result
     == (a.date is not none
       and a.amount is not none
-      and (a.line, a.date, a.amount) == (b.line, b.date, b.amount)
+      and (a.line.number(), a.date, a.amount) == (b.line.number(), b.date, b.amount)
       and any id: Name { is_for(a, id) and is_for(b, id) })
 
-  a.line == b.line and have_same_date_and_amount(a, b) and have_finding_in_common(a, b)
+  a.line.number() == b.line.number()
+    and have_same_date_and_amount(a, b)
+    and have_finding_in_common(a, b)
 }
 
 // Finds a line that only its count tells from another. Counting gives a copy a number of its own,
 // so only numbers that the manager wrote show that two such lines are different.
 fn is_counted_copy(a: Bill, b: Bill) -> Bool {
   claim result
-    == ((a.is_counted or b.is_counted)
-      and a.line != b.line
+    == ((a.line.is_counted() or b.line.is_counted())
+      and a.line.number() != b.line.number()
       and a.date is not none
       and a.amount is not none
       and (a.date, a.amount) == (b.date, b.amount)
@@ -106,8 +108,8 @@ fn is_counted_copy(a: Bill, b: Bill) -> Bool {
         any id: Name { is_for(a, id) and is_for(b, id) }
       })
 
-  (a.is_counted or b.is_counted)
-    and a.line != b.line
+  (a.line.is_counted() or b.line.is_counted())
+    and a.line.number() != b.line.number()
     and have_same_date_and_amount(a, b)
     and if a.work.is_surcharge {
       a.work == b.work and is_same_invoice(a, b)
@@ -129,12 +131,14 @@ fn has_item_copy(case: Records, bill: Bill) -> Bool {
 
 // Finds another line with the same date and amount, unless the manager numbered both.
 fn is_lookalike(a: Bill, b: Bill) -> Bool {
-  (a.is_counted or b.is_counted) and have_same_date_and_amount(a, b) and not is_same_line(a, b)
+  (a.line.is_counted() or b.line.is_counted())
+    and have_same_date_and_amount(a, b)
+    and not is_same_line(a, b)
 }
 
 spec fn is_item_copy(case: Records, a: Bill, b: Bill) -> Bool {
   opaque
-  (a.is_counted or b.is_counted)
+  (a.line.is_counted() or b.line.is_counted())
     and not is_same_line(a, b)
     and a.date is not none
     and a.amount is not none
@@ -149,7 +153,7 @@ spec fn is_item_copy(case: Records, a: Bill, b: Bill) -> Bool {
 // Finds a second date on a counted line's invoice, which may be a copy's that counting has hidden.
 fn is_second_date(a: Bill, b: Bill) -> Bool {
   claim result
-    == (a.is_counted
+    == (a.line.is_counted()
       and a.vendor is not none
       and a.invoice is not none
       and (a.vendor?.key, a.invoice?.key) == (b.vendor?.key, b.invoice?.key)
@@ -157,7 +161,7 @@ fn is_second_date(a: Bill, b: Bill) -> Bool {
       and b.date is not none
       and a.date != b.date)
 
-  a.is_counted
+  a.line.is_counted()
     and a.date is some(first)
     and b.date is some(second)
     and first != second

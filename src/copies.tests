@@ -5,7 +5,7 @@ import ./samples { burned_carpet, date, for_job }
 test "an invoice line counts only if it's entered once" {
   var case = burned_carpet()
   bill = case.bills[0]
-  case.bills.push(Bill { ..bill, line: 2 })
+  case.bills.push(Bill { ..bill, line: :written(2) })
   case.bills.push(Bill { ..bill, vendor: Name("Best Floors"), amount: 300 })
   case.bills.push(Bill { ..bill, invoice: Name("A-8"), amount: 400 })
   expect line_for(case, bill) succeeds
@@ -55,19 +55,22 @@ test "copies are whole rows, so a row's shares aren't copies of each other or of
 
 test "a counted number doesn't tell apart two rows with the same finding, date and amount" {
   var case = burned_carpet()
-  direct = Bill { ..case.bills[0], line: 2, invoice: Name(each("A-7", "A-07")) }
+  direct = Bill { ..case.bills[0], line: :written(2), invoice: Name(each("A-7", "A-07")) }
   case.bills.push(each(direct, for_job(direct, "Carpet", [("F2", 1), ("F1", 1)])))
   expect case.bills.all(bill => line_for(case, bill).amount == 1200)
 
-  for at in each<List<Int>>([0], [1], [0, 1]) { case.bills[at].is_counted = true }
+  for at in each<List<Int>>([0], [1], [0, 1]) {
+    case.bills[at].line = :counted(case.bills[at].line.number())
+  }
+
   for bill in case.bills {
     expect line_for(case, bill) fails :entered_twice(:counted_copy)
   }
 }
 
 test "a counted row isn't a copy of one with another finding, date or amount" {
-  bill = Bill { ..burned_carpet().bills[0], is_counted: true }
-  next = Bill { ..bill, line: 2 }
+  bill = Bill { ..burned_carpet().bills[0], line: :counted(1) }
+  next = Bill { ..bill, line: :counted(2) }
   other = each(
     Bill { ..next, finding: Name("F2") },
     Bill { ..next, date: date("2027-01-05") },
@@ -79,11 +82,11 @@ test "a counted row isn't a copy of one with another finding, date or amount" {
 test "a counted tax or fee is a copy of one with the same invoice, kind, date and amount" {
   (kind, other_kind) = each<(records.Work, records.Work)>((:tax, :fee), (:fee, :tax))
   tax = Bill { ..burned_carpet().bills[0], finding: none, work: kind }
-  next = Bill { ..tax, line: 2, is_counted: true, description: "Retyped" }
+  next = Bill { ..tax, line: :counted(2), description: "Retyped" }
   expect is_counted_copy(tax, next) and is_counted_copy(next, tax)
 
   other = each(
-    Bill { ..next, is_counted: false },
+    Bill { ..next, line: :written(2) },
     Bill { ..next, vendor: Name("Best Floors") },
     Bill { ..next, invoice: Name("A-8") },
     Bill { ..next, work: other_kind },
@@ -106,21 +109,24 @@ test "a counted number doesn't tell apart two rows with the same item, date and 
   case.move_out[1].condition = each(:damage, :wear)
   first = case.bills[0]
   again = Bill { ..first, finding: Name("F2") }
-  second = each(Bill { ..again, line: 2 }, Bill { ..again, invoice: Name("A-8") })
+  second = each(Bill { ..again, line: :written(2) }, Bill { ..again, invoice: Name("A-8") })
   case.bills = [
     each(first, for_job(first, "Carpet", [("F9", 1), ("F1", 1)])),
     each(second, for_job(second, "Padding", [("F3", 1), ("F2", 1)])),
   ]
   expect case.bills.all(bill => line_for(case, bill).amount == 1200)
 
-  for at in each<List<Int>>([0], [1], [0, 1]) { case.bills[at].is_counted = true }
+  for at in each<List<Int>>([0], [1], [0, 1]) {
+    case.bills[at].line = :counted(case.bills[at].line.number())
+  }
+
   for bill in case.bills { expect line_for(case, bill) fails :entered_twice(:item_copy) }
 }
 
 test "a counted row isn't a copy of itself, or of one with another item, date or amount" {
   var case = stained_carpet()
-  bill = Bill { ..case.bills[0], is_counted: true }
-  next = Bill { ..bill, line: 2, finding: Name("F2") }
+  bill = Bill { ..case.bills[0], line: :counted(1) }
+  next = Bill { ..bill, line: :counted(2), finding: Name("F2") }
   case.bills = [
     for_job(bill, "Carpet", [("F1", 1), ("F2", 2)]),
     each(
@@ -135,18 +141,18 @@ test "a counted row isn't a copy of itself, or of one with another item, date or
 test "a counted row is held back if its invoice has two dates, and a written one isn't" {
   var case = burned_carpet()
   written = Bill { ..case.bills[0], date: date(each("2023-12-31", "2027-01-05")), amount: 5 }
-  counted = Bill { ..case.bills[0], line: 2, is_counted: true, finding: none }
+  counted = Bill { ..case.bills[0], line: :counted(2), finding: none }
   case.bills = [written, Bill { ..counted, work: each(:repair, :replacement, :tax, :fee) }]
   expect line_for(case, case.bills[1]) fails :entered_twice(:second_date)
 
-  case.bills[1].is_counted = false
+  case.bills[1].line = :written(2)
   expect line_for(case, case.bills[1]) succeeds
 }
 
 test "a blank date isn't a second date, and nor is another invoice's" {
   var case = burned_carpet()
-  other = Bill { ..case.bills[0], line: 2, date: date("2027-01-05") }
-  case.bills[0].is_counted = true
+  other = Bill { ..case.bills[0], line: :written(2), date: date("2027-01-05") }
+  case.bills[0].line = :counted(1)
   case.bills.push(
     each(
       Bill { ..other, date: none },
@@ -175,8 +181,8 @@ test "equal shares of one item are flagged after the line's own checks, and befo
   case.installations = []
   expect gaps(case) == [:equal_share, :equal_share]
 
-  case.bills[0].is_counted = true
-  case.bills.push(Bill { ..case.bills[0], line: 2, date: date("2027-01-05") })
+  case.bills[0].line = :counted(1)
+  case.bills.push(Bill { ..case.bills[0], line: :counted(2), date: date("2027-01-05") })
   expect gaps(case) == [:entered_twice(:second_date), :entered_twice(:second_date)]
 }
 

@@ -73,7 +73,7 @@ test "a job's line shows when a replacement was billed, as a finding's own line 
   var case = burned_carpet()
   case.installations[0].date = date("2026-06-15")
   case.installations[0].is_renewed = true
-  earlier = Bill { ..case.bills[0], line: 2, date: date("2026-06-15") }
+  earlier = Bill { ..case.bills[0], line: :written(2), date: date("2026-06-15") }
   case.bills.push(for_job(earlier, "Carpet", [("F2", 1)]))
   expect first_outcome(case) is :charged(_)
 

@@ -68,7 +68,14 @@ pub fn line_for(case: Records, bill: Bill) -> InvoiceLine {
   if date < case.tenancy.moved_in { fail Gap.invoiced_before_move_in }
   if copies.first_sign(case, bill) is some(sign) { fail Gap.entered_twice(sign) }
 
-  InvoiceLine { invoice, number: bill.line, is_counted: bill.is_counted, vendor, date, amount }
+  InvoiceLine {
+    invoice,
+    number: bill.line.number(),
+    is_counted: bill.line.is_counted(),
+    vendor,
+    date,
+    amount,
+  }
 }
 
 // Tells an invoice number from a note such as "pending" or "N/A".
@@ -86,8 +93,8 @@ pub spec fn is_invoiced(case: Records, bill: Bill) -> Bool {
 
 pub spec fn is_line_of(line: InvoiceLine, bill: Bill) -> Bool {
   bill.invoice == line.invoice
-    and bill.line == line.number
-    and bill.is_counted == line.is_counted
+    and bill.line.number() == line.number
+    and bill.line.is_counted() == line.is_counted
     and bill.vendor == line.vendor
     and bill.date == line.date
     and bill.amount == line.amount

@@ -4,7 +4,7 @@ import ./reading
 fn lines_of(rows: Str) -> Text {
   header = "invoice,line,vendor,date,finding,work,amount,description\n"
   bills = reading.bills(header + rows.split(';').map(row => "{row},,,repair,,\n").join(""))
-  bills.map(bill => "{bill.line}").join(" ")
+  bills.map(bill => "{bill.line.number()}").join(" ")
 }
 
 test "a blank line takes the lowest number that's neither written nor taken" {

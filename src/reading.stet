@@ -1,5 +1,4 @@
 // The formats of the input files.
-import ./evidence
 import ./jobs { Job, Part, PartSize }
 import ./life { Months }
 import ./numbering
@@ -93,7 +92,6 @@ pub fn bills(text: Str, known_jobs: Map<Text, Frozen<Job>> = Map()) -> List<Bill
   numbering.count_lines(rows.map(row => bill(row, known_jobs)))
 }
 
-// A blank `line` is 1 here, and stays so unless it's counted.
 fn bill(row: Row, known_jobs: Map<Text, Frozen<Job>>) -> Bill {
   line = row.optional("line", "a whole number from 1", cell => parse_count(cell))
   date = row.optional_date("date")
@@ -104,15 +102,11 @@ fn bill(row: Row, known_jobs: Map<Text, Frozen<Job>>) -> Bill {
     fail row.mistake("finding must be blank for a {work.name}, but is \"{cited.text}\"")
   }
 
-  invoice = row.optional_name("invoice")
-  vendor = row.optional_name("vendor")
-  is_on_invoice = vendor is not none and invoice is some(number) and evidence.has_digit(number)
   Bill {
     row: row.line,
-    invoice,
-    line: line else 1,
-    is_counted: line is none and is_on_invoice,
-    vendor,
+    invoice: row.optional_name("invoice"),
+    line: if line is some(number) { :written(number) } else { :blank },
+    vendor: row.optional_name("vendor"),
     date,
     finding,
     job: if finding is some(name) { known_jobs.get(name.key) } else { none },

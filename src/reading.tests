@@ -6,7 +6,7 @@ const bills_header = "invoice,line,vendor,date,finding,work,amount,description\n
 
 test "the six files make up a tenancy's records" {
   var expected = burned_carpet()
-  expected.bills[0].is_counted = true
+  expected.bills[0].line = :counted(1)
   expect expected == Records {
     tenancy: tenancy(tenancy_header + "Ann Lee,1 Elm St,2024-01-01,2026-12-31,\"$1,000\"\n"),
     move_in: move_in("item,condition,notes\nHall carpet,Good,\n"),
@@ -54,8 +54,16 @@ test "a tax or a fee cites no finding" {
 }
 
 test "missing evidence isn't a mistake in the file" {
-  expect bills(bills_header + ",,,,,repair,,\n")[0]
-    is Bill { invoice: none, line: 1, vendor: none, date: none, finding: none, amount: none, .. }
+  expect bills(bills_header + ",,,,,repair,,\n")[0] is Bill {
+    invoice: none,
+    line: :blank,
+    vendor: none,
+    date: none,
+    finding: none,
+    amount: none,
+    ..,
+  }
+
   expect installations("item,kind,installed\nRug,,\n")
     == [Installation { item: Name("Rug"), kind: none, date: none }]
 }
@@ -63,14 +71,14 @@ test "missing evidence isn't a mistake in the file" {
 test "a blank line is only counted on a row that has a vendor and an invoice number" {
   rows = ["7,,Ace", "8,1,Ace", "9,,", ",,Ace", "pending,,Ace"]
   found = bills(bills_header + rows.map(row => "{row},,,repair,,\n").join(""))
-  expect found.map(bill => bill.is_counted) == [true, false, false, false, false]
+  expect found.map(bill => bill.line.is_counted()) == [true, false, false, false, false]
 }
 
 test "leaving out the line column is the same as leaving it blank" {
   rows = "7,,Ace,,F1,repair,5,\n7,,Ace,,,tax,1,\n7,,,,F1,repair,5,\n"
   without = bills(bills_header.replace("line,", "") + rows.replace("7,,", "7,"))
   expect without == bills(bills_header + rows)
-  expect without.map(bill => bill.line) == [1, 2, 1]
+  expect without.map(bill => bill.line.number()) == [1, 2, 1]
   expect bills("line," + bills_header) fails Mistake { line: 1, .. }
 }
 

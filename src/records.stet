@@ -90,12 +90,24 @@ pub table Work | is_surcharge: Bool {
   fee          | true
 }
 
+// A line is `written` or `blank` as it's read. Counting leaves it blank only on a row that has no
+// vendor or no invoice number.
+pub type LineNumber = written(Int) | counted(Int) | blank
+
+pub fn LineNumber.number(self) -> Int {
+  match self {
+    :written(number) | :counted(number) => number
+    :blank => 1
+  }
+}
+
+pub fn LineNumber.is_counted(self) -> Bool { self is :counted(_) }
+
 // One line of an invoice, as the manager entered it, so some of its evidence may be missing.
 pub data Bill {
   row: Int,  // This is its line in the manager's file, and `line` is its line on the invoice.
   invoice: Name?,
-  line: Int,
-  is_counted: Bool = false,  // The manager left `line` blank, for the program to count.
+  line: LineNumber,
   vendor: Name?,
   date: Date?,
   finding: Name?,

@@ -22,7 +22,7 @@ pub fn burned_carpet() -> Records {
       Bill {
         row: 2,
         invoice: Name("A-7"),
-        line: 1,
+        line: :written(1),
         vendor: Name("Ace Floors"),
         date: date("2027-01-04"),
         finding: Name("f1"),

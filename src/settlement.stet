@@ -267,7 +267,7 @@ spec fn paid_from(bill: Bill, charges: [Charge], added: [Surcharge]) -> Int {
 spec fn quotes(line: evidence.InvoiceLine, bill: Bill) -> Bool {
   bill.vendor?.key == line.vendor.key
     and bill.invoice?.key == line.invoice.key
-    and bill.line == line.number
+    and bill.line.number() == line.number
 }
 
 spec fn is_within_share(bill: Bill, charge: Charge) -> Bool {
@@ -333,7 +333,7 @@ pub proof fn no_item_is_charged_twice(case: Records, i: Size, j: Size, a: Findin
   require case.move_out.has(a), case.move_out.has(b), a.item.key == b.item.key
   require records.is_for(first, a.id), records.is_for(second, b.id)
   require (first.date, first.amount) == (second.date, second.amount)
-  require first.is_counted or second.is_counted
+  require first.line.is_counted() or second.line.is_counted()
 
   claim charges_of(case, first).size == 0 and charges_of(case, second).size == 0
 
@@ -343,7 +343,7 @@ pub proof fn no_item_is_charged_twice(case: Records, i: Size, j: Size, a: Findin
 
 // No row with a counted line is charged while its invoice has two dates.
 pub proof fn no_line_of_two_dates_is_charged(case: Records, bill: Bill, a: Bill, b: Bill) {
-  require bill.is_counted, case.bills.has(a), case.bills.has(b)
+  require bill.line.is_counted(), case.bills.has(a), case.bills.has(b)
   require (a.vendor?.key, a.invoice?.key) == (bill.vendor?.key, bill.invoice?.key)
   require (b.vendor?.key, b.invoice?.key) == (bill.vendor?.key, bill.invoice?.key)
   require a.date is not none, b.date is not none, a.date != b.date

@@ -20,9 +20,9 @@ test "what's flagged or waived stays out of the total" {
   bill = case.bills[0]
   case.move_out.push(Finding { ..finding, id: Name("F2") })
   case.move_out.push(Finding { ..finding, id: Name("F3"), condition: :wear })
-  case.bills.push(Bill { ..bill, line: 2, finding: Name("F3") })
-  case.bills.push(Bill { ..bill, line: 4, invoice: none })
-  case.bills.push(Bill { ..bill, line: 3, work: :repair, amount: 10 })
+  case.bills.push(Bill { ..bill, line: :written(2), finding: Name("F3") })
+  case.bills.push(Bill { ..bill, line: :written(4), invoice: none })
+  case.bills.push(Bill { ..bill, line: :written(3), work: :repair, amount: 10 })
 
   settled = settle(case)
   expect settled.total == 334.84
@@ -55,6 +55,6 @@ test "a total that doesn't fit is refused" {
   case.bills = [huge]
   expect settle(case) succeeds
 
-  case.bills.push(Bill { ..huge, line: 2, amount: 0.01 })
+  case.bills.push(Bill { ..huge, line: :written(2), amount: 0.01 })
   expect settle(case) fails TotalTooLarge {}
 }

@@ -22,7 +22,7 @@ test "tax comes after the other deductions, and shows which of them it's on" {
   var case = burned_carpet()
   case.bills.insert(0, Bill {
     ..case.bills[0],
-    line: 2,
+    line: :written(2),
     finding: none,
     work: :tax,
     amount: 99,

@@ -169,7 +169,9 @@ pub proof fn no_copy_is_charged(case: Records, charges: [Charge], i: Size, j: Si
   require tax.work is :tax | :fee and tax.work == other.work
   require (tax.vendor?.key, tax.invoice?.key) == (other.vendor?.key, other.invoice?.key)
   require (tax.date, tax.amount) == (other.date, other.amount)
-  require tax.line == other.line or tax.is_counted or other.is_counted
+  require tax.line.number() == other.line.number()
+    or tax.line.is_counted()
+    or other.line.is_counted()
 
   claim every outcome: Outcome {
     if is_right(case, tax, charges, outcome) { outcome is :flagged(_) }

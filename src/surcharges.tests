@@ -5,7 +5,15 @@ import ./settlement
 // The tenant pays $324.84 of the carpet's $1,200, and the second row is $99 of tax on it.
 fn taxed_carpet() -> Records {
   var case = burned_carpet()
-  case.bills.push(Bill { ..case.bills[0], row: 3, line: 2, finding: none, work: :tax, amount: 99 })
+  case.bills.push(Bill {
+    ..case.bills[0],
+    row: 3,
+    line: :written(2),
+    finding: none,
+    work: :tax,
+    amount: 99,
+  })
+
   case
 }
 
@@ -26,7 +34,7 @@ test "a tax or a fee is shared as its invoice's work is, and rounded down" {
 test "flagged work counts toward its invoice, and another invoice's work doesn't" {
   var case = taxed_carpet()
   carpet = case.bills[0]
-  case.bills.push(Bill { ..carpet, line: 3, finding: none, date: none })
+  case.bills.push(Bill { ..carpet, line: :written(3), finding: none, date: none })
   case.bills.push(Bill { ..carpet, vendor: Name("Best Floors"), amount: 50 })
   case.bills.push(Bill { ..carpet, invoice: Name("A-8"), amount: 60 })
   expect taxes_paid(case) == [13.39]
@@ -65,14 +73,14 @@ test "a tax needs what any invoice line does, even if the tenant pays for none o
 
 test "a tax with the line number of another row is a copy, and so is that row" {
   var case = taxed_carpet()
-  case.bills[1].line = 1
+  case.bills[1].line = :written(1)
   expect gaps(case) == [:entered_twice(:same_line), :entered_twice(:same_line)]
 }
 
 test "work that's too large to add up is refused, if a tax needs it" {
   var case = taxed_carpet()
   case.move_out[0].condition = :wear
-  case.bills.push(Bill { ..case.bills[0], line: 3, amount: 92233720368547758.07 })
+  case.bills.push(Bill { ..case.bills[0], line: :written(3), amount: 92233720368547758.07 })
   expect settlement.settle(case) fails WorkTooLarge { row: 3 }
 
   _ = case.bills.remove(1)
