@@ -3,7 +3,7 @@ import ./reading
 // `rows` has the invoice, line and vendor of each row, with semicolons between the rows.
 fn lines_of(rows: Str) -> Text {
   header = "invoice,line,vendor,date,finding,work,amount,description\n"
-  bills = reading.bills(header + rows.split(';').map(row => "{row},,,repair,,\n").join(""))
+  bills = reading.bills(header + rows.split(';').map(row => "{row},,,repair,,\n").join(""), Map())
   bills.map(bill => "{bill.line.number()}").join(" ")
 }
 

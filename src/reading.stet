@@ -6,7 +6,7 @@ import ./records {
   Bill, Finding, Installation, Lifespan, MoveInCondition, MoveOutCondition, Observation, Tenancy,
   Work,
 }
-import ./sheet { Mistake, Row }
+import ./sheet { Mistake, OptionalColumn, Row }
 
 pub fn tenancy(text: Str) -> Tenancy {
   rows = sheet.rows(text, ["tenant", "address", "moved_in", "moved_out", "deposit"])
@@ -86,9 +86,10 @@ pub fn jobs_by_key(text: Str, findings: [Finding]) -> Map<Text, Frozen<Job>> {
 }
 
 // A blank cell here is missing evidence, which is flagged later, and not a mistake in the file.
-pub fn bills(text: Str, known_jobs: Map<Text, Frozen<Job>> = Map()) -> List<Bill> {
+pub fn bills(text: Str, known_jobs: Map<Text, Frozen<Job>>) -> List<Bill> {
   columns = ["invoice", "vendor", "date", "finding", "work", "amount", "description"]
-  rows = sheet.rows(text, columns, optional: ["line"], reserved: ["line"])
+  line = OptionalColumn { name: "line", refuses_near_miss: true }
+  rows = sheet.rows(text, columns, optional: [line])
   numbering.count_lines(rows.map(row => bill(row, known_jobs)))
 }
 
@@ -117,7 +118,8 @@ fn bill(row: Row, known_jobs: Map<Text, Frozen<Job>>) -> Bill {
 }
 
 pub fn installations(text: Str) -> List<Installation> {
-  rows = sheet.rows(text, ["item", "kind", "installed"], optional: ["renewed"])
+  rows =
+    sheet.rows(text, ["item", "kind", "installed"], optional: [OptionalColumn { name: "renewed" }])
   check_unique(rows, "item")
   rows.map(row => Installation {
     item: row.name("item"),

@@ -4,6 +4,9 @@ import ./samples { burned_carpet }
 const tenancy_header = "tenant,address,moved_in,moved_out,deposit\n"
 const bills_header = "invoice,line,vendor,date,finding,work,amount,description\n"
 
+// Reads invoices.csv for a folder that has no jobs.
+fn read_bills(text: Str) -> List<Bill> { bills(text, Map()) }
+
 test "the six files make up a tenancy's records" {
   var expected = burned_carpet()
   expected.bills[0].line = :counted(1)
@@ -11,7 +14,7 @@ test "the six files make up a tenancy's records" {
     tenancy: tenancy(tenancy_header + "Ann Lee,1 Elm St,2024-01-01,2026-12-31,\"$1,000\"\n"),
     move_in: move_in("item,condition,notes\nHall carpet,Good,\n"),
     move_out: move_out("finding,item,condition,notes\nF1,Hall carpet,DAMAGE,Burned\n"),
-    bills: bills(bills_header + "A-7,,Ace Floors,2027-01-04,f1,Replacement,1200,New carpet\n"),
+    bills: read_bills(bills_header + "A-7,,Ace Floors,2027-01-04,f1,Replacement,1200,New carpet\n"),
     installations: installations("item,kind,installed\nHall carpet,Carpet,2021-03-01\n"),
     lifespans: lifespans("kind,life\npaint,36 months\ncarpet,8 Years\n"),
   }
@@ -44,17 +47,24 @@ test "a condition or a kind of work is never guessed" {
   word = each("", "ok", "damaged")
   expect move_in("item,condition,notes\nRug,{word},\n") fails Mistake { line: 2, .. }
   expect move_out("finding,item,condition,notes\n1,Rug,{word},\n") fails Mistake { line: 2, .. }
-  expect bills(bills_header + "1,1,Ace,2027-01-04,F1,{word},5,\n") fails Mistake { line: 2, .. }
+  expect read_bills(bills_header + "1,1,Ace,2027-01-04,F1,{word},5,\n") fails Mistake {
+    line: 2,
+    ..,
+  }
 }
 
 test "a tax or a fee cites no finding" {
   work = each("Tax", "fee")
-  expect bills(bills_header + "1,2,Ace,2027-01-04,,{work},5,\n")[0].work.name == work.lower_ascii()
-  expect bills(bills_header + "1,2,Ace,2027-01-04,F1,{work},5,\n") fails Mistake { line: 2, .. }
+  expect read_bills(bills_header + "1,2,Ace,2027-01-04,,{work},5,\n")[0].work.name
+    == work.lower_ascii()
+  expect read_bills(bills_header + "1,2,Ace,2027-01-04,F1,{work},5,\n") fails Mistake {
+    line: 2,
+    ..,
+  }
 }
 
 test "missing evidence isn't a mistake in the file" {
-  expect bills(bills_header + ",,,,,repair,,\n")[0] is Bill {
+  expect read_bills(bills_header + ",,,,,repair,,\n")[0] is Bill {
     invoice: none,
     line: :blank,
     vendor: none,
@@ -70,29 +80,29 @@ test "missing evidence isn't a mistake in the file" {
 
 test "a blank line is only counted on a row that has a vendor and an invoice number" {
   rows = ["7,,Ace", "8,1,Ace", "9,,", ",,Ace", "pending,,Ace"]
-  found = bills(bills_header + rows.map(row => "{row},,,repair,,\n").join(""))
+  found = read_bills(bills_header + rows.map(row => "{row},,,repair,,\n").join(""))
   expect found.map(bill => bill.line.is_counted()) == [true, false, false, false, false]
 }
 
 test "leaving out the line column is the same as leaving it blank" {
   rows = "7,,Ace,,F1,repair,5,\n7,,Ace,,,tax,1,\n7,,,,F1,repair,5,\n"
-  without = bills(bills_header.replace("line,", "") + rows.replace("7,,", "7,"))
-  expect without == bills(bills_header + rows)
+  without = read_bills(bills_header.replace("line,", "") + rows.replace("7,,", "7,"))
+  expect without == read_bills(bills_header + rows)
   expect without.map(bill => bill.line.number()) == [1, 2, 1]
-  expect bills("line," + bills_header) fails Mistake { line: 1, .. }
+  expect read_bills("line," + bills_header) fails Mistake { line: 1, .. }
 }
 
 test "with no line column, a heading that begins with line is quoted, and others are ignored" {
   header = bills_header.replace("line,", "")
   heading = each("Line #", "LINES", "line no", "Line total", "\u{200b}Linen")
-  expect bills("\nPhoto,{heading},Line 2,{header}") fails Mistake {
+  expect read_bills("\nPhoto,{heading},Line 2,{header}") fails Mistake {
     line: 2,
     message: "the header has \"{heading}\", but no column named \"line\". "
       + `Rename it, or if it holds something else, add a blank "line" column.`,
   }
 
-  expect bills("{heading},{bills_header}") succeeds
-  expect bills("Deadline,Invoice line,lin,{header}") succeeds
+  expect read_bills("{heading},{bills_header}") succeeds
+  expect read_bills("Deadline,Invoice line,lin,{header}") succeeds
   expect installations("item,kind,installed,{heading},Renewed on\n") succeeds
 }
 
@@ -137,7 +147,7 @@ test "every file reads the same, however its headings are disguised" (
   spans = "kind,life\ncarpet,8 years\n"
   parts = "job,finding,size,unit\nCarpet,F1,240,sq ft\n"
 
-  expect bills(disguised(numbered_bills, place, disguise)) == bills(numbered_bills)
+  expect read_bills(disguised(numbered_bills, place, disguise)) == read_bills(numbered_bills)
   expect tenancy(disguised(lease, place, disguise)) == tenancy(lease)
   expect move_in(disguised(seen, place, disguise)) == move_in(seen)
   expect move_out(disguised(found, place, disguise)) == move_out(found)
@@ -157,12 +167,12 @@ test "numbers under any heading that begins with line are kept or refused" (
 ) {
   ending = "{Char(next)}{rest}".replace(`"`, `""`)
   heading = disguised("line\n", place, disguise).trim() + ending
-  found = bills(numbered_bills.replace("line", "\"{heading}\"")) catch mistake {
+  found = read_bills(numbered_bills.replace("line", "\"{heading}\"")) catch mistake {
     expect mistake.line == 1
     return
   }
 
-  expect found == bills(numbered_bills)
+  expect found == read_bills(numbered_bills)
 }
 
 test "a cell that can't be read is a mistake, and isn't taken for a blank one" {
@@ -173,7 +183,7 @@ test "a cell that can't be read is a mistake, and isn't taken for a blank one" {
     "1,1,Ace,1/4/27,F1,repair,5,",
     "1,1,Ace,2027-01-04,F1,repair,-5,",
   )
-  expect bills("{bills_header}{row}\n") fails Mistake { line: 2, .. }
+  expect read_bills("{bills_header}{row}\n") fails Mistake { line: 2, .. }
   expect installations("item,kind,installed\nRug,carpet,2021\n") fails Mistake { line: 2, .. }
   expect lifespans("kind,life\ncarpet,{each("", "8")}\n") fails Mistake { line: 2, .. }
 }

@@ -10,21 +10,27 @@ pub data Mistake { line: Int, message: Text }
 
 pub type Row { pub readonly line: Int, cells: Map<Text, Text> }
 
-// The header has to name all of `columns`, in any order, and headings match as names do. One of
-// `optional` that it leaves out is read as blank. Other columns are ignored, and so are rows that
-// have nothing in any column. But if one of `reserved` is left out, no heading may begin with it.
-pub fn rows(text: Str, columns: [Str], optional: [Str] = [], reserved: [Str] = []) -> List<Row> {
-  read_rows(text, columns, optional, reserved) catch csv.ParseError(e) {
+// A column that's read as blank if the header leaves it out. With `refuses_near_miss`, it's then a
+// mistake for a heading to begin with its name.
+pub data OptionalColumn { name: Str, refuses_near_miss: Bool = false }
+
+// The header has to name all of `columns`, in any order, and headings match as names do. Columns
+// that aren't asked for are ignored, and so are rows that have nothing in any column.
+pub fn rows(text: Str, columns: [Str], optional: [OptionalColumn] = []) -> List<Row> {
+  read_rows(text, columns, optional) catch csv.ParseError(e) {
     fail Mistake { line: e.line, message: "{e.kind.message()}" }
   }
 }
 
-fn read_rows(text: Str, required: [Str], optional: [Str], reserved: [Str]) -> List<Row> {
+fn read_rows(text: Str, required: [Str], optional: [OptionalColumn]) -> List<Row> {
   var reader = csv.reader(text, ',')
   header = (next_cells(edit reader) else []).map(cell => Name(cell))
-  columns = required + optional.filter(column => header.any(name => name.key == column))
+  present = optional.filter(column => header.any(name => name.key == column.name))
+  columns = required + present.map(column => column.name)
   positions = columns.map(column => position_of(column, header, reader.line))
-  for column in reserved { check_not_misnamed(column, header, reader.line) }
+  for column in optional {
+    if column.refuses_near_miss { check_no_near_miss(column.name, header, reader.line) }
+  }
 
   var found = List<Row>()
   while next_cells(edit reader) is some(row) {
@@ -35,7 +41,7 @@ fn read_rows(text: Str, required: [Str], optional: [Str], reserved: [Str]) -> Li
     }
 
     var cells = Map<Text, Text>()
-    for column in optional { cells[column] = "" }
+    for column in optional { cells[column.name] = "" }
     for index, column in columns { cells[column] = row[positions[index]] }
     found.push(Row { line: reader.line, cells })
   }
@@ -63,7 +69,7 @@ fn position_of(column: Str, header: [Name], line: Int) -> Size {
 }
 
 // Ignoring a heading that was meant for this column would silently lose what's under it.
-fn check_not_misnamed(column: Str, header: [Name], line: Int) {
+fn check_no_near_miss(column: Str, header: [Name], line: Int) {
   if header.any(name => name.key == column) { return }
 
   heading = header.first_where(name => name.key.starts_with(column)) else return

@@ -15,7 +15,9 @@ test "extra columns are ignored even if they share a name, but one that's read c
   expect items("item,{each("Item", "item\u{200b}")}\nRug,Door\n") fails Mistake { line: 1, .. }
 }
 
-fn notes(text: Str) -> Text { rows(text, ["item"], optional: ["notes"])[0].text("notes") }
+fn notes(text: Str) -> Text {
+  rows(text, ["item"], optional: [OptionalColumn { name: "notes" }])[0].text("notes")
+}
 
 test "an optional column is blank if it's left out, and can't be there twice" {
   expect notes("Notes,item\nStain,Rug\n") == "Stain"
