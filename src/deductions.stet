@@ -21,14 +21,14 @@ pub data Charge {
 pub data Waiver { finding: Finding, bill: Bill?, share: Share? = none, excuse: Excuse }
 pub data Flag { finding: Finding?, bill: Bill?, share: Share? = none, gap: Gap }
 
-pub type Outcome = charged(Charge) | waived(Waiver) | flagged(Flag)
+pub type WorkOutcome = charged(Charge) | waived(Waiver) | flagged(Flag)
 
 // What the inspections make of a line or a share. One that's liable still needs its evidence.
-type Ruling = decided(Outcome) | liable(Finding, Share?)
+type Ruling = decided(WorkOutcome) | liable(Finding, Share?)
 
 // A line that cites a job has an outcome for each of its shares, and other work has one. A tax or a
 // fee has none here, since it depends on all of these.
-pub fn for_bill(case: Records, bill: Bill) -> List<Outcome> {
+pub fn for_bill(case: Records, bill: Bill) -> List<WorkOutcome> {
   claim is_right_for_bill(case, bill, result)
 
   if bill.work.is_surcharge { return [] }
@@ -66,7 +66,7 @@ fn by_inspections(case: Records, bill: Bill, share: Share?) -> Ruling {
   }
 }
 
-fn decide(rulings: [Ruling], if_liable: fn(Finding, Share?) -> Outcome) -> List<Outcome> {
+fn decide(rulings: [Ruling], if_liable: fn(Finding, Share?) -> WorkOutcome) -> List<WorkOutcome> {
   rulings.map(ruling => match ruling {
     :decided(outcome) => outcome
     :liable(finding, share) => if_liable(finding, share)
@@ -89,7 +89,7 @@ fn price(case: Records, finding: Finding, bill: Bill, share: Share?, line: Invoi
   }
 }
 
-pub fn for_unbilled(case: Records, finding: Finding) -> Outcome {
+pub fn for_unbilled(case: Records, finding: Finding) -> WorkOutcome {
   claim is_right_for_unbilled(case, finding, result)
 
   match liability.judge(case.move_in, finding, none) {
@@ -99,7 +99,7 @@ pub fn for_unbilled(case: Records, finding: Finding) -> Outcome {
   }
 }
 
-pub spec fn is_right_for_bill(case: Records, bill: Bill, outcomes: [Outcome]) -> Bool {
+pub spec fn is_right_for_bill(case: Records, bill: Bill, outcomes: [WorkOutcome]) -> Bool {
   if bill.work.is_surcharge { return outcomes.size == 0 }
 
   job = bill.job
@@ -111,7 +111,7 @@ pub spec fn is_right_for_bill(case: Records, bill: Bill, outcomes: [Outcome]) ->
   }
 }
 
-pub spec fn share_in(outcome: Outcome) -> Share? {
+pub spec fn share_in(outcome: WorkOutcome) -> Share? {
   match outcome {
     :charged(charge) => charge.share
     :waived(waiver) => waiver.share
@@ -121,7 +121,12 @@ pub spec fn share_in(outcome: Outcome) -> Share? {
 
 // A bill, or a share of one, is charged exactly when it mends new damage and has its evidence. One
 // that may be for new damage, or is for no finding at all, is never dropped without a flag.
-pub spec fn is_right_for_share(case: Records, bill: Bill, share: Share?, outcome: Outcome) -> Bool {
+pub spec fn is_right_for_share(
+  case: Records,
+  bill: Bill,
+  share: Share?,
+  outcome: WorkOutcome,
+) -> Bool {
   opaque
   finding = evidence.cited_finding(case, bill, share)
     else return outcome is :flagged(flag)
@@ -153,7 +158,7 @@ pub spec fn is_right_for_share(case: Records, bill: Bill, share: Share?, outcome
 }
 
 // A finding with no bill is never charged. It's flagged exactly when it may be new damage.
-pub spec fn is_right_for_unbilled(case: Records, finding: Finding, outcome: Outcome) -> Bool {
+pub spec fn is_right_for_unbilled(case: Records, finding: Finding, outcome: WorkOutcome) -> Bool {
   if liability.may_be_new_damage(case.move_in, finding, none) {
     outcome is :flagged(flag) and flag.finding == finding and flag.bill is none and match flag.gap {
       :inspections(doubt) => liability.is_true_doubt(case.move_in, finding, doubt)

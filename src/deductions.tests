@@ -1,7 +1,7 @@
 import ./records { Name }
 import ./samples { burned_carpet, date, for_job }
 
-fn first_outcome(case: Records) -> Outcome { for_bill(case, case.bills[0])[0] }
+fn first_outcome(case: Records) -> WorkOutcome { for_bill(case, case.bills[0])[0] }
 
 test "a replacement is prorated, and a repair is charged in full with no need of an age" {
   var case = burned_carpet()

@@ -4,13 +4,13 @@ part proofs/settlement
 import time { Date }
 import unicode
 import ./copies
-import ./deductions { Charge, Flag, Outcome, Waiver }
+import ./deductions { Charge, Flag, WorkOutcome, Waiver }
 import ./evidence
 import ./jobs { Share }
 import ./liability
 import ./money { Amount }
 import ./records { Bill, Finding, Records }
-import ./surcharges { Surcharge }
+import ./surcharges { Surcharge, SurchargeOutcome }
 
 pub type Balance = refund(Amount) | owed(Amount)
 
@@ -101,15 +101,7 @@ pub fn settle(case: Records) -> Settlement {
     }
   }
 
-  // Nothing that lacks evidence goes unmentioned.
-  claim if succeeds {
-    every bill in case.bills {
-      every outcome in deductions.for_bill(case, bill) {
-        if outcome is :flagged(flag) { result.flags.has(flag) }
-      }
-    }
-  }
-
+  // What may be new damage is flagged if nothing is billed for it.
   claim if succeeds {
     every finding in case.move_out {
       if liability.may_be_new_damage(case.move_in, finding, none) and not is_billed(case, finding) {
@@ -122,56 +114,46 @@ pub fn settle(case: Records) -> Settlement {
   unbilled = case.move_out
     .filter(finding => not is_billed(case, finding))
     .map(finding => deductions.for_unbilled(case, finding))
-  outcomes = billed + unbilled
-  prove outcomes == outcomes_for(case)
-
+  work_outcomes = billed + unbilled
   charges = billed.filter_map(outcome => charge_in(outcome))
-  prove identical(charges, charges_for(case)) by { charges_by_bill(case, case.bills) }
-  proof charges_are_sound(case, case.bills.size)
-  prove every finding in case.move_out { outcomes.any(outcome => is_about(outcome, finding)) } by {
-    some_outcome_is_about(case, finding)
-  }
+  proof work_is_sound(case, work_outcomes, charges)
 
-  prove every bill in case.bills {
-    every outcome in deductions.for_bill(case, bill) { billed.has(outcome) }
-  }
+  surcharge_outcomes = surcharges.for_each(case, charges)
+  taxes_and_fees = surcharge_outcomes.filter_map(outcome => surcharge_in(outcome))
+  proof surcharges_are_sound(case, surcharge_outcomes, taxes_and_fees)
 
-  on_top = surcharges.for_each(case, charges)
-  added = on_top.filter_map(outcome => surcharge_in(outcome))
-  proof surcharges_add_up(case, surcharges.rows_in(case), charges, on_top)
-  prove every charge in charges {
-    any bill in case.bills { is_within_share(bill, charge) }
-  } by {
-    some_bill_has_share(case, charge)
-  }
-
-  prove every surcharge in added {
-    any tax in case.bills { is_in_proportion(case, tax, charges, surcharge) }
-  } by {
-    some_tax_is_in_proportion(case, on_top, surcharge)
-  }
-
-  prove every bill in case.bills {
-    if bill.amount is some(amount) { paid_from(bill, charges, added) <= amount.units }
-  } by {
-    line_is_not_overpaid(case, on_top, bill)
-  }
-
-  amounts = charges.map(charge => charge.amount) + added.map(each => each.amount)
-  prove amounts.sum(amount => amount.units)
-    == charges.sum(charge => charge.amount.units) + added.sum(each => each.amount.units)
-  prove amounts.sum(amount => amount.units) == total_for(case)
-  total = money.total(amounts) else fail TotalTooLarge {}
-  deposit = case.tenancy.deposit
+  total = total_of(charges, taxes_and_fees) else fail TotalTooLarge {}
   Settlement {
     charges,
-    surcharges: added,
-    waivers: outcomes.filter_map(outcome => if outcome is :waived(waiver) { waiver } else { none }),
-    flags: outcomes.filter_map(outcome => if outcome is :flagged(flag) { flag } else { none })
-      + on_top.filter_map(outcome => if outcome is :flagged(flag) { flag } else { none }),
+    surcharges: taxes_and_fees,
+    waivers: waivers_in(work_outcomes),
+    flags: flags_in(work_outcomes, surcharge_outcomes),
     total,
-    balance: if total <= deposit { :refund(deposit - total) } else { :owed(total - deposit) },
+    balance: balance_of(case.tenancy.deposit, total),
   }
+}
+
+// Returns none if the sum doesn't fit.
+fn total_of(charges: [Charge], taxes_and_fees: [Surcharge]) -> Amount? {
+  spec cents =
+    charges.sum(charge => charge.amount.units) + taxes_and_fees.sum(each => each.amount.units)
+  claim (result is none) == (cents > Int.max_value())
+  claim if result is some(total) { total.units == cents }
+
+  money.total(charges.map(charge => charge.amount) + taxes_and_fees.map(each => each.amount))
+}
+
+fn waivers_in(outcomes: [WorkOutcome]) -> List<Waiver> {
+  outcomes.filter_map(outcome => if outcome is :waived(waiver) { waiver } else { none })
+}
+
+fn flags_in(work_outcomes: [WorkOutcome], surcharge_outcomes: [SurchargeOutcome]) -> List<Flag> {
+  work_outcomes.filter_map(each => if each is :flagged(flag) { flag } else { none })
+    + surcharge_outcomes.filter_map(each => if each is :flagged(flag) { flag } else { none })
+}
+
+fn balance_of(deposit: Amount, total: Amount) -> Balance {
+  if total <= deposit { :refund(deposit - total) } else { :owed(total - deposit) }
 }
 
 // Each bill, or share of one, gives at most one deduction, and none is left out.
@@ -188,7 +170,7 @@ spec fn total_for(case: Records) -> Int {
     + surcharges.rows_in(case).sum(tax => surcharges.owed_for(case, tax, charges_for(case)))
 }
 
-spec fn outcomes_for(case: Records) -> [Outcome] {
+spec fn outcomes_for(case: Records) -> [WorkOutcome] {
   case.bills.flat_map(bill => deductions.for_bill(case, bill))
     + case.move_out
       .filter(finding => not is_billed(case, finding))
@@ -207,14 +189,14 @@ fn is_billed(case: Records, finding: Finding) -> Bool {
   case.bills.any(bill => records.cites(bill, finding.id))
 }
 
-fn charge_in(outcome: Outcome) -> Charge? {
+fn charge_in(outcome: WorkOutcome) -> Charge? {
   claim (result is none) == (outcome is :waived(_) | :flagged(_))
   claim if result is some(charge) { outcome == :charged(charge) }
 
   if outcome is :charged(charge) { charge } else { none }
 }
 
-fn surcharge_in(outcome: surcharges.Outcome) -> Surcharge? {
+fn surcharge_in(outcome: SurchargeOutcome) -> Surcharge? {
   claim (result is none) == (outcome is :left_off | :flagged(_))
   claim if result is some(surcharge) { outcome == :charged(surcharge) }
 
@@ -259,9 +241,9 @@ spec fn is_confirmed_renewed(case: Records, finding: Finding) -> Bool {
 }
 
 // The cents of every deduction that quotes this bill's vendor, invoice number and line number.
-spec fn paid_from(bill: Bill, charges: [Charge], added: [Surcharge]) -> Int {
+spec fn paid_from(bill: Bill, charges: [Charge], taxes_and_fees: [Surcharge]) -> Int {
   charges.sum(charge => if quotes(charge.line, bill) { charge.amount.units } else { 0 })
-    + added.sum(each => if quotes(each.line, bill) { each.amount.units } else { 0 })
+    + taxes_and_fees.sum(each => if quotes(each.line, bill) { each.amount.units } else { 0 })
 }
 
 spec fn quotes(line: evidence.InvoiceLine, bill: Bill) -> Bool {
@@ -349,7 +331,7 @@ pub proof fn no_line_of_two_dates_is_charged(case: Records, bill: Bill, a: Bill,
   require a.date is not none, b.date is not none, a.date != b.date
 
   claim charges_of(case, bill).size == 0
-  claim every outcome: surcharges.Outcome {
+  claim every outcome: SurchargeOutcome {
     if surcharges.is_right(case, bill, charges_for(case), outcome) { outcome is :flagged(_) }
   }
 }

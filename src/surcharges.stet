@@ -16,13 +16,13 @@ pub data Surcharge {
   amount: Amount,
 }
 
-pub type Outcome = charged(Surcharge) | left_off | flagged(Flag)
+pub type SurchargeOutcome = charged(Surcharge) | left_off | flagged(Flag)
 
 // `row` is the line in the manager's file of the tax or fee that needed the sum.
 pub data WorkTooLarge { row: Int }
 
 // `charges` is all of the deductions for work, in the statement's order.
-pub fn for_each(case: Records, charges: [Charge]) -> List<Outcome> {
+pub fn for_each(case: Records, charges: [Charge]) -> List<SurchargeOutcome> {
   claim fails == any bill in rows_in(case) { is_too_large(case, bill) }
   claim if succeeds {
     result.size == rows_in(case).size
@@ -32,7 +32,7 @@ pub fn for_each(case: Records, charges: [Charge]) -> List<Outcome> {
   case.bills.filter(bill => bill.work.is_surcharge).map(bill => for_bill(case, bill, charges))
 }
 
-fn for_bill(case: Records, bill: Bill, charges: [Charge]) -> Outcome {
+fn for_bill(case: Records, bill: Bill, charges: [Charge]) -> SurchargeOutcome {
   claim fails == is_too_large(case, bill)
   claim if succeeds { is_right(case, bill, charges, result) }
 
@@ -67,7 +67,7 @@ fn for_bill(case: Records, bill: Bill, charges: [Charge]) -> Outcome {
   })
 }
 
-fn flag(bill: Bill, gap: Gap) -> Outcome { :flagged(Flag { finding: none, bill, gap }) }
+fn flag(bill: Bill, gap: Gap) -> SurchargeOutcome { :flagged(Flag { finding: none, bill, gap }) }
 
 fn is_work_on(invoice: InvoiceKey, bill: Bill) -> Bool {
   not bill.work.is_surcharge and bill.invoice_key() == invoice
@@ -115,7 +115,12 @@ pub spec fn is_too_large(case: Records, tax: Bill) -> Bool {
 
 // A tax or fee is flagged exactly when it lacks evidence, and what the flag finds wrong really is.
 // Any other is charged if some of its work is.
-pub spec fn is_right(case: Records, tax: Bill, charges: [Charge], outcome: Outcome) -> Bool {
+pub spec fn is_right(
+  case: Records,
+  tax: Bill,
+  charges: [Charge],
+  outcome: SurchargeOutcome,
+) -> Bool {
   opaque
   if not has_evidence(case, tax) {
     return outcome is :flagged(flagged) and flagged.bill == tax and match flagged.gap {
@@ -173,7 +178,7 @@ pub proof fn no_copy_is_charged(case: Records, charges: [Charge], i: Size, j: Si
     or tax.line.is_counted()
     or other.line.is_counted()
 
-  claim every outcome: Outcome {
+  claim every outcome: SurchargeOutcome {
     if is_right(case, tax, charges, outcome) { outcome is :flagged(_) }
   }
 }

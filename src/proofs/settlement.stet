@@ -1,6 +1,61 @@
 // Carries what's known of each invoice line over to the whole settlement.
 part of settlement
 
+// What `settle` needs to know of the repairs and replacements.
+proof fn work_is_sound(case: Records, outcomes: [WorkOutcome], charges: [Charge]) {
+  require outcomes == outcomes_for(case)
+  require identical(
+    charges,
+    case.bills
+      .flat_map(bill => deductions.for_bill(case, bill))
+      .filter_map(each => charge_in(each)),
+  )
+
+  claim identical(charges, charges_for(case))
+  claim every charge in charges { is_harmless(case, charge) }
+  claim are_distinct(charges)
+  claim every finding in case.move_out { outcomes.any(outcome => is_about(outcome, finding)) } by {
+    some_outcome_is_about(case, finding)
+  }
+
+  claim every charge in charges {
+    any bill in case.bills { is_within_share(bill, charge) }
+  } by {
+    some_bill_has_share(case, charge)
+  }
+
+  charges_by_bill(case, case.bills)
+  charges_are_sound(case, case.bills.size)
+}
+
+// What `settle` needs to know once the taxes and fees are added.
+proof fn surcharges_are_sound(
+  case: Records,
+  outcomes: [SurchargeOutcome],
+  taxes_and_fees: [Surcharge],
+) {
+  require are_right(case, surcharges.rows_in(case), outcomes)
+  require identical(taxes_and_fees, outcomes.filter_map(each => surcharge_in(each)))
+
+  spec charges = charges_for(case)
+
+  claim taxes_and_fees.sum(each => each.amount.units)
+    == surcharges.rows_in(case).sum(tax => surcharges.owed_for(case, tax, charges))
+  claim every surcharge in taxes_and_fees {
+    any tax in case.bills { is_in_proportion(case, tax, charges, surcharge) }
+  } by {
+    some_tax_is_in_proportion(case, outcomes, surcharge)
+  }
+
+  claim every bill in case.bills {
+    if bill.amount is some(amount) { paid_from(bill, charges, taxes_and_fees) <= amount.units }
+  } by {
+    line_is_not_overpaid(case, outcomes, bill)
+  }
+
+  surcharges_add_up(case, surcharges.rows_in(case), charges, outcomes)
+}
+
 // Whether this bill has the evidence for this deduction, and cites its finding.
 spec fn is_from(case: Records, bill: Bill, charge: Charge) -> Bool {
   not bill.work.is_surcharge
@@ -9,7 +64,7 @@ spec fn is_from(case: Records, bill: Bill, charge: Charge) -> Bool {
     and records.is_for(bill, charge.finding.id)
 }
 
-spec fn is_about(outcome: Outcome, finding: Finding) -> Bool {
+spec fn is_about(outcome: WorkOutcome, finding: Finding) -> Bool {
   match outcome {
     :charged(charge) => charge.finding.id.key == finding.id.key
     :waived(waiver) => waiver.finding.id.key == finding.id.key
@@ -17,7 +72,7 @@ spec fn is_about(outcome: Outcome, finding: Finding) -> Bool {
   }
 }
 
-proof fn share_is_sound(case: Records, bill: Bill, share: Share?, outcome: Outcome) {
+proof fn share_is_sound(case: Records, bill: Bill, share: Share?, outcome: WorkOutcome) {
   require deductions.is_right_for_share(case, bill, share, outcome)
   claim if outcome is :charged(charge) {
     is_harmless(case, charge)
@@ -73,7 +128,7 @@ proof fn some_outcome_is_about(case: Records, finding: Finding) {
   }
 }
 
-proof fn distinct_outcomes(outcomes: [Outcome]) {
+proof fn distinct_outcomes(outcomes: [WorkOutcome]) {
   require every j in 0..outcomes.size {
     every i in 0..j {
       if outcomes[i] is :charged(a) and outcomes[j] is :charged(b) { not look_alike(a, b) }
@@ -154,7 +209,7 @@ proof fn surcharges_add_up(
   case: Records,
   rows: [Bill],
   charges: [Charge],
-  outcomes: [surcharges.Outcome],
+  outcomes: [SurchargeOutcome],
 ) {
   require outcomes.size == rows.size
   require every at, outcome in outcomes { surcharges.is_right(case, rows[at], charges, outcome) }
@@ -168,7 +223,7 @@ proof fn surcharges_add_up(
   }
 }
 
-proof fn tax_is_as_owed(case: Records, tax: Bill, charges: [Charge], outcome: surcharges.Outcome) {
+proof fn tax_is_as_owed(case: Records, tax: Bill, charges: [Charge], outcome: SurchargeOutcome) {
   require surcharges.is_right(case, tax, charges, outcome)
   claim surcharges.owed_for(case, tax, charges)
     == if outcome is :charged(surcharge) { surcharge.amount.units } else { 0 }
@@ -207,7 +262,7 @@ proof fn some_bill_has_share(case: Records, charge: Charge) {
 }
 
 // Amounts that are each within their part of a whole add up to no more than those parts of it.
-proof fn parts_add_up(outcomes: [Outcome], parts: [jobs.Part], cents: Int, total_size: Int) {
+proof fn parts_add_up(outcomes: [WorkOutcome], parts: [jobs.Part], cents: Int, total_size: Int) {
   require outcomes.size == parts.size, cents >= 0
   require every at, outcome in outcomes {
     if outcome is :charged(charge) { charge.amount.units * total_size <= cents * parts[at].size }
@@ -294,7 +349,7 @@ proof fn work_is_not_overpaid(case: Records, rows: [Bill], bill: Bill) {
 }
 
 // The tenant pays no more for the work than was billed, and so no more than the whole tax.
-proof fn tax_is_in_proportion(case: Records, tax: Bill, outcome: surcharges.Outcome) {
+proof fn tax_is_in_proportion(case: Records, tax: Bill, outcome: SurchargeOutcome) {
   require tax.work is :tax | :fee, surcharges.is_right(case, tax, charges_for(case), outcome)
   claim if outcome is :charged(surcharge) {
     is_in_proportion(case, tax, charges_for(case), surcharge)
@@ -304,7 +359,7 @@ proof fn tax_is_in_proportion(case: Records, tax: Bill, outcome: surcharges.Outc
   work_is_not_overpaid(case, case.bills, tax)
 }
 
-spec fn are_right(case: Records, rows: [Bill], outcomes: [surcharges.Outcome]) -> Bool {
+spec fn are_right(case: Records, rows: [Bill], outcomes: [SurchargeOutcome]) -> Bool {
   outcomes.size == rows.size and every at, outcome in outcomes {
     rows[at].work is :tax | :fee and surcharges.is_right(case, rows[at], charges_for(case), outcome)
   }
@@ -312,7 +367,7 @@ spec fn are_right(case: Records, rows: [Bill], outcomes: [surcharges.Outcome]) -
 
 proof fn some_tax_is_in_proportion(
   case: Records,
-  outcomes: [surcharges.Outcome],
+  outcomes: [SurchargeOutcome],
   surcharge: Surcharge,
 ) {
   require are_right(case, surcharges.rows_in(case), outcomes)
@@ -327,7 +382,7 @@ proof fn some_tax_is_in_proportion(
 proof fn tax_is_not_overpaid(
   case: Records,
   rows: [Bill],
-  outcomes: [surcharges.Outcome],
+  outcomes: [SurchargeOutcome],
   bill: Bill,
 ) {
   require are_right(case, rows, outcomes)
@@ -364,7 +419,7 @@ proof fn copies_pay_nothing(case: Records, at: Size) {
   }
 }
 
-proof fn line_is_not_overpaid(case: Records, outcomes: [surcharges.Outcome], bill: Bill) {
+proof fn line_is_not_overpaid(case: Records, outcomes: [SurchargeOutcome], bill: Bill) {
   require are_right(case, surcharges.rows_in(case), outcomes),
     case.bills.any(each => identical(each, bill))
   claim if bill.amount is some(amount) {
