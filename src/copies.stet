@@ -55,11 +55,11 @@ fn count_matches(bills: [Bill], bill: Bill) -> Matches {
   var same_lines = 0, retyped_lines = 0, counted_copies = 0, lookalikes = 0
   for other in bills {
     if is_same_line(bill, other) { same_lines += 1 }
-    if not have_same_date_and_amount(bill, other) { continue }
-
     if is_retyped_line(bill, other) { retyped_lines += 1 }
-    if is_counted_copy(bill, other) { counted_copies += 1 }
-    if is_lookalike(bill, other) { lookalikes += 1 }
+    if is_lookalike(bill, other) {
+      lookalikes += 1
+      if is_counted_copy(bill, other) { counted_copies += 1 }
+    }
   }
 
   Matches { same_lines, retyped_lines, counted_copies, lookalikes }
@@ -169,7 +169,7 @@ fn is_second_date(a: Bill, b: Bill) -> Bool {
 }
 
 fn is_same_invoice(a: Bill, b: Bill) -> Bool {
-  a.invoice_key() is some(key) and b.invoice_key() == key
+  a.invoice_key() is some(first) and b.invoice_key() is some(second) and first == second
 }
 
 fn have_same_date_and_amount(a: Bill, b: Bill) -> Bool {

@@ -124,6 +124,14 @@ pub fn cites(bill: Bill, id: Name) -> Bool {
   if bill.job is some(job) { job.has(id) } else { bill.finding is some(own) and own.key == id.key }
 }
 
+// The keys of the ids of all the findings that the bill is for.
+pub fn cited_keys(bill: Bill) -> List<Text> {
+  claim every id: Name { result.has(id.key) == is_for(bill, id) }
+
+  if bill.job is some(job) { return job.parts.map(part => part.finding.key) }
+  if bill.finding is some(id) { [id.key] } else { [] }
+}
+
 pub spec fn is_for(bill: Bill, id: Name) -> Bool {
   job = bill.job else return bill.finding?.key == id.key
   any part in job.parts { part.finding.key == id.key }

@@ -111,9 +111,7 @@ pub fn settle(case: Records) -> Settlement {
   }
 
   billed = case.bills.flat_map(bill => deductions.for_bill(case, bill))
-  unbilled = case.move_out
-    .filter(finding => not is_billed(case, finding))
-    .map(finding => deductions.for_unbilled(case, finding))
+  unbilled = unbilled_findings(case).map(finding => deductions.for_unbilled(case, finding))
   work_outcomes = billed + unbilled
   charges = billed.filter_map(outcome => charge_in(outcome))
   proof work_is_sound(case, work_outcomes, charges)
@@ -131,6 +129,17 @@ pub fn settle(case: Records) -> Settlement {
     total,
     balance: balance_of(case.tenancy.deposit, total),
   }
+}
+
+fn unbilled_findings(case: Records) -> List<Finding> {
+  claim identical(result, case.move_out.filter(finding => not is_billed(case, finding)))
+
+  cited = Set.of(case.bills.flat_map(bill => records.cited_keys(bill)))
+  prove every id: records.Name {
+    cited.has(id.key) == any bill in case.bills { records.is_for(bill, id) }
+  }
+
+  case.move_out.filter(finding => not cited.has(finding.id.key))
 }
 
 // Returns none if the sum doesn't fit.
@@ -183,10 +192,8 @@ spec fn is_accounted_for(finding: Finding, settled: Settlement) -> Bool {
     or settled.flags.any(flag => flag.finding is some(flagged) and flagged.id.key == finding.id.key)
 }
 
-fn is_billed(case: Records, finding: Finding) -> Bool {
-  claim result == any bill in case.bills { records.is_for(bill, finding.id) }
-
-  case.bills.any(bill => records.cites(bill, finding.id))
+spec fn is_billed(case: Records, finding: Finding) -> Bool {
+  any bill in case.bills { records.is_for(bill, finding.id) }
 }
 
 fn charge_in(outcome: WorkOutcome) -> Charge? {
