@@ -1,23 +1,82 @@
 # deposit
 
-Turns rental inspections and repair invoices into an itemized deposit statement. It charges only for
-new damage, and only for the life that a replaced item had left. Checking local deposit law is up
-to you.
+`deposit` is a command for property managers. When a tenant moves out, it reads the move-in and move-out
+inspections and the repair invoices, and prints an itemized statement of the tenant's deposit. It charges
+only for new damage, and for a replaced item, only for the life that the old one had left. Checking local
+deposit law is up to you.
+
+## Making a statement
+Build the program, and give it a folder that holds one tenancy's CSV files. [example/](example) is such a
+folder, so you can run this from the top of the project:
 
     stet build
+    tmp/main example
+
+The statement ties each deduction to a finding of the move-out inspection and to an invoice, and shows the
+arithmetic. This is its first deduction:
+
+    1. Living room carpet, replacement                                     $324.84
+       Move-in:   good: Clean
+       Move-out:  damage (finding F1): Pet stains through to the pad
+       Invoice:   Ace Floors invoice 2207, line 1, dated 2027-01-04, for
+                  $1,200.00: Carpet and pad
+       Life:      The old one was installed on 2021-03-01 and expected to last 8
+                  years, until 2029-03-01. At move-out it had 791 of its 2,922
+                  days left. You pay that share, rounded down to the cent.
+       Charge:    $1,200.00 x 791 / 2,922 days = $324.84
+
+[The whole statement](example/statement.txt) goes on to list what isn't charged and why, and ends like this:
+
+    Total deductions                                                       $469.84
+    Deposit held                                                         $1,500.00
+    ------------------------------------------------------------------------------
+    REFUND DUE TO TENANT                                                 $1,030.16
+
+A deduction that lacks evidence is left out of the statement, and flagged for you. The example has
+[two flags](example/flags.txt), and this is the first:
+
+    !  Kitchen blinds, finding F7; replacement for $95.00 (invoices.csv:7)
+       The replaced item's age is unknown. Give its date in installed.csv.
+
+To make your own statement, copy example/ and edit [its six CSV files](#the-files) in a spreadsheet. The
+statement goes to standard output and the flags go to standard error, so the first command below saves just
+the tenant's copy. The second takes the table of lifespans from a file that several tenancies can share.
+
     tmp/main example > tmp/statement.txt
     tmp/main example --lifespans example/lifespans.csv
-
-The tenant's statement goes to standard output ([a sample](example/statement.txt)). Deductions that
-lack evidence are left out of it, and flagged for you on standard error
-([a sample](example/flags.txt)). `--lifespans` lets several tenancies share one table.
 
 The exit code is 0 if nothing is flagged, 1 if something is (as in the example), 2 for a mistake in
 the input, which prints no statement, and 3 if the statement couldn't be written.
 
+## What's charged
+Each finding is charged or not according to what the two inspections say of its item.
+
+| At move-out | If the item was undamaged at move-in | If it was damaged at move-in |
+|-|-|-|
+| `good` or `wear` | not charged | not charged |
+| `damage` | **charged** | not charged: it's taken to be the old damage |
+| `worse`: old damage got worse | flagged: the inspections disagree | not charged: an invoice can't separate the old from the new |
+| `separate`: new damage, unrelated to the old | **charged** | a repair is **charged**, and a replacement isn't |
+
+A repair is charged in full. A replacement is charged at cost × days of life left at move-out ÷ days
+of expected life, rounded down to the cent. Enter repainting as a replacement, so that it's prorated.
+
+## What's proved, and what's only tested
+Stet's prover shows that these rules hold for any records, once they've been read:
+- The tenant is never charged for what the inspector marked as ordinary wear. If an item was damaged at
+  move-in, they pay only to repair damage that the inspector marked as separate.
+- Every deduction for work has a finding and a complete invoice line. Work that the table calls charged is
+  charged if it has its evidence, and is flagged if it doesn't.
+- A replacement costs the tenant only the share of life that the old item had left, by its recorded age.
+- The tenant never pays more from an invoice line than it says. A line that you enter twice under two
+  numbers [may still be charged twice](#slips-that-go-unnoticed).
+- The refund or balance is the deposit less the deductions, to the cent.
+
+Reading the files, deciding that two spellings are the same name, and the words and figures that are
+printed are only tested. [The full lists](#whats-proved-in-full) come after the finer rules below.
+
 ## The files
-Copy [example/](example), and edit its six files in a spreadsheet. Save them as CSV UTF-8. A
-seventh, jobs.csv, is optional.
+A tenancy's folder has the first six of these files, and may have jobs.csv. Save them as CSV UTF-8.
 
 | File | Columns | A row is |
 |-|-|-|
@@ -60,17 +119,7 @@ the input. Rename it, or if it holds something else, add a blank `line` column.
 A row that's entered twice would be counted as two lines, so a counted number never shows that two rows
 are different. If two real lines have the same item, date and amount, write both their numbers.
 
-## What's charged
-| At move-out | If the item was undamaged at move-in | If it was damaged at move-in |
-|-|-|-|
-| `good` or `wear` | not charged | not charged |
-| `damage` | **charged** | not charged: it's taken to be the old damage |
-| `worse`: old damage got worse | flagged: the inspections disagree | not charged: an invoice can't separate the old from the new |
-| `separate`: new damage, unrelated to the old | **charged** | a repair is **charged**, and a replacement isn't |
-
-A repair is charged in full. A replacement is charged at cost × days of life left at move-out ÷ days
-of expected life, rounded down to the cent. Enter repainting as a replacement, so that it's prorated.
-
+## What's flagged
 A deduction is flagged if:
 - it has no finding, or its item isn't in the move-in inspection
 - its invoice lacks a number, vendor, date or amount. A number has to have a digit, so `pending` isn't one
@@ -142,6 +191,8 @@ Otherwise it's left off the statement if the tenant pays nothing for that work. 
 to hold is a mistake in the input.
 
 ## Slips that go unnoticed
+The program doesn't catch these mistakes, so check for them yourself.
+
 **Entered twice**
 - A copy of work, a tax or a fee, if you wrote a different line number on each, whatever their dates.
 - One line that's entered for each of an item's findings, if you numbered both rows differently, or put
@@ -178,7 +229,7 @@ to hold is a mistake in the input.
 - A slip in an item's name that spells another listed item's name. One item that's listed under two
   names is two items to every check.
 
-## What's proved
+## What's proved, in full
 These hold for any records, once they're read. The proofs can't see the paper, so "a line" here is a
 vendor, invoice number and line number, as entered or counted. A line that's entered twice and gets two
 numbers is two lines to them, and [may be charged twice](#slips-that-go-unnoticed).
@@ -224,7 +275,7 @@ numbers is two lines to them, and [may be charged twice](#slips-that-go-unnotice
 - A run that finishes prints that statement and nothing else on standard output, and reports every flag.
   It reports success exactly when nothing is flagged. A run that refuses its input prints no statement.
 
-## What's only tested
+## What's only tested, in full
 - Reading the files. That includes gathering a job's rows, finding the job that a line cites, and having
   the blank lines counted, and only those. It also includes matching headings, and refusing one that
   begins with `line`.
@@ -240,3 +291,13 @@ The tests compare every word of the statement and the flags with a separate mode
 calendar, on generated tenancies that reach every kind of deduction, reason and advice.
 
 That the total, and the work that a tax or fee is on, fit in 64 bits of cents is checked on every run.
+
+## Finding your way in the code
+src/main.stet reads the files with reading.stet, and passes the records to `settle` in settlement.stet. That
+decides the work with deductions.stet, and then the tax and fees with surcharges.stet. Their rules are in
+liability.stet, evidence.stet, copies.stet and ages.stet. statement.stet words the statement, and
+review.stet words the flags.
+
+A module's tests are beside it. The tests of the whole command are in src/command/, with a file for each
+subject, and they all set up their folder with src/command/folder.tests. The model is src/model.tests.
+`sh .ci/run` runs all of the proofs and tests.
