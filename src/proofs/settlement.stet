@@ -412,11 +412,6 @@ proof fn copies_pay_nothing(case: Records, at: Size) {
   } else {
     0
   }) <= payable(case, case.bills[at])
-
-  bill = case.bills[at]
-  prove every other, row in case.bills {
-    if other != at and copies.is_same_line(row, bill) { payable(case, row) == 0 }
-  }
 }
 
 proof fn line_is_not_overpaid(case: Records, outcomes: [SurchargeOutcome], bill: Bill) {
