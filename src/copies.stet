@@ -21,8 +21,7 @@ pub fn first_sign(case: Records, bill: Bill) -> Sign? {
   if matches.retyped_lines > 1 { return :retyped_line }
   if matches.counted_copies > 0 { return :counted_copy }
 
-  // Lookalikes are counted only to save time. An item copy has to be one, and finding items is
-  // slow.
+  // Lookalikes are counted only to save time. Every item copy is one, and finding items is slow.
   if matches.lookalikes > 0 and has_item_copy(case, bill) { return :item_copy }
   if case.bills.any(other => is_second_date(bill, other)) { return :second_date }
   none

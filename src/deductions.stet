@@ -1,12 +1,12 @@
 // Decides what becomes of one invoice line and its shares, or of a finding that has no line.
 import ./ages
+import ./copies
 import ./evidence { Gap, InvoiceLine }
 import ./jobs { Share }
 import ./liability { Excuse }
 import ./life { Life }
 import ./money { Amount }
 import ./records { Bill, Finding, Records }
-import ./copies
 
 // `share` is none unless the line cites a job, and `life` is none for a repair.
 pub data Charge {

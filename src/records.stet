@@ -95,6 +95,8 @@ pub table Work | is_surcharge: Bool {
 pub type LineNumber = written(Int) | counted(Int) | blank
 
 pub fn LineNumber.number(self) -> Int {
+  claim self == :written(result) or self == :counted(result) or (self is :blank and result == 1)
+
   match self {
     :written(number) | :counted(number) => number
     :blank => 1
